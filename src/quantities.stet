@@ -1,0 +1,22 @@
+// The numbers that the package works with, in whatever units its user measures.
+//
+// Each is exact to six places and lies within a trillion of zero. That's the roundest range in
+// which the difference of two still fits in a Decimal.
+
+pub type Quantity = Decimal(6)
+
+// What has to reach a target, such as a temperature or a depth of water.
+pub type Level = Quantity where -1_000_000_000_000 <= it <= 1_000_000_000_000
+
+// How far one level is from another.
+pub type Distance = Quantity where 0 <= it <= 1_000_000_000_000
+
+// Whatever speeds the work up or slows it down, such as air temperature or the demand for water.
+pub type Influence = Quantity where -1_000_000_000_000 <= it <= 1_000_000_000_000
+
+// A change of level per hour.
+pub type Rate = Quantity where -1_000_000_000_000 <= it <= 1_000_000_000_000
+
+pub type Span = Duration where it >= 0s
+
+pub data Reading { at: Moment, level: Level, influence: Influence }

@@ -1,0 +1,36 @@
+// The periods in which a level is required.
+
+import ./quantities { Distance, Level }
+
+// The level has to be at `target` by `from`. Toward `until`, it may be left to drift, as long as it
+// stays within `allowed_drift` of the target.
+pub data Period { from: Moment, until: Moment, target: Level, allowed_drift: Distance = 0 }
+
+// Periods in order of time. One may begin just as another ends, but none overlap.
+pub type Schedule { pub readonly periods: List<Period> }
+  claim every period in @periods { period.from < period.until }
+  claim every i in 1..@periods.size { @periods[i - 1].until <= @periods[i].from }
+
+pub type ScheduleError = empty_period(Period) | overlap(Period, Period)
+
+pub ScheduleError is Shown {
+  fn text(self) -> Text {
+    match self {
+      :empty_period(period) => "the period from {period.from} doesn't end after it begins"
+      :overlap(first, second) => "the periods from {first.from} and from {second.from} overlap"
+    }
+  }
+}
+
+// Takes periods in any order. An overlap is refused, since it asks for two levels at once.
+pub fn Schedule.new(periods: [Period]) -> Schedule fails ScheduleError {
+  claim if succeeds { is_permutation(result.periods, periods) }
+
+  sorted = periods.sorted_by(period => period.from)
+  for i, period in sorted {
+    if period.until <= period.from { fail :empty_period(period) }
+    if i > 0 and period.from < sorted[i - 1].until { fail :overlap(sorted[i - 1], period) }
+  }
+
+  Schedule { periods: sorted }
+}
