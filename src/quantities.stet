@@ -20,3 +20,13 @@ pub type Rate = Quantity where -1_000_000_000_000 <= it <= 1_000_000_000_000
 pub type Span = Duration where it >= 0s
 
 pub data Reading { at: Moment, level: Level, influence: Influence }
+
+pub const micros_per_hour = 3_600_000_000
+
+// The rate that makes a change in the given time, rounded down. It's none if no time passed, or so
+// little that the answer isn't a Rate.
+pub fn rate_of(change: Quantity, elapsed: Duration) -> Rate? {
+  if elapsed <= 0s { return none }
+  units = try Int.of((i128(change.units) * micros_per_hour).floor_div(elapsed.micros()))
+  Rate.of(Quantity.units(units))
+}

@@ -1,0 +1,70 @@
+// Predicts a rate from the rates that were measured under other outside influences.
+//
+// It fits a straight line by the Theil-Sen method, which takes medians where least squares takes
+// means. So one odd episode, such as a morning with a window open, hardly moves the line.
+
+import ./quantities { Influence, Quantity, Rate }
+
+// About a month of daily episodes, which is enough to find a trend, and few enough to follow the
+// seasons or a new boiler.
+const capacity = 30
+
+const lowest_rate: Rate = -1_000_000_000_000
+
+// A rate is positive toward the target, so a lower one is always the more cautious.
+pub data Sample { influence: Influence, rate: Rate }
+
+pub type InfluenceStep = Influence where it > 0
+
+// The latest samples, oldest first.
+pub type History { pub readonly samples: List<Sample> } where samples.size <= capacity
+
+// The rate changes by `rise` when the influence grows by `run`, both in a Quantity's units.
+type Slope { rise: Int, run: Int } where -(1 << 61) <= rise <= 1 << 61 and 1 <= run <= 1 << 61
+
+pub fn History.new() -> History { History { samples: [] } }
+
+pub fn History.add(edit self, sample: Sample) {
+  claim @samples == (old @samples).last_items(capacity - 1) + [sample]
+
+  if @samples.size == capacity { _ = @samples.remove(0) }
+  @samples.push(sample)
+}
+
+// The rate to expect under an influence, or none if nothing has been measured.
+pub fn History.predict(self, influence: Influence, step: InfluenceStep) -> Rate? {
+  claim (result is none) == @samples.is_empty()
+
+  // Following a trend too far toward good news would make the user late, so it stops at the best
+  // rate that was really seen. A trend toward bad news is followed all the way.
+  claim if result is some(rate) { @samples.any(sample => rate <= sample.rate) }
+
+  best = try @samples.max_by(sample => sample.rate)
+  slope = @slope(step)
+  estimates = @samples.map(sample => slope.carry(sample, influence)).sorted()
+  median = estimates[(estimates.size - 1) / 2]
+  Quantity.units(Int(median.clamp(lowest_rate.units, best.rate.units)))
+}
+
+// The median slope between two samples. Those that are less than a step apart aren't compared,
+// since the slope between them is mostly noise.
+fn History.slope(self, step: InfluenceStep) -> Slope {
+  var slopes = List<Slope>()
+  for low in @samples {
+    for high in @samples {
+      run = high.influence - low.influence
+      if run >= step {
+        slopes.push(Slope { rise: (high.rate - low.rate).units, run: run.units })
+      }
+    }
+  }
+
+  if slopes.is_empty() { return Slope { rise: 0, run: 1 } }
+  slopes.sort_with((a, b) => i128(a.rise) * b.run < i128(b.rise) * a.run)
+  slopes[slopes.size / 2]
+}
+
+// What a sample's rate would have been under another influence, in a Quantity's units.
+fn Slope.carry(self, sample: Sample, influence: Influence) -> i128 {
+  sample.rate.units + (i128(@rise) * (influence - sample.influence).units).floor_div(@run)
+}
