@@ -5,8 +5,11 @@ pub module
 
 must only panic explicitly
 
+import ./src/history
+import ./src/learner
 import ./src/quantities
 import ./src/schedule
+import ./src/settings
 
 pub type Quantity = quantities.Quantity
 pub type Level = quantities.Level
@@ -19,3 +22,13 @@ pub type Reading = quantities.Reading
 pub type Period = schedule.Period
 pub type Schedule = schedule.Schedule
 pub type ScheduleError = schedule.ScheduleError
+
+pub type Direction = settings.Direction
+pub type PositiveRate = settings.PositiveRate
+pub type InfluenceStep = history.InfluenceStep
+pub type Settings = settings.Settings
+
+pub type Learner = learner.Learner
+pub type Activity = learner.Activity
+pub type Episode = learner.Episode
+pub type Lesson = learner.Lesson

@@ -1,9 +1,24 @@
-import ./quantities { Distance, Level }
+import ./quantities { Distance, Influence, Level, Reading }
 import ./schedule { Period }
+import ./settings { Settings }
 
 // A time, counted from the midnight at which a test begins.
 pub fn at(since_midnight: Duration) -> Moment { Moment.epoch() + since_midnight }
 
 pub fn period(from: Duration, until: Duration, target: Level, drift: Distance = 0) -> Period {
   Period { from: at(from), until: at(until), target, allowed_drift: drift }
+}
+
+pub fn reading(time: Duration, level: Level, influence: Influence = 5) -> Reading {
+  Reading { at: at(time), level, influence }
+}
+
+// It warms by 2 degrees an hour, and cools by 1 until it's down to 15.
+pub const room = Settings {
+  max_lead: 4h,
+  max_coast: 2h,
+  resting_level: 15,
+  guessed_drive_rate: 2,
+  guessed_drift_rate: 1,
+  min_margin: 10m,
 }

@@ -1,0 +1,112 @@
+// Learns the driven rate, the coasting rate and the safety margin from past episodes.
+
+import ./history { History, Sample }
+import ./margin as margins
+import ./quantities { Influence, Rate, Reading, Span, rate_of }
+import ./schedule { Period }
+import ./settings { Settings }
+
+// A driven episode runs from a start until the period's target is reached, or the attempt ends. A
+// coasting one begins when the drive is turned off.
+pub type Activity = driven(Period) | coasting
+
+// `was_overridden` says that someone took control at any time between the two readings.
+pub data Episode { activity: Activity, first: Reading, last: Reading, was_overridden: Bool }
+
+// What came of an episode. Only `:learned` changes anything.
+pub type Lesson =
+  | learned
+  | overridden
+  | too_brief        // No time passed between its readings, or too little to work out a rate.
+  | began_at_target  // There was nothing to drive, so it doesn't show how fast the drive is.
+  | came_to_rest     // It may have lain there for hours, which would make coasting look safer.
+
+pub type Learner {
+  pub readonly settings: Settings,
+  pub readonly margin: Span,
+  drives: History,
+  coasts: History,
+}
+  claim @settings.min_margin <= @margin <= @settings.max_margin
+
+pub fn Learner.new(settings: Settings) -> Learner {
+  Learner { settings, margin: settings.min_margin, drives: History(), coasts: History() }
+}
+
+// How fast the level is expected to move toward a target while it's driven.
+pub fn Learner.driven_rate(self, influence: Influence) -> Rate {
+  @drives.predict(influence, @settings.influence_step) else @settings.guessed_drive_rate
+}
+
+// The same while it coasts, so this is negative when the level drifts away.
+pub fn Learner.coasting_rate(self, influence: Influence) -> Rate {
+  @coasts.predict(influence, @settings.influence_step) else (-@settings.guessed_drift_rate)
+}
+
+pub fn Learner.learn(edit self, episode: Episode) -> Lesson {
+  claim episode.was_overridden == (result is :overridden)
+  claim if result is not :learned { identical(self, old self) }
+  claim @settings == old @settings
+  claim if result is :learned and episode.activity is :driven(period) {
+    margin_follows(@settings, old @margin, @margin, episode.last, period)
+  }
+
+  claim if episode.activity is :coasting { @margin == old @margin }
+
+  Episode { activity, first, last, was_overridden } = episode
+  if was_overridden { return :overridden }
+  sample = measure(@settings, first, last) else return :too_brief
+  match activity {
+    :driven(period) => {
+      if @settings.has_reached(first.level, period) { return :began_at_target }
+      @drives.add(sample)
+      @margin = @margin_after(last, period)
+    }
+    :coasting => {
+      if @settings.is_at_rest(first.level) or @settings.is_at_rest(last.level) {
+        return :came_to_rest
+      }
+
+      @coasts.add(sample)
+    }
+  }
+
+  :learned
+}
+
+fn measure(settings: Settings, first: Reading, last: Reading) -> Sample? {
+  Sample {
+    influence: (first.influence + last.influence).div(2, :half_even),
+    rate: try rate_of(settings.distance(first.level, last.level), last.at - first.at),
+  }
+}
+
+fn Learner.margin_after(self, last: Reading, period: Period) -> Span {
+  if last.at > period.from {
+    margins.after_late(@margin, last.at - period.from, @settings.max_margin)
+  } else if @settings.has_reached(last.level, period) {
+    margins.after_early(@margin, period.from - last.at, @settings.min_margin)
+  } else {
+    @margin  // It was given up before it was due, so it was neither late nor early.
+  }
+}
+
+// Within its limits, the margin grows by at least the lateness and by at least a half. It shrinks
+// just when an arrival is early, by no more than a twentieth, which may round to nothing.
+spec fn margin_follows(
+  settings: Settings,
+  before: Span,
+  after: Span,
+  last: Reading,
+  period: Period,
+) -> Bool {
+  lateness = last.at - period.from
+  if lateness > 0s {
+    after >= min(before + max(lateness, before / 2), settings.max_margin)
+  } else if settings.has_reached(last.level, period) {
+    before - before / 20 <= after <= before
+      and (after < before or before == settings.min_margin or min(-lateness, before) < 20us)
+  } else {
+    after == before
+  }
+}

@@ -1,0 +1,92 @@
+import ./helpers { period, reading, room }
+
+fn drive(first: Reading, last: Reading) -> Episode {
+  Episode { activity: :driven(period(8h, 17h, 21)), first, last, was_overridden: false }
+}
+
+fn coast(first: Reading, last: Reading) -> Episode {
+  Episode { activity: :coasting, first, last, was_overridden: false }
+}
+
+fn Learner.arrive(edit self, time: Duration) {
+  expect @learn(drive(reading(4h, 15), reading(time, 21))) == :learned
+}
+
+test "each guess lasts until there's an episode of its kind" {
+  var learner = Learner(room)
+  expect learner.driven_rate(5) == 2 and learner.coasting_rate(5) == -1
+  expect learner.learn(drive(reading(6h, 15), reading(8h, 21))) == :learned
+  expect learner.driven_rate(5) == 3 and learner.coasting_rate(5) == -1
+  expect learner.learn(coast(reading(16h, 21), reading(18h, 20))) == :learned
+  expect learner.driven_rate(5) == 3 and learner.coasting_rate(5) == -0.5
+}
+
+test "an episode's influence is the mean of its two readings" {
+  var learner = Learner(room)
+  _ = learner.learn(drive(reading(6h, 15, 8), reading(8h, 21, 12)))
+  _ = learner.learn(drive(reading(5h, 15, -1), reading(8h, 21, 1)))
+  expect learner.driven_rate(5) == 2.5
+}
+
+test "a chiller's rates count toward its target too" {
+  var learner = Learner(Settings { ..room, direction: :down, resting_level: 30 })
+  _ = learner.learn(drive(reading(6h, 29), reading(8h, 21)))
+  _ = learner.learn(coast(reading(16h, 21), reading(18h, 24)))
+  expect learner.driven_rate(5) == 4 and learner.coasting_rate(5) == -1.5
+}
+
+test "an episode that can't be trusted changes nothing, and the lesson says why" {
+  cases: List<(Episode, Lesson)> = [
+    (Episode { ..drive(reading(6h, 15), reading(9h, 21)), was_overridden: true }, :overridden),
+    (Episode { ..coast(reading(6h, 21), reading(9h, 20)), was_overridden: true }, :overridden),
+    (drive(reading(9h, 15), reading(9h, 21)), :too_brief),
+    (drive(reading(9h, 15), reading(7h, 21)), :too_brief),
+    (drive(reading(6h, 21), reading(9h, 21)), :began_at_target),
+    (coast(reading(17h, 21), reading(60h, 15)), :came_to_rest),
+    (coast(reading(17h, 15), reading(18h, 15.1)), :came_to_rest),
+  ]
+
+  for (episode, lesson) in cases {
+    var learner = Learner(room)
+    expect learner.learn(episode) == lesson
+    expect learner == Learner(room)
+  }
+}
+
+test "a late arrival enlarges the margin at once, up to its limit" {
+  var learner = Learner(room)
+  learner.arrive(8h + 25m)
+  expect learner.margin == 40m
+  learner.arrive(9h)
+  expect learner.margin == 1h
+}
+
+test "early arrivals take weeks to undo one late one" {
+  var learner = Learner(room)
+  learner.arrive(8h + 25m)
+  learner.arrive(8h)
+  expect learner.margin == 40m
+  learner.arrive(5h)
+  expect learner.margin == 38m
+  learner.arrive(8h - 20m)
+  expect learner.margin == 37m
+  for _ in 0..21 { learner.arrive(5h) }
+  expect learner.margin > 10m
+  for _ in 0..7 { learner.arrive(5h) }
+  expect learner.margin == 10m
+}
+
+test "a drive that never arrived is late only if it ran past its time" {
+  var learner = Learner(room)
+  _ = learner.learn(drive(reading(5h, 15), reading(7h, 16)))
+  expect learner.margin == 10m and learner.driven_rate(5) == 0.5
+  _ = learner.learn(drive(reading(5h, 15), reading(8h + 30m, 17)))
+  expect learner.margin == 45m
+}
+
+test "a level within the tolerance has arrived" {
+  var learner = Learner(Settings { ..room, tolerance: 0.5 })
+  learner.arrive(8h + 25m)
+  _ = learner.learn(drive(reading(5h, 15), reading(7h, 20.5)))
+  expect learner.margin == 38m
+}

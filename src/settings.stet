@@ -1,0 +1,56 @@
+// What the user knows about the thing that's being prepared, before anything is learned.
+
+import ./history { InfluenceStep }
+import ./quantities { Distance, Level, Quantity, Rate, Span }
+import ./schedule { Period }
+
+// Which way the drive moves the level: up for a heater or a filling pump, and down for a chiller.
+pub type Direction = up | down
+
+pub type PositiveRate = Rate where it > 0
+
+pub data Settings {
+  direction: Direction = :up,
+
+  // The longest that a start may come before its period begins, and a stop before it ends.
+  max_lead: Span,
+  max_coast: Span,
+
+  // The furthest that the level drifts when it's left alone: a room's setback temperature, a cold
+  // oven or an empty tank.
+  resting_level: Level,
+
+  // Guesses at how fast the level is driven and how fast it drifts back. Each is only used until
+  // there's an episode of its kind.
+  guessed_drive_rate: PositiveRate,
+  guessed_drift_rate: PositiveRate,
+
+  // A level that's this near a target has reached it, since a thermostat may settle just short.
+  tolerance: Distance = 0,
+
+  // The safety margin begins at `min_margin`, and stays between the two.
+  min_margin: Span = 5m,
+  max_margin: Span = 1h,
+
+  // The least difference in influence that counts as different conditions.
+  influence_step: InfluenceStep = 1,
+} where min_margin <= max_margin
+
+// How far it is from one level to another, where the way that the drive pushes is positive.
+pub fn Settings.distance(self, from: Level, to: Level) -> Quantity {
+  match @direction {
+    :up => to - from
+    :down => from - to
+  }
+}
+
+// How far a level has to be driven to count as having reached a period's target.
+pub fn Settings.shortfall(self, level: Level, period: Period) -> Quantity {
+  @distance(level, period.target) - @tolerance
+}
+
+pub fn Settings.has_reached(self, level: Level, period: Period) -> Bool {
+  @shortfall(level, period) <= 0
+}
+
+pub fn Settings.is_at_rest(self, level: Level) -> Bool { @distance(@resting_level, level) <= 0 }
