@@ -7,6 +7,7 @@ must only panic explicitly
 
 import ./src/history
 import ./src/learner
+import ./src/planner
 import ./src/quantities
 import ./src/schedule
 import ./src/settings
@@ -32,3 +33,6 @@ pub type Learner = learner.Learner
 pub type Activity = learner.Activity
 pub type Episode = learner.Episode
 pub type Lesson = learner.Lesson
+
+pub type Plan = planner.Plan
+pub type Outlook = planner.Outlook

@@ -91,8 +91,16 @@ pub fn Forecast.arrival(self, start: Moment, limit: Moment) -> Moment? {
   begin + Int(needed) * 1us
 }
 
-// Whether the level is good enough at `due` with no help from the drive.
-pub fn Forecast.lasts_until(self, due: Moment) -> Bool { @known_from <= due and @work_at(due) <= 0 }
+pub fn Forecast.arrives_by(self, start: Moment, due: Moment) -> Bool {
+  claim result == @is_ready(start, due)
+
+  begin = max(start, @known_from)
+  if due < begin { return false }
+
+  // Even with a useless drive, a level that's past its target may last.
+  if @drive_rate <= 0 { return @work_at(due) <= 0 }
+  micros_for(@work_at(begin), @drive_rate) <= (due - begin).micros()
+}
 
 fn Forecast.work_at(self, time: Moment) -> i128 {
   claim result == @exact_work_at(time)

@@ -44,8 +44,9 @@ test "a drive that makes no headway never arrives" {
 
 test "a level that's past its target lasts for a while" {
   warm = Forecast { ..night, shortfall: -3 }
-  expect warm.lasts_until(at(3h)) and not warm.lasts_until(at(3h + 1us))
   expect warm.latest_start(at(3h)) == at(3h)
+  unheated = Forecast { ..warm, drive_rate: 0 }
+  expect unheated.arrives_by(at(0h), at(3h)) and not unheated.arrives_by(at(0h), at(3h + 1us))
 }
 
 test "times are rounded to the safe side" {

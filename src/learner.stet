@@ -2,8 +2,9 @@
 
 import ./history { History, Sample }
 import ./margin as margins
+import ./planner { Conditions, Plan }
 import ./quantities { Influence, Rate, Reading, Span, rate_of }
-import ./schedule { Period }
+import ./schedule { Period, Schedule }
 import ./settings { Settings }
 
 // A driven episode runs from a start until the period's target is reached, or the attempt ends. A
@@ -41,6 +42,20 @@ pub fn Learner.driven_rate(self, influence: Influence) -> Rate {
 // The same while it coasts, so this is negative when the level drifts away.
 pub fn Learner.coasting_rate(self, influence: Influence) -> Rate {
   @coasts.predict(influence, @settings.influence_step) else (-@settings.guessed_drift_rate)
+}
+
+// Returns a plan for each period that hasn't ended, in order of time. A start or a stop that's
+// already due is given as the reading's time.
+pub fn Learner.plan(self, schedule: Schedule, reading: Reading) -> List<Plan> {
+  @conditions(reading).plan_all(reading.level, schedule.remaining(reading.at))
+}
+
+internal fn Learner.conditions(self, reading: Reading) -> Conditions {
+  drive_rate = @driven_rate(reading.influence)
+
+  // A plan doesn't count on coasting to gain anything, or to do better than the drive would.
+  drift_rate = -min(min(@coasting_rate(reading.influence), drive_rate), 0)
+  Conditions { now: reading.at, settings: @settings, margin: @margin, drive_rate, drift_rate }
 }
 
 pub fn Learner.learn(edit self, episode: Episode) -> Lesson {

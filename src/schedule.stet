@@ -34,3 +34,8 @@ pub fn Schedule.new(periods: [Period]) -> Schedule fails ScheduleError {
 
   Schedule { periods: sorted }
 }
+
+// The periods that haven't ended.
+pub fn Schedule.remaining(self, now: Moment) -> List<Period> {
+  @periods.filter(period => now < period.until)
+}

@@ -53,4 +53,11 @@ pub fn Settings.has_reached(self, level: Level, period: Period) -> Bool {
   @shortfall(level, period) <= 0
 }
 
+// How far short of its target the level may be during a period.
+pub fn Settings.leeway(self, period: Period) -> Distance { max(period.allowed_drift, @tolerance) }
+
+pub fn Settings.is_within_leeway(self, level: Level, period: Period) -> Bool {
+  @distance(level, period.target) <= @leeway(period)
+}
+
 pub fn Settings.is_at_rest(self, level: Level) -> Bool { @distance(@resting_level, level) <= 0 }

@@ -1,0 +1,128 @@
+// Turns a schedule and a reading into start and stop times.
+
+import ./forecast { DriftRate, Forecast }
+import ./quantities { Level, Rate, Span, micros_per_hour }
+import ./schedule { Period }
+import ./settings { Settings }
+
+// What's predicted for a period's target. Once the period has begun, it's on track as long as the
+// level is within its allowed drift.
+pub type Outlook =
+  | on_track
+  | late(ready_at: Moment)
+  | out_of_reach  // It won't be reached before the period ends.
+
+// Drive toward the period's target from `start`, hold the level there, and let it coast from
+// `stop`.
+pub data Plan { period: Period, start: Moment, stop: Moment, outlook: Outlook }
+
+// All that a plan depends on, apart from the level and the schedule.
+pub data Conditions {
+  now: Moment,
+  settings: Settings,
+  margin: Span,
+  drive_rate: Rate,
+  drift_rate: DriftRate,
+}
+
+// Plans periods that are in order of time, and haven't ended.
+pub fn Conditions.plan_all(self, level: Level, periods: [Period]) -> List<Plan> {
+  claim @are_plans_for(result, level, periods)
+
+  var plans = List<Plan>()
+  for i, period in periods {
+    invariant @are_plans_for(plans, level, periods[..i])
+
+    plans.push(@plan(level, period, plans.last()))
+  }
+
+  plans
+}
+
+pub spec fn Conditions.are_plans_for(self, plans: [Plan], level: Level, periods: [Period]) -> Bool {
+  plans.size == periods.size
+    and every i in 0..plans.size { plans[i] == @plan(level, periods[i], plans.get(i - 1)) }
+}
+
+pub fn Conditions.plan(self, level: Level, period: Period, previous: Plan?) -> Plan {
+  // Each forecast is the worst that can be expected from what it knows, so the better one counts.
+  measured = @forecast_from_level(level, period)
+  carried = @forecast_from_plan(previous, period) else measured
+  start = max(@start(measured, period), @start(carried, period))
+  outlook = if @is_on_track(level, period, start, measured, carried) {
+    Outlook.on_track
+  } else {
+    miss(measured.arrival(start, period.until), carried.arrival(start, period.until))
+  }
+
+  coast = if outlook is :on_track { @coast_time(level, period) } else { 0s }
+  Plan { period, start, stop: max(period.until - coast, max(period.from, @now)), outlook }
+}
+
+pub fn Conditions.forecast_from_level(self, level: Level, period: Period) -> Forecast {
+  Forecast {
+    shortfall: @settings.shortfall(level, period),
+    known_from: @now,
+    known_until: @now,
+    shortfall_at_rest: @settings.shortfall(@settings.resting_level, period),
+    drive_rate: @drive_rate,
+    drift_rate: @drift_rate,
+  }
+}
+
+// Once the previous period's target is reached, the level stays within its leeway until it ends.
+pub fn Conditions.forecast_from_plan(self, previous: Plan?, period: Period) -> Forecast? {
+  held = try previous
+  if @drive_rate <= 0 { return none }
+  at_target = @forecast_from_level(held.period.target, period)
+  Forecast {
+    ..at_target,
+    shortfall: at_target.shortfall + @settings.leeway(held.period),
+    known_from: match held.outlook {
+      :on_track => held.period.from
+      :late(ready_at) => ready_at
+      :out_of_reach => return none
+    },
+    known_until: held.period.until,
+  }
+}
+
+pub fn Conditions.earliest_start(self, period: Period) -> Moment {
+  max(period.from - @settings.max_lead, @now)
+}
+
+fn Conditions.start(self, forecast: Forecast, period: Period) -> Moment {
+  earliest = @earliest_start(period)
+  max(forecast.latest_start(period.from - @margin) else earliest, earliest)
+}
+
+fn Conditions.is_on_track(
+  self,
+  level: Level,
+  period: Period,
+  start: Moment,
+  measured: Forecast,
+  carried: Forecast,
+) -> Bool {
+  if period.from < @now { return @settings.is_within_leeway(level, period) }
+  measured.arrives_by(start, period.from) or carried.arrives_by(start, period.from)
+}
+
+fn miss(arrival: Moment?, other_arrival: Moment?) -> Outlook {
+  match (arrival, other_arrival) {
+    (some(one), some(other)) => :late(min(one, other))
+    (some(only), none) | (none, some(only)) => :late(only)
+    (none, none) => :out_of_reach
+  }
+}
+
+// How long before a period's end the drive can stop.
+fn Conditions.coast_time(self, level: Level, period: Period) -> Span {
+  // A level that's past the target earns no more time, since that will be gone before the stop.
+  measured_drift = if period.from < @now { @settings.distance(level, period.target) } else { 0 }
+  room = period.allowed_drift - max(measured_drift, @settings.tolerance)
+  if room <= 0 or @drive_rate <= 0 { return 0s }
+  if @drift_rate == 0 { return @settings.max_coast }
+  micros = i128(room.units) * micros_per_hour / @drift_rate.units - @margin.micros()
+  Int(micros.clamp(0, @settings.max_coast.micros())) * 1us
+}

@@ -1,0 +1,104 @@
+import ./helpers { at, period, reading, room }
+import ./learner { Episode, Learner }
+import ./quantities { Reading }
+import ./schedule { Schedule }
+
+const day = period(8h, 17h, 21, 1)
+
+fn plan_day(latest: Reading, settings: Settings = room) -> Plan {
+  Learner(settings).plan(Schedule([day]), latest)[0]
+}
+
+test "a start and a stop each leave the safety margin" {
+  expect plan_day(reading(0h, 15))
+    == Plan { period: day, start: at(4h + 50m), stop: at(16h + 10m), outlook: :on_track }
+}
+
+test "a warmer room starts later" {
+  expect plan_day(reading(4h + 50m, 18)).start == at(5h + 50m)
+  expect plan_day(reading(4h + 50m, 30)).start == at(7h + 50m)
+}
+
+test "a chiller's plan mirrors a heater's" {
+  chiller = Settings { ..room, direction: :down, resting_level: 27 }
+  time = each(0h, 5h, 7h, 12h)
+  shortfall: Level = each(-2, 0.5, 3, 12)
+  expect plan_day(reading(time, 21 + shortfall), chiller) == plan_day(reading(time, 21 - shortfall))
+}
+
+test "the maximum lead may use up the margin before the target is missed" {
+  tight = plan_day(reading(0h, 13))
+  expect tight.start == at(4h) and tight.outlook == :on_track
+  expect plan_day(reading(0h, 11))
+    == Plan { period: day, start: at(4h), stop: at(17h), outlook: :late(at(9h)) }
+  expect plan_day(reading(0h, -5)).outlook == :out_of_reach
+}
+
+test "a start that's overdue is now" {
+  overdue = plan_day(reading(7h, 15))
+  expect overdue.start == at(7h) and overdue.outlook == :late(at(10h))
+}
+
+test "the tolerance shortens both the lead and the coast" {
+  plan = plan_day(reading(0h, 15), Settings { ..room, tolerance: 0.5 })
+  expect plan.start == at(5h + 5m) and plan.stop == at(16h + 40m)
+}
+
+test "a coast is limited by the settings, the allowed drift and the period" {
+  schedule = Schedule([period(8h, 17h, 21, 5), period(32h, 41h, 21), period(56h, 57h, 21, 5)])
+  plans = Learner(room).plan(schedule, reading(0h, 15))
+  expect plans.map(plan => plan.stop) == [at(15h), at(41h), at(56h)]
+}
+
+test "during a period, a low level puts off the stop, and a high one doesn't bring it forward" {
+  expect plan_day(reading(12h, 25)).stop == at(16h + 10m)
+  expect plan_day(reading(12h, 20.5)).stop == at(16h + 40m)
+  expect plan_day(reading(12h, 20)).outlook == :on_track
+  expect plan_day(reading(12h, 19))
+    == Plan { period: day, start: at(12h), stop: at(17h), outlook: :late(at(13h)) }
+}
+
+test "periods that have ended get no plan" {
+  expect Learner(room).plan(Schedule([day]), reading(17h, 21)).is_empty()
+  expect Learner(room).plan(Schedule([]), reading(0h, 21)).is_empty()
+}
+
+test "a period builds on the one before it" {
+  schedule = Schedule([period(8h, 17h, 21), period(17h, 22h, 25)])
+  evening = Learner(room).plan(schedule, reading(0h, 15))[1]
+  expect evening.start == at(14h + 50m) and evening.outlook == :on_track
+}
+
+test "but not on a level that the one before won't have reached" {
+  schedule = Schedule([period(8h, 11h, 21), period(11h, 22h, 25)])
+  plans = Learner(room).plan(schedule, reading(7h, 15))
+  expect plans.map(plan => plan.outlook) == [:late(at(10h)), :late(at(12h))]
+}
+
+test "a demanding period may have to start before an easy one that comes first" {
+  schedule = Schedule([period(7h, 8h, 16), period(8h, 17h, 21)])
+  plans = Learner(room).plan(schedule, reading(0h, 15))
+  expect plans.map(plan => plan.start) == [at(6h + 20m), at(4h + 50m)]
+}
+
+test "a period that's centuries away is planned from the resting level" {
+  far = period(9_000_000h, 9_000_009h, 21)
+  plan = Learner(room).plan(Schedule([far]), reading(0h, 21))[0]
+  expect far.from - plan.start == 3h + 10m and plan.outlook == :on_track
+}
+
+test "a drive that loses ground gets the whole lead, and a warning" {
+  var learner = Learner(room)
+  (first, last) = (reading(5h, 18), reading(7h, 17))
+  _ = learner.learn(Episode { activity: :driven(day), first, last, was_overridden: false })
+  expect learner.plan(Schedule([day]), reading(0h, 18))
+    == [Plan { period: day, start: at(4h), stop: at(17h), outlook: :out_of_reach }]
+}
+
+test "a level that gains while it coasts is only trusted to stay where it is" {
+  var learner = Learner(room)
+  (first, last) = (reading(15h, 21), reading(17h, 23))
+  _ = learner.learn(Episode { activity: :coasting, first, last, was_overridden: false })
+  expect learner.plan(Schedule([day]), reading(0h, 19))
+    == [Plan { period: day, start: at(6h + 50m), stop: at(15h), outlook: :on_track }]
+}
