@@ -47,15 +47,22 @@ pub fn Learner.coasting_rate(self, influence: Influence) -> Rate {
 // Returns a plan for each period that hasn't ended, in order of time. A start or a stop that's
 // already due is given as the reading's time.
 pub fn Learner.plan(self, schedule: Schedule, reading: Reading) -> List<Plan> {
-  @conditions(reading).plan_all(reading.level, schedule.remaining(reading.at))
+  conditions_for(self, reading).plan_all(reading.level, schedule.remaining(reading.at))
 }
 
-internal fn Learner.conditions(self, reading: Reading) -> Conditions {
-  drive_rate = @driven_rate(reading.influence)
+// This isn't a method, so that the package's users don't see it.
+pub fn conditions_for(learner: Learner, reading: Reading) -> Conditions {
+  drive_rate = learner.driven_rate(reading.influence)
 
   // A plan doesn't count on coasting to gain anything, or to do better than the drive would.
-  drift_rate = -min(min(@coasting_rate(reading.influence), drive_rate), 0)
-  Conditions { now: reading.at, settings: @settings, margin: @margin, drive_rate, drift_rate }
+  drift_rate = -min(min(learner.coasting_rate(reading.influence), drive_rate), 0)
+  Conditions {
+    now: reading.at,
+    settings: learner.settings,
+    margin: learner.margin,
+    drive_rate,
+    drift_rate,
+  }
 }
 
 pub fn Learner.learn(edit self, episode: Episode) -> Lesson {

@@ -45,6 +45,19 @@ pub spec fn Conditions.are_plans_for(self, plans: [Plan], level: Level, periods:
 }
 
 pub fn Conditions.plan(self, level: Level, period: Period, previous: Plan?) -> Plan {
+  claim result.period == period
+  claim if period.from < period.until and @now < period.until { @keeps_limits(result) }
+  claim @coasts_safely(result, level)
+
+  // A miss is reported just when one is predicted, and then the drive gets all the time it can.
+  claim if @now <= period.from {
+    (result.outlook is :on_track) == @is_ready(level, period, previous, result.start, period.from)
+  }
+
+  claim if result.outlook is not :on_track {
+    result.start == max(period.from - @settings.max_lead, @now)
+  }
+
   // Each forecast is the worst that can be expected from what it knows, so the better one counts.
   measured = @forecast_from_level(level, period)
   carried = @forecast_from_plan(previous, period) else measured
@@ -118,6 +131,9 @@ fn miss(arrival: Moment?, other_arrival: Moment?) -> Outlook {
 
 // How long before a period's end the drive can stop.
 fn Conditions.coast_time(self, level: Level, period: Period) -> Span {
+  claim result <= @settings.max_coast
+  claim result == 0s or @can_coast_for(result, level, period)
+
   // A level that's past the target earns no more time, since that will be gone before the stop.
   measured_drift = if period.from < @now { @settings.distance(level, period.target) } else { 0 }
   room = period.allowed_drift - max(measured_drift, @settings.tolerance)
@@ -125,4 +141,41 @@ fn Conditions.coast_time(self, level: Level, period: Period) -> Span {
   if @drift_rate == 0 { return @settings.max_coast }
   micros = i128(room.units) * micros_per_hour / @drift_rate.units - @margin.micros()
   Int(micros.clamp(0, @settings.max_coast.micros())) * 1us
+}
+
+// The claims above are written in these terms.
+
+pub spec fn Conditions.keeps_limits(self, plan: Plan) -> Bool {
+  period = plan.period
+  period.from - plan.start <= @settings.max_lead
+    and period.until - plan.stop <= @settings.max_coast
+    and @now <= plan.start <= max(period.from, @now) <= plan.stop <= period.until
+}
+
+pub spec fn Conditions.coasts_safely(self, plan: Plan, level: Level) -> Bool {
+  plan.stop >= plan.period.until
+    or @can_coast_for(plan.period.until - plan.stop, level, plan.period)
+}
+
+// The level would stay within the allowed drift even if it coasted for the margin as well. That's
+// so from the edge of the tolerance, and once the period has begun, from the measured level too.
+spec fn Conditions.can_coast_for(self, time: Duration, level: Level, period: Period) -> Bool {
+  drift = @drift_rate.units * (time.micros() + @margin.micros())
+  spare = period.allowed_drift.units * 3_600_000_000 - drift
+  spare >= @settings.tolerance.units * 3_600_000_000
+    and (@now <= period.from
+      or spare >= @settings.distance(level, period.target).units * 3_600_000_000)
+}
+
+// Whether the target is predicted to be reached by `due`, if the drive is on from `start`.
+pub spec fn Conditions.is_ready(
+  self,
+  level: Level,
+  period: Period,
+  previous: Plan?,
+  start: Moment,
+  due: Moment,
+) -> Bool {
+  @forecast_from_level(level, period).is_ready(start, due)
+    or (@forecast_from_plan(previous, period) is some(carried) and carried.is_ready(start, due))
 }
