@@ -1,7 +1,8 @@
 // The rules about plans, stated for the call that users make. Nothing imports this file.
 
 import ./src/learner { Learner, conditions_for }
-import ./src/quantities { Reading }
+import ./src/planner
+import ./src/quantities { Level, Reading }
 import ./src/schedule { Schedule }
 
 pub proof fn every_remaining_period_is_planned(
@@ -53,4 +54,49 @@ pub proof fn every_coast_is_safe(learner: Learner, schedule: Schedule, reading: 
   claim every plan in learner.plan(schedule, reading) {
     conditions_for(learner, reading).coasts_safely(plan, reading.level)
   }
+}
+
+// The shortfall for the period at `index` is made bigger by a worse level, by a more demanding
+// target, or by both. The periods before it stay as they are.
+pub proof fn a_bigger_shortfall_never_starts_later(
+  learner: Learner,
+  schedule: Schedule,
+  reading: Reading,
+  harder_schedule: Schedule,
+  worse_level: Level,
+  index: Size,
+) {
+  spec periods = schedule.remaining(reading.at)
+  spec harder = harder_schedule.remaining(reading.at)
+  spec worse_reading = Reading { ..reading, level: worse_level }
+  spec plans = learner.plan(schedule, reading)
+  spec worse_plans = learner.plan(harder_schedule, worse_reading)
+
+  require index < periods.size, index < harder.size, harder[..index] == periods[..index]
+  require planner.is_as_demanding(learner.settings, harder[index], periods[index])
+  require learner.settings.distance(worse_level, reading.level) >= 0
+
+  claim worse_plans[index].start <= plans[index].start
+
+  conditions = conditions_for(learner, reading)
+  prove conditions_for(learner, worse_reading) == conditions
+  prove conditions.are_plans_for(plans[..index], reading.level, periods[..index])
+  prove conditions.are_plans_for(worse_plans[..index], worse_level, periods[..index])
+  planner.last_outlook_is_no_better(
+    conditions,
+    worse_level,
+    reading.level,
+    periods[..index],
+    worse_plans[..index],
+    plans[..index],
+  )
+  planner.start_is_no_later(
+    conditions,
+    worse_level,
+    reading.level,
+    harder[index],
+    periods[index],
+    worse_plans.get(index - 1),
+    plans.get(index - 1),
+  )
 }

@@ -1,6 +1,8 @@
 // How a shortfall develops: it grows while the level drifts, until that comes to rest, and shrinks
 // once the drive starts. The arithmetic is exact, and each time is rounded to the safe side.
 
+part proofs/forecast
+
 import ./quantities { Quantity, Rate, micros_per_hour }
 
 pub type Shortfall = Quantity where -4_000_000_000_000 <= it <= 4_000_000_000_000
@@ -121,17 +123,4 @@ fn micros_for(amount: i128, rate: Quantity) -> i128 {
   claim is_time_for(result, amount, rate.units)
 
   if amount <= 0 { 0 } else { (amount - 1) / rate.units + 1 }
-}
-
-spec fn is_time_for(micros: Int, amount: Int, rate: Int) -> Bool {
-  rate > 0
-    and micros >= 0
-    and amount <= rate * micros
-    and (micros == 0 or rate * (micros - 1) < amount)
-}
-
-proof fn enough_time(lead: Int, needed: Int, amount: Int, rate: Int) {
-  require lead >= 0, is_time_for(needed, amount, rate)
-
-  claim (lead >= needed) == (amount <= rate * lead)
 }

@@ -1,5 +1,7 @@
 // Turns a schedule and a reading into start and stop times.
 
+part proofs/planner
+
 import ./forecast { DriftRate, Forecast }
 import ./quantities { Level, Rate, Span, micros_per_hour }
 import ./schedule { Period }
@@ -49,14 +51,23 @@ pub fn Conditions.plan(self, level: Level, period: Period, previous: Plan?) -> P
   claim if period.from < period.until and @now < period.until { @keeps_limits(result) }
   claim @coasts_safely(result, level)
 
+  // Within its limits, the start is the last one that's predicted to leave the whole margin.
+  spec aim = period.from - @margin
+  spec earliest = max(period.from - @settings.max_lead, @now)
+
+  claim result.start >= earliest
+  claim result.start == earliest
+    or (@drive_rate > 0 and @is_ready(level, period, previous, result.start, aim))
+  claim every other: Moment {
+    if @drive_rate > 0 and @is_ready(level, period, previous, other, aim) { other <= result.start }
+  }
+
   // A miss is reported just when one is predicted, and then the drive gets all the time it can.
   claim if @now <= period.from {
     (result.outlook is :on_track) == @is_ready(level, period, previous, result.start, period.from)
   }
 
-  claim if result.outlook is not :on_track {
-    result.start == max(period.from - @settings.max_lead, @now)
-  }
+  claim if result.outlook is not :on_track { result.start == earliest }
 
   // Each forecast is the worst that can be expected from what it knows, so the better one counts.
   measured = @forecast_from_level(level, period)
@@ -104,9 +115,9 @@ pub fn Conditions.earliest_start(self, period: Period) -> Moment {
   max(period.from - @settings.max_lead, @now)
 }
 
-fn Conditions.start(self, forecast: Forecast, period: Period) -> Moment {
+fn Conditions.start(self, expected: Forecast, period: Period) -> Moment {
   earliest = @earliest_start(period)
-  max(forecast.latest_start(period.from - @margin) else earliest, earliest)
+  max(expected.latest_start(period.from - @margin) else earliest, earliest)
 }
 
 fn Conditions.is_on_track(
@@ -178,4 +189,10 @@ pub spec fn Conditions.is_ready(
 ) -> Bool {
   @forecast_from_level(level, period).is_ready(start, due)
     or (@forecast_from_plan(previous, period) is some(carried) and carried.is_ready(start, due))
+}
+
+// The same period, apart from a target that may be further in the drive's direction.
+pub spec fn is_as_demanding(settings: Settings, harder: Period, period: Period) -> Bool {
+  harder == Period { ..period, target: harder.target }
+    and settings.distance(period.target, harder.target) >= 0
 }
