@@ -33,6 +33,7 @@ pub type Learner = learner.Learner
 pub type Activity = learner.Activity
 pub type Episode = learner.Episode
 pub type Lesson = learner.Lesson
+pub type Experience = learner.Experience
 
 pub type Plan = planner.Plan
 pub type Outlook = planner.Outlook

@@ -3,6 +3,7 @@
 // It fits a straight line by the Theil-Sen method, which takes medians where least squares takes
 // means. So one odd episode, such as a morning with a window open, hardly moves the line.
 
+import json { Json }
 import ./quantities { Influence, Quantity, Rate }
 
 // About a month of daily episodes, which is enough to find a trend, and few enough to follow the
@@ -18,6 +19,7 @@ pub type InfluenceStep = Influence where it > 0
 
 // The latest samples, oldest first.
 pub type History { pub readonly samples: List<Sample> } where samples.size <= capacity
+pub History is Json
 
 // The rate changes by `rise` when the influence grows by `run`, both in a Quantity's units.
 type Slope { rise: Int, run: Int } where -(1 << 61) <= rise <= 1 << 61 and 1 <= run <= 1 << 61

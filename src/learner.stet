@@ -1,5 +1,6 @@
 // Learns the driven rate, the coasting rate and the safety margin from past episodes.
 
+import json { Json }
 import ./history { History, Sample }
 import ./margin as margins
 import ./planner { Conditions, Plan }
@@ -30,8 +31,28 @@ pub type Learner {
 }
   claim @settings.min_margin <= @margin <= @settings.max_margin
 
+type Microseconds = Int where 0 <= it <= 1 << 60  // This is as long as a Duration can be.
+
+// All that has been learned, in a form to keep between runs of a program.
+pub type Experience { drives: History, coasts: History, margin_micros: Microseconds }
+pub Experience is Json { is_saved = true }
+
 pub fn Learner.new(settings: Settings) -> Learner {
   Learner { settings, margin: settings.min_margin, drives: History(), coasts: History() }
+}
+
+// Carries on from an earlier learner's experience. The settings may have changed since, and the
+// margin is brought within their limits. The direction and the units have to be the same.
+pub fn Learner.resume(settings: Settings, take experience: Experience) -> Learner {
+  Experience { drives, coasts, margin_micros } = take experience
+  margin = (margin_micros * 1us).clamp(settings.min_margin, settings.max_margin)
+  Learner { settings, margin, drives, coasts }
+}
+
+pub fn Learner.experience(self) -> Experience {
+  claim identical(Learner.resume(@settings, result), self)
+
+  Experience { drives: @drives, coasts: @coasts, margin_micros: @margin.micros() }
 }
 
 // How fast the level is expected to move toward a target while it's driven.

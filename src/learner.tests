@@ -1,3 +1,4 @@
+import json
 import ./helpers { period, reading, room }
 
 fn drive(first: Reading, last: Reading) -> Episode {
@@ -89,4 +90,32 @@ test "a level within the tolerance has arrived" {
   learner.arrive(8h + 25m)
   _ = learner.learn(drive(reading(5h, 15), reading(7h, 20.5)))
   expect learner.margin == 38m
+}
+
+const saved = `{"drives":{"samples":[{"influence":5.000000,"rate":1.333333}]},`
+  + `"coasts":{"samples":[{"influence":5.000000,"rate":-0.500000}]},"margin_micros":2700000000}`
+
+test "experience is saved and resumed with nothing lost" {
+  var learner = Learner(room)
+  learner.arrive(8h + 30m)
+  _ = learner.learn(coast(reading(16h, 21), reading(18h, 20)))
+  expect json.encode(learner.experience()) == saved
+  expect Learner.resume(room, json.decode<Experience>(saved)) == learner
+}
+
+test "a resumed margin keeps to the new settings" {
+  experience = json.decode<Experience>(saved)
+  expect Learner.resume(Settings { ..room, max_margin: 20m }, experience).margin == 20m
+  expect Learner.resume(Settings { ..room, min_margin: 50m }, experience).margin == 50m
+}
+
+test "damaged experience is refused" {
+  damaged = each(
+    saved.replace("2700000000", "-1"),
+    saved.replace("1.333333", "2000000000000"),
+    saved.replace("[", "[" + `{"influence":5,"rate":1},`.repeat(30)),
+    saved.replace("coasts", "other"),
+  )
+
+  expect json.decode<Experience>(damaged) fails json.Error { .. }
 }
