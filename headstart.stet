@@ -5,6 +5,7 @@ pub module
 
 must only panic explicitly
 
+import ./src/controller
 import ./src/history
 import ./src/learner
 import ./src/planner
@@ -37,3 +38,6 @@ pub type Experience = learner.Experience
 
 pub type Plan = planner.Plan
 pub type Outlook = planner.Outlook
+
+pub type Controller = controller.Controller
+pub type Advice = controller.Advice
