@@ -5,15 +5,6 @@ import ./src/planner
 import ./src/quantities { Level, Reading }
 import ./src/schedule { Schedule }
 
-pub proof fn every_remaining_period_is_planned(
-  learner: Learner,
-  schedule: Schedule,
-  reading: Reading,
-) {
-  claim learner.plan(schedule, reading).map(plan => plan.period)
-    == schedule.periods.filter(period => reading.at < period.until)
-}
-
 pub proof fn no_plan_exceeds_its_limits(learner: Learner, schedule: Schedule, reading: Reading) {
   claim every plan in learner.plan(schedule, reading) {
     plan.period.from - plan.start <= learner.settings.max_lead

@@ -1,4 +1,4 @@
-// Follows plans from one reading to the next.
+// Follows plans from one reading to the next, and learns from how they turn out.
 //
 // A plan moves as soon as the drive changes the level, so a program that obeyed each new plan would
 // switch on and off around every start and stop. A Controller sticks to what it has begun.
@@ -6,7 +6,9 @@
 import ./learner { Learner }
 import ./planner { Plan }
 import ./quantities { Level, Reading }
+import ./recorder { Recorder }
 import ./schedule { Period, Schedule }
+import ./settings { Settings }
 
 // `target` is the level to drive toward and hold now, or none to coast. `plans` are made afresh
 // from the reading, and their outlooks warn of targets that will be missed.
@@ -18,26 +20,91 @@ type Phase = driving | coasting | recovering
 // A period whose start has come, and which hasn't ended.
 type Run { period: Period, phase: Phase }
 
-pub type Controller { pub readonly learner: Learner, runs: List<Run>, last_time: Moment? }
+pub type Controller {
+  pub readonly learner: Learner,
+  recorder: Recorder,
+  runs: List<Run>,
+  last_time: Moment?,
+}
+  claim every run in @runs {
+    @last_time is some(time) and run.period.from - time <= @learner.settings.max_lead
+  }
 
 pub fn Controller.new(take learner: Learner) -> Controller {
-  Controller { learner, runs: [], last_time: none }
+  Controller { learner, recorder: Recorder(), runs: [], last_time: none }
 }
 
 // Call this with each reading, and follow its advice until the next. The schedule may change
-// between calls.
-pub fn Controller.observe(edit self, schedule: Schedule, reading: Reading) -> Advice {
-  // If the clock was set back, what was begun may no longer be due.
-  if @last_time is some(time) and reading.at < time { @runs.clear() }
-  @last_time = reading.at
+// between calls. `is_overridden` says that someone has had control at any time since the last call.
+pub fn Controller.observe(
+  edit self,
+  schedule: Schedule,
+  reading: Reading,
+  is_overridden: Bool,
+) -> Advice {
+  // An override teaches nothing and leaves no episode open, and only an open episode can teach.
+  claim if is_overridden { @recorder.open.is_empty() }
+  claim if is_overridden or (old @recorder).open.is_empty() { identical(@learner, old @learner) }
+
+  // The drive is only ever on for a period that's within the maximum lead, and hasn't ended.
+  claim if result.target is some(target) {
+    any period in schedule.periods {
+      period.target == target
+        and period.from - reading.at <= @learner.settings.max_lead
+        and reading.at < period.until
+    }
+  }
+
+  // Nobody is left short during a period with the drive off.
+  claim every period in schedule.periods {
+    if is_left_short(@learner.settings, reading, period) {
+      result.target is some(target) and @learner.settings.distance(period.target, target) >= 0
+    }
+  }
+
+  // If the clock was set back, what was begun may no longer be due, and can't be timed.
+  was_set_back = @last_time is some(time) and reading.at < time
+  if was_set_back { @runs.clear() }
 
   plans = @learner.plan(schedule, reading)
-  @runs = plans.filter_map(plan => @next_run(plan, reading.at))
-  Advice { target: @target(), plans }
+  @runs = plans.filter_map(plan => next_run(@runs, plan, reading.at))
+  @last_time = reading.at
+
+  settings = @learner.settings
+  driven = @runs.filter(run => run.phase is not :coasting).map(run => run.period)
+  prove every plan in plans {
+    schedule.periods.has(plan.period) and reading.at < plan.period.until
+  }
+
+  prove every run in @runs {
+    schedule.periods.has(run.period) and reading.at < run.period.until
+  }
+
+  prove every period in driven {
+    schedule.periods.has(period)
+      and reading.at < period.until
+      and period.from - reading.at <= settings.max_lead
+  }
+
+  prove every plan in plans {
+    if is_left_short(settings, reading, plan.period) { driven.has(plan.period) }
+  }
+
+  prove every period in schedule.periods {
+    if is_left_short(settings, reading, period) { driven.has(period) }
+  }
+
+  if is_overridden or was_set_back {
+    @recorder.interrupt(driven)
+  } else {
+    for episode in @recorder.record(settings, reading, driven) { _ = @learner.learn(episode) }
+  }
+
+  Advice { target: most_demanding(settings, driven), plans }
 }
 
-fn Controller.next_run(self, plan: Plan, now: Moment) -> Run? {
-  begun = @runs.first_where(run => run.period == plan.period)?.phase
+fn next_run(runs: [Run], plan: Plan, now: Moment) -> Run? {
+  begun = runs.first_where(run => run.period == plan.period)?.phase
   if begun is none and now < plan.start { return none }
   phase: Phase = match begun else :driving {
     :driving => if plan.stop <= now { :coasting } else { :driving }
@@ -48,11 +115,19 @@ fn Controller.next_run(self, plan: Plan, now: Moment) -> Run? {
   Run { period: plan.period, phase }
 }
 
-// The most demanding of the targets that are being driven.
-fn Controller.target(self) -> Level? {
-  targets = @runs.filter(run => run.phase is not :coasting).map(run => run.period.target)
-  match @learner.settings.direction {
+fn most_demanding(settings: Settings, periods: [Period]) -> Level? {
+  claim if result is some(target) { periods.any(period => period.target == target) }
+  claim every period in periods {
+    result is some(target) and settings.distance(period.target, target) >= 0
+  }
+
+  targets = periods.map(period => period.target)
+  match settings.direction {
     :up => targets.max()
     :down => targets.min()
   }
+}
+
+spec fn is_left_short(settings: Settings, reading: Reading, period: Period) -> Bool {
+  period.from < reading.at < period.until and not settings.is_within_leeway(reading.level, period)
 }

@@ -4,7 +4,7 @@ import ./settings { Settings }
 const day = period(8h, 17h, 21, 1)
 
 fn Controller.see(edit self, time: Duration, level: Level, periods: [Period] = [day]) -> Level? {
-  @observe(Schedule(periods), reading(time, level)).target
+  @observe(Schedule(periods), reading(time, level), is_overridden: false).target
 }
 
 test "a day is waited for, driven, held and left to coast" {
@@ -52,6 +52,92 @@ test "a clock that's set back doesn't leave the drive on before its lead" {
 
 test "a miss is reported before the drive starts" {
   var controller = Controller(Learner(room))
-  advice = controller.observe(Schedule([day]), reading(0h, 11))
+  advice = controller.observe(Schedule([day]), reading(0h, 11), is_overridden: false)
   expect advice.target is none and advice.plans[0].outlook == :late(at(9h))
+}
+
+test "a drive is learned when it arrives" {
+  var controller = Controller(Learner(room))
+  _ = controller.see(5h, 15)
+  _ = controller.see(8h, 20.4)
+  expect controller.learner == Learner(room)
+  _ = controller.see(8h + 20m, 21)
+  _ = controller.see(9h, 20)
+  _ = controller.see(12h, 21)
+  expect controller.learner.driven_rate(5) == 1.8 and controller.learner.margin == 35m
+}
+
+test "a drive that never arrives is learned when its period ends" {
+  var controller = Controller(Learner(room))
+  _ = controller.see(5h, 15)
+  _ = controller.see(17h, 18)
+  expect controller.learner.driven_rate(5) == 0.25 and controller.learner.margin == 1h
+}
+
+test "being switched on during a period isn't a late arrival" {
+  var controller = Controller(Learner(room))
+  expect controller.see(10h, 15) == 21
+  _ = controller.see(14h, 21)
+  expect controller.learner == Learner(room)
+}
+
+test "a coast is measured for as long as an early stop can last" {
+  var controller = Controller(Learner(room))
+  _ = controller.see(12h, 21)
+  _ = controller.see(17h, 21)
+  _ = controller.see(18h, 19)
+  _ = controller.see(19h, 18)
+  expect controller.learner.coasting_rate(5) == -1.5
+}
+
+test "with no early stops, a coast is measured for as long as a lead can last" {
+  var controller = Controller(Learner(Settings { ..room, max_coast: 0s }))
+  _ = controller.see(12h, 21)
+  _ = controller.see(17h, 21)
+  _ = controller.see(18h, 19)
+  _ = controller.see(21h, 18)
+  expect controller.learner.coasting_rate(5) == -0.75
+}
+
+test "time at rest, or held at a lower target, isn't counted as coasting" {
+  floor: Level = each(15, 18)
+  periods: List<Period> = if floor == 15 { [day] } else { [day, period(17h, 30h, 18)] }
+  var controller = Controller(Learner(room))
+  _ = controller.see(12h, 21, periods)
+  _ = controller.see(17h, 21, periods)
+  _ = controller.see(17h + 30m, 19, periods)
+  _ = controller.see(19h, floor, periods)
+  expect controller.learner.coasting_rate(5) == -4
+}
+
+test "a coast ends when the next drive starts" {
+  periods = [day, period(18h + 30m, 22h, 21)]
+  var controller = Controller(Learner(room))
+  _ = controller.see(12h, 21, periods)
+  expect controller.see(17h, 21, periods) is none
+  expect controller.see(18h, 19, periods) == 21
+  expect controller.learner.coasting_rate(5) == -2
+}
+
+test "an override at any point of a drive or a coast spoils all of it" {
+  drive: List<(Duration, Level)> = [(5h, 15), (6h, 16), (7h, 17), (9h, 21), (10h, 21)]
+  coast: List<(Duration, Level)> = [(17h, 21), (17h + 30m, 19), (18h, 18), (19h, 17), (23h, 16)]
+  is_drive = each(true, false)
+  overridden_step = each(0..4)
+  var controller = Controller(Learner(room))
+  if not is_drive { _ = controller.see(12h, 21) }
+  for step, (time, level) in if is_drive { drive } else { coast } {
+    _ = controller.observe(Schedule([day]), reading(time, level), step == overridden_step)
+  }
+
+  expect controller.learner == Learner(room)
+}
+
+test "an episode isn't timed across a clock that was set back" {
+  var controller = Controller(Learner(room))
+  _ = controller.see(5h, 15)
+  _ = controller.see(7h, 17)
+  _ = controller.see(6h, 17)
+  _ = controller.see(7h, 21)
+  expect controller.learner == Learner(room)
 }

@@ -68,6 +68,9 @@ pub fn Learner.coasting_rate(self, influence: Influence) -> Rate {
 // Returns a plan for each period that hasn't ended, in order of time. A start or a stop that's
 // already due is given as the reading's time.
 pub fn Learner.plan(self, schedule: Schedule, reading: Reading) -> List<Plan> {
+  claim result.map(plan => plan.period)
+    == schedule.periods.filter(period => reading.at < period.until)
+
   conditions_for(self, reading).plan_all(reading.level, schedule.remaining(reading.at))
 }
 

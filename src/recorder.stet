@@ -1,0 +1,95 @@
+// Cuts a stream of readings into episodes.
+
+import ./learner { Activity, Episode }
+import ./quantities { Level, Reading }
+import ./schedule { Period }
+import ./settings { Settings }
+
+pub type Recorder {
+  // The episodes that are under way. Several periods may be prepared for at once.
+  pub readonly open: List<Episode>,
+
+  // The periods that have been driven since the last reading.
+  driven: List<Period>,
+}
+
+pub fn Recorder.new() -> Recorder { Recorder { open: [], driven: [] } }
+
+// Takes a reading and the periods that are driven from now on, and returns the episodes that ended.
+pub fn Recorder.record(
+  edit self,
+  settings: Settings,
+  reading: Reading,
+  driven: [Period],
+) -> List<Episode> {
+  // No episode reaches back to a time when it wasn't open.
+  claim every episode in result { (old self).has_episode_from(episode.first) }
+  claim every episode in @open {
+    episode.first == reading or (old self).has_episode_from(episode.first)
+  }
+
+  var ended = List<Episode>(), open = List<Episode>()
+  for episode in @open {
+    extended = Episode { ..episode, last: reading }
+    if episode.activity is :coasting and not is_adrift(settings, reading.level, @driven) {
+      ended.push(episode)  // The drift was halted at some time since the reading before.
+    } else if is_over(settings, extended, driven) {
+      ended.push(extended)
+    } else {
+      open.push(extended)
+    }
+  }
+
+  for activity in @new_activities(settings, reading, driven) {
+    open.push(Episode { activity, first: reading, last: reading, was_overridden: false })
+  }
+
+  self = Recorder { open, driven }
+  ended
+}
+
+// Drops the episodes that are under way. A drive or a coast that carries on isn't picked up again.
+pub fn Recorder.interrupt(edit self, driven: [Period]) { self = Recorder { open: [], driven } }
+
+fn Recorder.new_activities(
+  self,
+  settings: Settings,
+  reading: Reading,
+  driven: [Period],
+) -> List<Activity> {
+  var activities = List<Activity>()
+  for period in driven {
+    // A period that had begun before it was first seen says nothing about the margin.
+    if @driven.has(period) or period.from <= reading.at { continue }
+    if not settings.has_reached(reading.level, period) { activities.push(:driven(period)) }
+  }
+
+  has_stopped = @driven.any(period => not driven.has(period))
+  if has_stopped and is_adrift(settings, reading.level, driven) { activities.push(:coasting) }
+  activities
+}
+
+fn is_over(settings: Settings, episode: Episode, driven: [Period]) -> Bool {
+  Episode { activity, first, last, .. } = episode
+  match activity {
+    :driven(period) => settings.has_reached(last.level, period) or not driven.has(period)
+    :coasting =>
+      not is_adrift(settings, last.level, driven) or last.at - first.at >= coast_window(settings)
+  }
+}
+
+// Whether the level is free to drift, with neither the drive nor its resting level to hold it.
+fn is_adrift(settings: Settings, level: Level, driven: [Period]) -> Bool {
+  not settings.is_at_rest(level)
+    and driven.all(period => settings.distance(level, period.target) < 0)
+}
+
+// Drift is usually fastest at first, so a coast is only measured for as long as an early stop can
+// last. If there are no early stops, the rate is only used to plan leads.
+fn coast_window(settings: Settings) -> Duration {
+  if settings.max_coast > 0s { settings.max_coast } else { settings.max_lead }
+}
+
+pub spec fn Recorder.has_episode_from(self, first: Reading) -> Bool {
+  any episode in @open { episode.first == first }
+}
