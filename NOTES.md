@@ -13,3 +13,17 @@
 4. An episode that I interrupted by hand never changes the learned rates.
 5. Arriving late enlarges the safety margin quickly, and arriving early shrinks it slowly.
 6. An early stop is never predicted to let the level drift further than I allowed.
+
+## Other rules
+- A period includes its `from`, and not its `until`. A start or a stop that's already due is given as the reading's time.
+- A start that has lost some of its margin to the maximum lead is still on track, as long as it's predicted to arrive.
+- Once a period has begun, it's on track while the level is within its allowed drift or the tolerance, whichever is larger.
+- A period that isn't on track gets no early stop.
+- A period's plan counts on the level that the period just before it will hold, from when that one is predicted to be reached.
+- A drive that's predicted to make no headway gets the whole lead, and no early stop.
+- A plan never counts on coasting to move the level toward its target.
+- Every late arrival enlarges the margin, even one that was predicted, or whose start was already overdue. A drive that's given up short of its target is late only if that was after it was due.
+- A controller keeps driving once it has started, until the stop. It gives up a coast only when the level has gone too far, and then drives until the period ends. It treats an edited period as a new one.
+- If a controller drives for several periods at once, its target is the most demanding.
+- A controller learns nothing from a drive that began after its period did, or from an episode during which the clock went back. Episodes that are under way aren't saved.
+- A controller measures a coast for `max_coast`, or for `max_lead` if that's zero, and only while the level is free to drift.
