@@ -72,6 +72,8 @@ pub fn Controller.observe(
 
   settings = @learner.settings
   driven = @runs.filter(run => run.phase is not :coasting).map(run => run.period)
+
+  // Each driven period traces back to the schedule, and each that's left short is driven.
   prove every plan in plans {
     schedule.periods.has(plan.period) and reading.at < plan.period.until
   }

@@ -54,6 +54,8 @@ pub fn Forecast.latest_start(self, due: Moment) -> Moment? {
   without_drift = micros_for(work(@shortfall), @drive_rate)
   from_rest = micros_for(work(@shortfall_at_rest), @drive_rate)
   lead = max(without_drift, min(while_drifting, from_rest))
+
+  // A start is soon enough just when it leaves at least this lead.
   prove every other: Moment {
     begin = max(other, @known_from)
     @is_ready(other, due) == (due.micros() - begin.micros() >= lead)

@@ -42,6 +42,7 @@ proof fn forecasts_are_no_better(
   )
   if conditions.forecast_from_plan(worse_previous, harder) is some(worse)
       and conditions.forecast_from_plan(previous, period) is some(better) {
+    // The same holds of what's carried over, since a worse plan reaches its target no sooner.
     forecast.better_is_ready_too(worse, better)
   }
 }
