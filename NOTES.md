@@ -1,11 +1,5 @@
 # Notes
 
-## Open questions about the spec
-- **What are "the same conditions"?** We take them to be the same time, outside influence, settings and experience, with the shortfall made bigger by a worse reading, a more demanding target or both. If a worse reading comes with a *less* demanding target, the start can be later, since the level has less far to drift before it comes to rest.
-- **May an overridden episode change the safety margin?** The spec only protects the rates. We leave the margin alone too, since such an arrival says nothing about the plan.
-- **What does it mean to coast "safely"?** We let each period say how far from its target the level may have drifted by its end. By default that's nothing, so there's no early stop.
-- **How quick is "quickly", and how slow is "slowly"?** A late arrival adds its lateness and half of the margin. An early one takes off a twentieth of its earliness, and never more than a twentieth of the margin.
-
 ## Rules that must always hold
 1. Under the same conditions, a bigger shortfall never gives me a later start.
 2. Nothing starts earlier than my maximum lead allows.
@@ -15,6 +9,10 @@
 6. An early stop is never predicted to let the level drift further than I allowed.
 
 ## Other rules
+- "The same conditions" are the same time, outside influence, settings and experience, with the shortfall made bigger by a worse reading, a more demanding target or both. If a worse reading comes with a *less* demanding target, the start can be later, since the level has less far to drift before it comes to rest.
+- An overridden episode leaves the safety margin alone too, since such an arrival says nothing about the plan.
+- Each period says how far from its target the level may have drifted by its end, and a coast is safe if it stays within that. By default that's nothing, so there's no early stop.
+- A late arrival adds its lateness and half of the margin. An early one takes off a twentieth of its earliness, and never more than a twentieth of the margin.
 - A period includes its `from`, and not its `until`. A start or a stop that's already due is given as the reading's time.
 - A start that has lost some of its margin to the maximum lead is still on track, as long as it's predicted to arrive.
 - Once a period has begun, it's on track while the level is within its allowed drift or the tolerance, whichever is larger.
