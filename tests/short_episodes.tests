@@ -1,0 +1,71 @@
+// A minute or two of readings says more about the sensor than about the room.
+
+import headstart { Controller, Learner, Level, Period, Plan, Quantity, Schedule, Settings }
+import random
+import /src/helpers { at, period, reading }
+
+// This is README.md's office.
+const office = Settings {
+  max_lead: 4h,
+  max_coast: 2h,
+  resting_level: 15,
+  guessed_drive_rate: 2,
+  guessed_drift_rate: 1,
+  tolerance: 0.2,
+}
+
+const today = period(8h, 17h, 21, 1)
+const tomorrow = period(24h + 8h, 24h + 17h, 21, 1)
+
+fn see(edit controller: Controller, time: Duration, level: Level, periods: [Period]) -> List<Plan> {
+  controller.observe(Schedule(periods), reading(time, level), is_overridden: false).plans
+}
+
+test "extending a period a minute into its warm-up leaves tomorrow on track" {
+  extended = [Period { ..today, until: at(18h) }, tomorrow]
+  var controller = Controller(Learner(office))
+  _ = see(edit controller, 5h + 1m, 15, [today, tomorrow])
+  _ = see(edit controller, 5h + 2m, 15, extended)
+  _ = see(edit controller, 7h + 56m, 20.8, extended)
+  plans = see(edit controller, 8h, 21, extended)
+  expect controller.learner.driven_rate(5) == 2
+  expect plans[1].outlook == :on_track
+  expect plans[1].start == at(24h + 5h + 1m) and plans[1].stop == at(24h + 16h + 17m)
+}
+
+test "two minutes over the target at a changeover don't show that the room never cools" {
+  split = [Period { ..today, until: at(12h) }, Period { ..today, from: at(12h) }, tomorrow]
+  var controller = Controller(Learner(office))
+  for time in [11h, 12h, 12h + 2m] { _ = see(edit controller, time, 21.1, split) }
+  _ = see(edit controller, 12h + 3m, 21, split)
+  plans = see(edit controller, 12h + 4m, 21, split)
+  expect controller.learner.coasting_rate(5) == -1
+  expect plans[0].stop == at(16h + 17m) and plans[1].start == at(24h + 5h + 1m)
+}
+
+// It reads to the nearest half degree, and flickers between two readings when it's near both.
+fn coarse_thermometer(edit noise: random.Rng, level: F64) -> Level {
+  halves = (2.0 * (level + 0.6 * (noise.float() - 0.5))).round()
+  Quantity.from_float(halves / 2.0, :half_even) else panic("the level is small")
+}
+
+test "four weeks of hourly bookings with a half-degree thermometer stay within the allowed drift" {
+  var noise = random.new(each(1, 2, 3))
+  var controller = Controller(Learner(office)), level = 15.0, cold_minutes = 0
+  for day in 0..28 {
+    opening = 24h * day + 8h
+    bookings = List.filled_by(9, i => period(opening + 1h * i, opening + 1h * (i + 1), 21, 1))
+    schedule = Schedule(bookings)
+    for minute in 0..24 * 60 {
+      now = 24h * day + 1m * minute
+      if opening <= now < opening + 9h and level < 20.0 { cold_minutes += 1 }
+      measured = reading(now, coarse_thermometer(edit noise, level))
+      level = match controller.observe(schedule, measured, is_overridden: false).target {
+        some(target) => min(level + 2.0 / 60.0, F64(target))
+        none => max(level - 1.0 / 60.0, 15.0)
+      }
+    }
+  }
+
+  expect cold_minutes == 0
+}
