@@ -1,8 +1,8 @@
-// The rules about plans, stated for the call that users make. Nothing imports this file.
+// The rules about plans and rates, stated for the calls that users make. Nothing imports this file.
 
-import ./src/learner { Learner, conditions_for }
+import ./src/learner { Episode, Learner, conditions_for }
 import ./src/planner
-import ./src/quantities { Level, Reading }
+import ./src/quantities { Influence, Level, Reading }
 import ./src/schedule { Schedule }
 
 pub proof fn no_plan_exceeds_its_limits(learner: Learner, schedule: Schedule, reading: Reading) {
@@ -90,4 +90,23 @@ pub proof fn a_bigger_shortfall_never_starts_later(
     worse_plans.get(index - 1),
     plans.get(index - 1),
   )
+}
+
+pub proof fn a_short_episode_never_changes_a_rate(
+  learner: Learner,
+  episode: Episode,
+  influence: Influence,
+) {
+  spec taught = after_learning(learner, episode)
+
+  require episode.last.at - episode.first.at < learner.settings.min_episode
+
+  claim taught.driven_rate(influence) == learner.driven_rate(influence)
+  claim taught.coasting_rate(influence) == learner.coasting_rate(influence)
+}
+
+fn after_learning(learner: Learner, episode: Episode) -> Learner {
+  var taught = learner
+  _ = taught.learn(episode)
+  taught
 }

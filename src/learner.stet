@@ -99,6 +99,11 @@ pub fn Learner.learn(edit self, episode: Episode) -> Lesson {
 
   claim if episode.activity is :coasting { @margin == old @margin }
 
+  // A short episode changes neither rate, and displaces nothing that's remembered.
+  spec is_short = episode.last.at - episode.first.at < (old @settings).min_episode
+
+  claim if is_short { identical(@drives, old @drives) and identical(@coasts, old @coasts) }
+
   Episode { activity, first, last, was_overridden } = episode
   if was_overridden { return :overridden }
   sample = measure(@settings, first, last) else return :too_brief

@@ -34,6 +34,11 @@ pub data Settings {
 
   // The least difference in influence that counts as different conditions.
   influence_step: InfluenceStep = 1,
+
+  // The shortest episode that teaches a rate. In less time, the change of level is mostly the
+  // sensor's rounding and noise. Lower it for something that's ready within minutes, and raise it
+  // for a coarse sensor.
+  min_episode: Span = 15m,
 } where min_margin <= max_margin
 
 // How far it is from one level to another, where the way that the drive pushes is positive.

@@ -43,6 +43,30 @@ test "two minutes over the target at a changeover don't show that the room never
   expect plans[0].stop == at(16h + 17m) and plans[1].start == at(24h + 5h + 1m)
 }
 
+type MinuteOfDay = Int where 0 <= it < 24 * 60
+type Minutes = Int where 0 <= it < 15
+type Degrees = Int where 14 <= it <= 23
+type Booking = as_planned | extended | lowered | canceled
+data Glance { minute: Minutes, level: Degrees, booking: Booking }
+
+test "no readings or edits within less than 15 minutes teach a controller a rate" (
+  start: MinuteOfDay,
+  glances: List<Glance>,
+) {
+  var controller = Controller(Learner(office))
+  for glance in glances.sorted_by(glance => glance.minute) {
+    periods: List<Period> = match glance.booking {
+      :as_planned => [today]
+      :extended => [Period { ..today, until: at(18h) }]
+      :lowered => [Period { ..today, target: 18 }]
+      :canceled => []
+    }
+
+    _ = see(edit controller, 1m * (start + glance.minute), Quantity(glance.level), periods)
+    expect controller.learner.driven_rate(5) == 2 and controller.learner.coasting_rate(5) == -1
+  }
+}
+
 // It reads to the nearest half degree, and flickers between two readings when it's near both.
 fn coarse_thermometer(edit noise: random.Rng, level: F64) -> Level {
   halves = (2.0 * (level + 0.6 * (noise.float() - 0.5))).round()
