@@ -4,13 +4,13 @@
 1. Under the same conditions, a bigger shortfall never gives me a later start.
 2. Nothing starts earlier than my maximum lead allows.
 3. If my target is predicted to be missed, I'm told in advance, and the start is as early as it can be.
-4. An episode that I interrupted by hand never changes the learned rates.
-5. Arriving late enlarges the safety margin quickly, and arriving early shrinks it slowly.
+4. An episode that I interrupted by hand never changes the learned rates or the safety margin.
+5. Arriving late enlarges the safety margin quickly, and arriving early shrinks it slowly, however short the drive was.
 6. An early stop is never predicted to let the level drift further than I allowed.
+7. An episode that's shorter than my `min_episode` never changes the learned rates, or displaces one that's remembered.
 
 ## Other rules
 - "The same conditions" are the same time, outside influence, settings and experience, with the shortfall made bigger by a worse reading, a more demanding target or both. If a worse reading comes with a *less* demanding target, the start can be later, since the level has less far to drift before it comes to rest.
-- An overridden episode leaves the safety margin alone too, since such an arrival says nothing about the plan.
 - Each period says how far from its target the level may have drifted by its end, and a coast is safe if it stays within that. By default that's nothing, so there's no early stop.
 - A late arrival adds its lateness and half of the margin. An early one takes off a twentieth of its earliness, and never more than a twentieth of the margin.
 - A period includes its `from`, and not its `until`. A start or a stop that's already due is given as the reading's time.
@@ -21,6 +21,8 @@
 - A drive that's predicted to make no headway gets the whole lead, and no early stop.
 - A plan never counts on coasting to move the level toward its target.
 - Every late arrival enlarges the margin, even one that was predicted, or whose start was already overdue. A drive that's given up short of its target is late only if that was after it was due.
+- Every other reason for refusing an episode comes before `min_episode`. So a drive in which no time passed, or too little for its rate to be within a trillion an hour, is too brief and doesn't count as an arrival.
+- A short drive is answered as `:margin_only` even if the margin didn't move, as when it was given up before it was due.
 - A controller keeps driving once it has started, until the stop. It gives up a coast only when the level has gone too far, and then drives until the period ends. It treats an edited period as a new one.
 - If a controller drives for several periods at once, its target is the most demanding.
 - A controller learns nothing from a drive that began after its period did, or from an episode during which the clock went back. Episodes that are under way aren't saved.

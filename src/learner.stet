@@ -15,13 +15,14 @@ pub type Activity = driven(Period) | coasting
 // `was_overridden` says that someone took control at any time between the two readings.
 pub data Episode { activity: Activity, first: Reading, last: Reading, was_overridden: Bool }
 
-// What came of an episode. Only `:learned` changes anything.
+// What came of an episode. Only `:learned` and `:margin_only` change anything.
 pub type Lesson =
   | learned
   | overridden
-  | too_brief        // No time passed between its readings, or too little to work out a rate.
+  | too_brief        // It's too short to work out any rate, or it's a coast under `min_episode`.
   | began_at_target  // There was nothing to drive, so it doesn't show how fast the drive is.
   | came_to_rest     // It may have lain there for hours, which would make coasting look safer.
+  | margin_only      // It's a drive under `min_episode`, so it counted only for the margin.
 
 pub type Learner {
   pub readonly settings: Settings,
@@ -91,9 +92,9 @@ pub fn conditions_for(learner: Learner, reading: Reading) -> Conditions {
 
 pub fn Learner.learn(edit self, episode: Episode) -> Lesson {
   claim episode.was_overridden == (result is :overridden)
-  claim if result is not :learned { identical(self, old self) }
+  claim if result is not :learned | :margin_only { identical(self, old self) }
   claim @settings == old @settings
-  claim if result is :learned and episode.activity is :driven(period) {
+  claim if result is :learned | :margin_only and episode.activity is :driven(period) {
     margin_follows(@settings, old @margin, @margin, episode.last, period)
   }
 
@@ -102,22 +103,35 @@ pub fn Learner.learn(edit self, episode: Episode) -> Lesson {
   // A short episode changes neither rate, and displaces nothing that's remembered.
   spec is_short = episode.last.at - episode.first.at < (old @settings).min_episode
 
-  claim if is_short { identical(@drives, old @drives) and identical(@coasts, old @coasts) }
+  claim if is_short {
+    identical(@drives, old @drives) and identical(@coasts, old @coasts)
+  }
+
+  // Being short never keeps a drive's arrival from counting.
+  claim if episode.activity is :driven(period)
+      and not episode.was_overridden
+      and measure(@settings, episode.first, episode.last) is not none
+      and not @settings.has_reached(episode.first.level, period) {
+    if is_short { result is :margin_only } else { result is :learned }
+  }
 
   Episode { activity, first, last, was_overridden } = episode
   if was_overridden { return :overridden }
   sample = measure(@settings, first, last) else return :too_brief
+  is_long_enough = last.at - first.at >= @settings.min_episode
   match activity {
     :driven(period) => {
       if @settings.has_reached(first.level, period) { return :began_at_target }
-      @drives.add(sample)
       @margin = @margin_after(last, period)
+      if not is_long_enough { return :margin_only }
+      @drives.add(sample)
     }
     :coasting => {
       if @settings.is_at_rest(first.level) or @settings.is_at_rest(last.level) {
         return :came_to_rest
       }
 
+      if not is_long_enough { return :too_brief }
       @coasts.add(sample)
     }
   }

@@ -26,6 +26,10 @@ pub const micros_per_hour = 3_600_000_000
 // The rate that makes a change in the given time, rounded down. It's none if no time passed, or so
 // little that the answer isn't a Rate.
 pub fn rate_of(change: Quantity, elapsed: Duration) -> Rate? {
+  claim if elapsed > 0s and change.units.abs() * 3600 <= 1_000_000_000_000 * elapsed.micros() {
+    result is not none
+  }
+
   if elapsed <= 0s { return none }
   units = try Int.of((i128(change.units) * micros_per_hour).floor_div(elapsed.micros()))
   Rate.of(Quantity.units(units))

@@ -1,6 +1,10 @@
 // A minute or two of readings says more about the sensor than about the room.
 
-import headstart { Controller, Learner, Level, Period, Plan, Quantity, Schedule, Settings }
+import headstart {
+  Controller, Episode, Experience, Learner, Lesson, Level, Period, Plan, Quantity, Reading,
+  Schedule, Settings,
+}
+import json
 import random
 import /src/helpers { at, period, reading }
 
@@ -19,6 +23,78 @@ const tomorrow = period(24h + 8h, 24h + 17h, 21, 1)
 
 fn see(edit controller: Controller, time: Duration, level: Level, periods: [Period]) -> List<Plan> {
   controller.observe(Schedule(periods), reading(time, level), is_overridden: false).plans
+}
+
+fn drive(first: Reading, last: Reading, toward: Period = today) -> Episode {
+  Episode { activity: :driven(toward), first, last, was_overridden: false }
+}
+
+fn coast(first: Reading, last: Reading) -> Episode {
+  Episode { activity: :coasting, first, last, was_overridden: false }
+}
+
+fn saved(learner: Learner) -> Text { json.encode(learner.experience()) }
+
+test "a coast of exactly the shortest length teaches, and one a microsecond shorter doesn't" {
+  var learner = Learner(office)
+  expect learner.learn(coast(reading(17h, 21), reading(17h + 15m - 1us, 20.5))) == :too_brief
+  expect saved(learner) == saved(Learner(office))
+  expect learner.learn(coast(reading(17h, 21), reading(17h + 15m, 20.5))) == :learned
+  expect learner.coasting_rate(5) == -2
+}
+
+test "a short drive moves the margin, and not the rate" {
+  var learner = Learner(office)
+  late = drive(reading(7h + 55m, 20.5), reading(8h + 5m, 21))
+  expect learner.learn(late) == :margin_only
+  expect learner.margin == 12m + 30s and learner.driven_rate(5) == 2
+  early = drive(reading(24h + 7h + 40m, 20.5), reading(24h + 7h + 50m, 21), tomorrow)
+  expect learner.learn(early) == :margin_only
+  expect learner.margin == 12m and learner.driven_rate(5) == 2
+}
+
+test "the other reasons for refusing an episode come before its being short" {
+  arrival = reading(8h + 5m, 21)
+  cases: List<(Episode, Lesson)> = [
+    (Episode { ..drive(reading(7h + 55m, 20.5), arrival), was_overridden: true }, :overridden),
+    (drive(reading(7h + 55m, 20.9), arrival), :began_at_target),
+    (drive(reading(8h + 5m - 1us, -1000), arrival), :too_brief),  // No Rate is that fast.
+    (coast(reading(17h, 15.1), reading(17h + 5m, 15)), :came_to_rest),
+  ]
+
+  for (episode, lesson) in cases {
+    var learner = Learner(office)
+    expect learner.learn(episode) == lesson
+    expect saved(learner) == saved(Learner(office))
+  }
+}
+
+test "a lower setting lets a quick drive teach" {
+  var learner = Learner(Settings { ..office, min_episode: each(0s, 2m, 5m) })
+  expect learner.learn(drive(reading(7h + 50m, 20.5), reading(7h + 55m, 21))) == :learned
+  expect learner.driven_rate(5) == 6
+}
+
+test "a drive that takes no time is too brief, whatever the setting" {
+  settings = each(office, Settings { ..office, min_episode: 0s })
+  var learner = Learner(settings)
+  expect learner.learn(drive(reading(8h + 5m, 20.5), reading(8h + 5m, 21))) == :too_brief
+  expect saved(learner) == saved(Learner(settings))
+}
+
+test "rates that short episodes taught are kept when they're resumed with a higher setting" {
+  var learner = Learner(Settings { ..office, min_episode: 0s })
+  _ = learner.learn(drive(reading(7h + 50m, 20.5), reading(7h + 51m, 21)))
+  _ = learner.learn(coast(reading(17h, 21), reading(17h + 1m, 20.9)))
+  resumed = Learner.resume(office, json.decode<Experience>(saved(learner)))
+  expect resumed.driven_rate(5) == 30 and resumed.coasting_rate(5) == -6
+}
+
+test "a controller's short drive that arrives late enlarges the margin" {
+  var controller = Controller(Learner(office))
+  _ = see(edit controller, 7h + 55m, 20.5, [today])
+  _ = see(edit controller, 8h + 5m, 21, [today])
+  expect controller.learner.margin == 12m + 30s and controller.learner.driven_rate(5) == 2
 }
 
 test "extending a period a minute into its warm-up leaves tomorrow on track" {
