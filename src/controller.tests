@@ -99,6 +99,17 @@ test "with no early stops, a coast is measured for as long as a lead can last" {
   expect controller.learner.coasting_rate(5) == -0.75
 }
 
+test "a coast is measured for long enough to teach, even if an early stop can't last that long" {
+  settings =
+    each(Settings { ..room, max_coast: 10m }, Settings { ..room, max_coast: 0s, max_lead: 10m })
+  var controller = Controller(Learner(settings))
+  _ = controller.see(12h, 21)
+  _ = controller.see(17h, 21)
+  _ = controller.see(17h + 10m, 20.5)
+  _ = controller.see(17h + 15m, 20.4)
+  expect controller.learner.coasting_rate(5) == -2.4
+}
+
 test "time at rest, or held at a lower target, isn't counted as coasting" {
   floor: Level = each(15, 18)
   periods: List<Period> = if floor == 15 { [day] } else { [day, period(17h, 30h, 18)] }

@@ -85,9 +85,11 @@ fn is_adrift(settings: Settings, level: Level, driven: [Period]) -> Bool {
 }
 
 // Drift is usually fastest at first, so a coast is only measured for as long as an early stop can
-// last. If there are no early stops, the rate is only used to plan leads.
+// last. If there are no early stops, the rate is only used to plan leads. But a coast that was cut
+// off before `min_episode` would teach nothing.
 fn coast_window(settings: Settings) -> Duration {
-  if settings.max_coast > 0s { settings.max_coast } else { settings.max_lead }
+  useful = if settings.max_coast > 0s { settings.max_coast } else { settings.max_lead }
+  max(useful, settings.min_episode)
 }
 
 pub spec fn Recorder.has_episode_from(self, first: Reading) -> Bool {
