@@ -42,6 +42,10 @@ pub fn Controller.observe(
   reading: Reading,
   is_overridden: Bool,
 ) -> Advice {
+  // Every plan is passed on with its warning, so what's proved of plans holds of the advice too.
+  claim result.plans == (old @learner).plan(schedule, reading)
+  claim @learner.settings == (old @learner).settings
+
   // An override teaches nothing and leaves no episode open, and only an open episode can teach.
   claim if is_overridden { @recorder.open.is_empty() }
   claim if is_overridden or (old @recorder).open.is_empty() { identical(@learner, old @learner) }

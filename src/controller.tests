@@ -56,6 +56,14 @@ test "a miss is reported before the drive starts" {
   expect advice.target is none and advice.plans[0].outlook == :late(at(9h))
 }
 
+test "every period's warning is passed on, however bad or far off it is" {
+  periods = [day, period(32h, 41h, 21), period(56h, 65h, 25), period(80h, 81h, 40)]
+  var controller = Controller(Learner(room))
+  advice = controller.observe(Schedule(periods), reading(0h, 15), is_overridden: each(false, true))
+  expect advice.plans.map(plan => plan.outlook)
+    == [:on_track, :on_track, :late(at(57h)), :out_of_reach]
+}
+
 test "a drive is learned when it arrives" {
   var controller = Controller(Learner(room))
   _ = controller.see(5h, 15)
