@@ -29,8 +29,19 @@ pub type Controller {
   claim every run in @runs {
     @last_time is some(time) and run.period.from - time <= @learner.settings.max_lead
   }
+  // Only a period that has begun can coast, and each period has just one phase.
+  claim every run in @runs {
+    run.phase is :driving or (@last_time is some(time) and run.period.from <= time)
+  }
+  claim every run in @runs {
+    every other in @runs {
+      if run.period == other.period { run == other }
+    }
+  }
 
 pub fn Controller.new(take learner: Learner) -> Controller {
+  claim identical(result.learner, old learner) and result.runs.is_empty()
+
   Controller { learner, recorder: Recorder(), runs: [], last_time: none }
 }
 
@@ -61,10 +72,32 @@ pub fn Controller.observe(
 
   // Nobody is left short during a period with the drive off.
   claim every period in schedule.periods {
-    if is_left_short(@learner.settings, reading, period) {
-      result.target is some(target) and @learner.settings.distance(period.target, target) >= 0
-    }
+    if is_left_short(@learner.settings, reading, period) { @serves(result.target, period) }
   }
+
+  // Whatever else is under way, nobody waits for a period to begin once its start is due.
+  claim every plan in result.plans {
+    if plan.start <= reading.at < plan.period.from { @serves(result.target, plan.period) }
+  }
+
+  // Each period goes through its phases on time, and the target is that of the ones being driven.
+  claim every plan in result.plans {
+    follows(plan, reading.at, (old self).runs_at(reading.at), @runs)
+  }
+
+  claim every run in @runs {
+    if run.phase is not :coasting { @serves(result.target, run.period) }
+  }
+
+  claim if result.target is some(target) {
+    any run in @runs { run.phase is not :coasting and run.period.target == target }
+  }
+
+  claim every run in @runs {
+    any plan in result.plans { plan.period == run.period }
+  }
+
+  claim @last_time == reading.at
 
   // If the clock was set back, what was begun may no longer be due, and can't be timed.
   was_set_back = @last_time is some(time) and reading.at < time
@@ -136,4 +169,31 @@ fn most_demanding(settings: Settings, periods: [Period]) -> Level? {
 
 spec fn is_left_short(settings: Settings, reading: Reading, period: Period) -> Bool {
   period.from < reading.at < period.until and not settings.is_within_leeway(reading.level, period)
+}
+
+// Whether driving toward a target does all that a period needs.
+spec fn Controller.serves(self, target: Level?, period: Period) -> Bool {
+  target is some(level) and @learner.settings.distance(period.target, level) >= 0
+}
+
+// What has been begun, which is nothing if the clock has been set back.
+spec fn Controller.runs_at(self, now: Moment) -> [Run] {
+  if @last_time is some(time) and now < time { [] } else { @runs }
+}
+
+// A period is driven from its start until its stop, even if a later plan puts the start off. Then
+// it coasts while it's on track, and if that ever fails, it's driven until it ends.
+spec fn follows(plan: Plan, now: Moment, before: [Run], after: [Run]) -> Bool {
+  driving = Run { period: plan.period, phase: :driving }
+  coasting = Run { ..driving, phase: :coasting }
+  recovering = Run { ..driving, phase: :recovering }
+  is_due = before.has(driving)
+    or (plan.start <= now and not before.has(coasting) and not before.has(recovering))
+  is_on_track = plan.outlook is :on_track
+
+  after.has(driving) == (is_due and now < plan.stop)
+    and after.has(coasting)
+      == ((is_due and plan.stop <= now) or (before.has(coasting) and is_on_track))
+    and after.has(recovering)
+      == (before.has(recovering) or (before.has(coasting) and not is_on_track))
 }

@@ -38,6 +38,27 @@ test "the most demanding of two targets is driven" {
   expect chiller.see(7h, 24, [period(6h, 8h, 24), day]) == 21
 }
 
+test "a start that's due is obeyed while two other periods are under way" {
+  periods = [period(6h, 7h, 17), period(7h, 8h, 18), day]
+  var controller = Controller(Learner(room))
+  expect controller.see(5h, 15, periods[..1]) == 17
+  expect controller.see(5h + 30m, 15, periods[..2]) == 18
+  expect controller.see(5h + 31m, 15, periods) == 21
+}
+
+test "an edited period is planned afresh" {
+  var controller = Controller(Learner(room))
+  expect controller.see(5h, 15) == 21
+  expect controller.see(5h + 10m, 19, [Period { ..day, until: at(18h) }]) is none
+}
+
+test "neither an override nor a repeated time switches a drive off" {
+  (time, is_overridden) = each((5h, false), (5h + 10m, true))
+  var controller = Controller(Learner(room))
+  expect controller.see(5h, 15) == 21
+  expect controller.observe(Schedule([day]), reading(time, 19), is_overridden).target == 21
+}
+
 test "a period that's taken off the schedule is no longer driven" {
   var controller = Controller(Learner(room))
   expect controller.see(5h, 15) == 21

@@ -71,6 +71,19 @@ pub fn Learner.coasting_rate(self, influence: Influence) -> Rate {
 pub fn Learner.plan(self, schedule: Schedule, reading: Reading) -> List<Plan> {
   claim result.map(plan => plan.period)
     == schedule.periods.filter(period => reading.at < period.until)
+  claim every plan in result {
+    every other in result {
+      if plan.period == other.period { plan == other }
+    }
+  }
+
+  // A period that has begun and is too far short is driven from now until it ends.
+  claim every plan in result {
+    if plan.period.from < reading.at
+        and not @settings.is_within_leeway(reading.level, plan.period) {
+      plan.outlook is not :on_track and plan.start == reading.at and plan.stop == plan.period.until
+    }
+  }
 
   conditions_for(self, reading).plan_all(reading.level, schedule.remaining(reading.at))
 }

@@ -67,7 +67,13 @@ pub fn Conditions.plan(self, level: Level, period: Period, previous: Plan?) -> P
     (result.outlook is :on_track) == @is_ready(level, period, previous, result.start, period.from)
   }
 
-  claim if result.outlook is not :on_track { result.start == earliest }
+  claim if period.from < @now {
+    (result.outlook is :on_track) == @settings.is_within_leeway(level, period)
+  }
+
+  claim if result.outlook is not :on_track {
+    result.start == earliest and result.stop >= period.until
+  }
 
   // Each forecast is the worst that can be expected from what it knows, so the better one counts.
   measured = @forecast_from_level(level, period)

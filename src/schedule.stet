@@ -10,6 +10,7 @@ pub data Period { from: Moment, until: Moment, target: Level, allowed_drift: Dis
 pub type Schedule { pub readonly periods: List<Period> }
   claim every period in @periods { period.from < period.until }
   claim every i in 1..@periods.size { @periods[i - 1].until <= @periods[i].from }
+  claim are_in_order(@periods)
 
 pub type ScheduleError = empty_period(Period) | overlap(Period, Period)
 
@@ -37,5 +38,14 @@ pub fn Schedule.new(periods: [Period]) -> Schedule fails ScheduleError {
 
 // The periods that haven't ended.
 pub fn Schedule.remaining(self, now: Moment) -> List<Period> {
+  claim are_in_order(result)
+
   @periods.filter(period => now < period.until)
+}
+
+// Each period ends before any later one begins.
+pub spec fn are_in_order(periods: [Period]) -> Bool {
+  every later in 0..periods.size {
+    every earlier in 0..later { periods[earlier].until <= periods[later].from }
+  }
 }
