@@ -6,7 +6,7 @@
 import ./learner { Learner }
 import ./planner { Plan }
 import ./quantities { Level, Reading }
-import ./recorder { Recorder }
+import ./recorder { Recorder, is_worth_timing }
 import ./schedule { Period, Schedule }
 import ./settings { Settings }
 
@@ -29,14 +29,13 @@ pub type Controller {
   claim every run in @runs {
     @last_time is some(time) and run.period.from - time <= @learner.settings.max_lead
   }
-  // Only a period that has begun can coast, and each period has just one phase.
+  // Only a period that has begun can coast.
   claim every run in @runs {
     run.phase is :driving or (@last_time is some(time) and run.period.from <= time)
   }
-  claim every run in @runs {
-    every other in @runs {
-      if run.period == other.period { run == other }
-    }
+  claim has_one_phase_each(@runs)
+  claim every period in @recorder.driven {
+    any run in @runs { run.period == period }
   }
 
 pub fn Controller.new(take learner: Learner) -> Controller {
@@ -57,9 +56,28 @@ pub fn Controller.observe(
   claim result.plans == (old @learner).plan(schedule, reading)
   claim @learner.settings == (old @learner).settings
 
-  // An override teaches nothing and leaves no episode open, and only an open episode can teach.
-  claim if is_overridden { @recorder.open.is_empty() }
-  claim if is_overridden or (old @recorder).open.is_empty() { identical(@learner, old @learner) }
+  // An override teaches nothing and leaves no episode open, as does a clock that was set back. Only
+  // an open episode can teach, and none reaches back to a time when it wasn't open.
+  spec is_interrupted = is_overridden or ((old @last_time) is some(time) and reading.at < time)
+
+  claim if is_interrupted {
+    @recorder.open.is_empty() and identical(@learner, old @learner)
+  }
+
+  claim if (old @recorder).open.is_empty() { identical(@learner, old @learner) }
+  claim every episode in @recorder.open {
+    episode.first == reading or (old @recorder).has_episode_from(episode.first)
+  }
+
+  // Without an interruption, each drive that begins ahead of its period is recorded.
+  claim every plan in result.plans {
+    if not is_interrupted
+        and plan.start <= reading.at
+        and is_worth_timing(@learner.settings, reading, plan.period)
+        and every run in old @runs { run.period != plan.period } {
+      @recorder.has_drive_from(reading, plan.period)
+    }
+  }
 
   // The drive is only ever on for a period that's within the maximum lead, and hasn't ended.
   claim if result.target is some(target) {
@@ -104,11 +122,11 @@ pub fn Controller.observe(
   if was_set_back { @runs.clear() }
 
   plans = @learner.plan(schedule, reading)
-  @runs = plans.filter_map(plan => next_run(@runs, plan, reading.at))
+  @runs = next_runs(@runs, plans, reading.at)
   @last_time = reading.at
 
   settings = @learner.settings
-  driven = @runs.filter(run => run.phase is not :coasting).map(run => run.period)
+  driven = driven_periods(@runs)
 
   // Each driven period traces back to the schedule, and each that's left short is driven.
   prove every plan in plans {
@@ -133,6 +151,17 @@ pub fn Controller.observe(
     if is_left_short(settings, reading, period) { driven.has(period) }
   }
 
+  // A period that hasn't begun can't be coasting, so once its start is due, it's driven.
+  prove every plan in plans {
+    if plan.start <= reading.at < plan.period.from {
+      @runs.has(Run { period: plan.period, phase: :driving })
+    }
+  }
+
+  prove every plan in plans {
+    if plan.start <= reading.at < plan.period.from { driven.has(plan.period) }
+  }
+
   if is_overridden or was_set_back {
     @recorder.interrupt(driven)
   } else {
@@ -140,6 +169,23 @@ pub fn Controller.observe(
   }
 
   Advice { target: most_demanding(settings, driven), plans }
+}
+
+fn next_runs(runs: [Run], plans: [Plan], now: Moment) -> List<Run> {
+  proved require has_one_phase_each(runs)
+  proved require every plan in plans {
+    every other in plans {
+      if plan.period == other.period { plan == other }
+    }
+  }
+
+  claim has_one_phase_each(result)
+  claim every plan in plans { follows(plan, now, runs, result) }
+  claim every run in result {
+    any plan in plans { plan.period == run.period }
+  }
+
+  plans.filter_map(plan => next_run(runs, plan, now))
 }
 
 fn next_run(runs: [Run], plan: Plan, now: Moment) -> Run? {
@@ -152,6 +198,18 @@ fn next_run(runs: [Run], plan: Plan, now: Moment) -> Run? {
   }
 
   Run { period: plan.period, phase }
+}
+
+fn driven_periods(runs: [Run]) -> List<Period> {
+  claim every run in runs {
+    if run.phase is not :coasting { result.has(run.period) }
+  }
+
+  claim every period in result {
+    any run in runs { run.period == period and run.phase is not :coasting }
+  }
+
+  runs.filter(run => run.phase is not :coasting).map(run => run.period)
 }
 
 fn most_demanding(settings: Settings, periods: [Period]) -> Level? {
@@ -179,6 +237,14 @@ spec fn Controller.serves(self, target: Level?, period: Period) -> Bool {
 // What has been begun, which is nothing if the clock has been set back.
 spec fn Controller.runs_at(self, now: Moment) -> [Run] {
   if @last_time is some(time) and now < time { [] } else { @runs }
+}
+
+spec fn has_one_phase_each(runs: [Run]) -> Bool {
+  every run in runs {
+    every other in runs {
+      if run.period == other.period { run == other }
+    }
+  }
 }
 
 // A period is driven from its start until its stop, even if a later plan puts the start off. Then

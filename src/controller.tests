@@ -96,6 +96,23 @@ test "a drive is learned when it arrives" {
   expect controller.learner.driven_rate(5) == 1.8 and controller.learner.margin == 35m
 }
 
+test "a drive that begins while another period is driven is learned" {
+  periods = [period(3h, 8h, 18), day]
+  var controller = Controller(Learner(room))
+  expect controller.see(4h, 18, periods) == 18
+  expect controller.see(6h + 20m, 18, periods) == 21
+  _ = controller.see(8h + 20m, 21, periods)
+  expect controller.learner.driven_rate(5) == 1.5 and controller.learner.margin == 35m
+}
+
+test "two drives that begin and arrive together both count" {
+  periods = [period(7h, 8h, 21), day]
+  var controller = Controller(Learner(Settings { ..room, max_margin: 4h }))
+  _ = controller.see(6h, 15, periods)
+  _ = controller.see(8h + 10m, 21, periods)
+  expect controller.learner.margin == 2h + 17m + 30s  // It was 70 minutes late, and then 10.
+}
+
 test "a drive that never arrives is learned when its period ends" {
   var controller = Controller(Learner(room))
   _ = controller.see(5h, 15)
@@ -105,7 +122,7 @@ test "a drive that never arrives is learned when its period ends" {
 
 test "being switched on during a period isn't a late arrival" {
   var controller = Controller(Learner(room))
-  expect controller.see(10h, 15) == 21
+  expect controller.see(each(8h, 10h), 15) == 21
   _ = controller.see(14h, 21)
   expect controller.learner == Learner(room)
 }

@@ -77,6 +77,8 @@ pub fn Learner.plan(self, schedule: Schedule, reading: Reading) -> List<Plan> {
     }
   }
 
+  claim every plan in result { plan.period.from <= plan.stop }
+
   // A period that has begun and is too far short is driven from now until it ends.
   claim every plan in result {
     if plan.period.from < reading.at

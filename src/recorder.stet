@@ -10,7 +10,7 @@ pub type Recorder {
   pub readonly open: List<Episode>,
 
   // The periods that have been driven since the last reading.
-  driven: List<Period>,
+  pub readonly driven: List<Period>,
 }
 
 pub fn Recorder.new() -> Recorder { Recorder { open: [], driven: [] } }
@@ -26,6 +26,26 @@ pub fn Recorder.record(
   claim every episode in result { (old self).has_episode_from(episode.first) }
   claim every episode in @open {
     episode.first == reading or (old self).has_episode_from(episode.first)
+  }
+
+  // Each drive that begins ahead of its period is recorded, whatever else is being driven.
+  claim @driven == driven
+  claim every period in driven {
+    if not (old @driven).has(period) and is_worth_timing(settings, reading, period) {
+      @has_drive_from(reading, period)
+    }
+  }
+
+  // It's followed until it arrives or is given up, and then it's handed over.
+  claim every episode in old @open {
+    if episode.activity is :driven(period) {
+      extended = Episode { ..episode, last: reading }
+      if settings.has_reached(reading.level, period) or not driven.has(period) {
+        result.has(extended)
+      } else {
+        @open.has(extended)
+      }
+    }
   }
 
   var ended = List<Episode>(), open = List<Episode>()
@@ -57,6 +77,12 @@ fn Recorder.new_activities(
   reading: Reading,
   driven: [Period],
 ) -> List<Activity> {
+  claim every period in driven {
+    if not @driven.has(period) and is_worth_timing(settings, reading, period) {
+      result.has(:driven(period))
+    }
+  }
+
   var activities = List<Activity>()
   for period in driven {
     // A period that had begun before it was first seen says nothing about the margin.
@@ -94,4 +120,12 @@ fn coast_window(settings: Settings) -> Duration {
 
 pub spec fn Recorder.has_episode_from(self, first: Reading) -> Bool {
   any episode in @open { episode.first == first }
+}
+
+pub spec fn Recorder.has_drive_from(self, first: Reading, period: Period) -> Bool {
+  @open.has(Episode { activity: :driven(period), first, last: first, was_overridden: false })
+}
+
+pub spec fn is_worth_timing(settings: Settings, reading: Reading, period: Period) -> Bool {
+  reading.at < period.from and not settings.has_reached(reading.level, period)
 }
