@@ -1,0 +1,172 @@
+// Compares a controller with a slow one that's written from NOTES.md. That keeps a diary of every
+// reading, and looks back through it for episodes. They share only the Learner.
+
+import headstart {
+  Advice, Controller, Direction, Episode, Learner, Level, Period, Quantity, Reading, Schedule,
+  Settings,
+}
+import random
+import /src/helpers { period, reading }
+
+// `driven` is the periods that were driven from this reading until the next.
+data Entry { reading: Reading, driven: List<Period>, is_interrupted: Bool }
+
+data Model {
+  learner: Learner,
+  diary: List<Entry> = [],
+  started: List<Period> = [],
+  stopped: List<Period> = [],
+  restarted: List<Period> = [],
+}
+
+fn Model.observe(edit self, schedule: Schedule, now: Reading, is_overridden: Bool) -> Advice {
+  plans = @learner.plan(schedule, now)
+  was_set_back = @diary.last() is some(last) and now.at < last.reading.at
+  still_planned = if was_set_back { List<Period>() } else { plans.map(plan => plan.period) }
+  @started.retain(begun => still_planned.has(begun))
+  @stopped.retain(begun => still_planned.has(begun))
+  @restarted.retain(begun => still_planned.has(begun))
+
+  var driven = List<Period>(), target: Level? = none
+  for plan in plans {
+    due = plan.period
+    if @stopped.has(due) and plan.outlook is not :on_track { @restarted.push_unique(due) }
+    if plan.start <= now.at { @started.push_unique(due) }
+    if plan.stop <= now.at { @stopped.push_unique(due) }
+    if (@started.has(due) and not @stopped.has(due)) or @restarted.has(due) {
+      driven.push(due)
+      if @height(due.target) >= @height(target else due.target) { target = due.target }
+    }
+  }
+
+  @diary.push(Entry { reading: now, driven, is_interrupted: is_overridden or was_set_back })
+  for episode in @episodes_just_ended() { _ = @learner.learn(episode) }
+  Advice { target, plans }
+}
+
+fn Model.episodes_just_ended(self) -> List<Episode> {
+  var episodes = List<Episode>()
+  since = (@diary.find_last_where(entry => entry.is_interrupted) else -1) + 1
+  for start in since..@diary.size {
+    entries = @diary[start..]
+    first = entries[0]
+    before = if start == 0 { List<Period>() } else { @diary[start - 1].driven }
+    for toward in first.driven {
+      if before.has(toward) or first.reading.at >= toward.from { continue }
+      end = entries.find_where(entry => @has_arrived(entry, toward) or not entry.driven.has(toward))
+      if entries.size > 1 and end == entries.size - 1 {
+        last = entries[entries.size - 1].reading
+        episodes.push(Episode {
+          activity: :driven(toward),
+          first: first.reading,
+          last,
+          was_overridden: false,
+        })
+      }
+    }
+
+    if before.any(ended => not first.driven.has(ended)) and @end_of_coast(entries) is some(last) {
+      episodes.push(Episode {
+        activity: :coasting,
+        first: first.reading,
+        last,
+        was_overridden: false,
+      })
+    }
+  }
+
+  episodes
+}
+
+// The last reading of a coast that began with the first entry, if it took the last entry to end it.
+fn Model.end_of_coast(self, entries: [Entry]) -> Reading? {
+  Settings { max_coast, max_lead, min_episode, .. } = @learner.settings
+  window = max(if max_coast == 0s { max_lead } else { max_coast }, min_episode)
+  if not @is_free(entries[0].reading, entries[0].driven) { return none }
+  for i in 1..entries.size {
+    (earlier, later) = (entries[i - 1], entries[i])
+    was_caught = not @is_free(later.reading, earlier.driven)
+    if was_caught
+        or not @is_free(later.reading, later.driven)
+        or later.reading.at >= entries[0].reading.at + window {
+      if i < entries.size - 1 { return none }
+      return if was_caught { earlier.reading } else { later.reading }
+    }
+  }
+
+  none
+}
+
+fn Model.is_free(self, now: Reading, driven: [Period]) -> Bool {
+  floors = driven.map(held => held.target) + [@learner.settings.resting_level]
+  floors.all(floor => @height(now.level) > @height(floor))
+}
+
+fn Model.has_arrived(self, entry: Entry, toward: Period) -> Bool {
+  @height(entry.reading.level) + @learner.settings.tolerance >= @height(toward.target)
+}
+
+fn Model.height(self, level: Level) -> Quantity {
+  if @learner.settings.direction is :up { level } else { -level }
+}
+
+// All times are multiples of this, and all levels are whole, so that there are many ties.
+const tick = 20m
+
+fn pick<T: Copy>(edit dice: random.Rng, choices: [T]) -> T { choices[dice.below(choices.size)] }
+
+// Periods that are short and close together, so that several are often driven at once.
+fn crowded_periods(edit dice: random.Rng, sign: Int) -> List<Period> {
+  var periods = List<Period>(), until = 2h
+  for _ in 0..20 {
+    from = until + tick * pick(edit dice, [0, 0, 1, 3, 12])
+    until = from + tick * pick(edit dice, [1, 2, 3, 9])
+    target = Quantity(sign * (17 + dice.below(5)))
+    periods.push(period(from, until, target, Quantity(dice.below(4))))
+  }
+
+  periods
+}
+
+test "a controller advises and learns as the model does" (seed: u32, direction: Direction) {
+  var dice = random.new(seed)
+  sign = if direction is :up { 1 } else { -1 }
+  learner = Learner(Settings {
+    direction,
+    max_lead: pick(edit dice, [40m, 4h]),
+    max_coast: pick(edit dice, [0s, 20m, 2h]),
+    resting_level: Quantity(sign * 15),
+    guessed_drive_rate: 2,
+    guessed_drift_rate: 1,
+    tolerance: Quantity(dice.below(2)),
+    max_margin: 3h,
+    min_episode: pick(edit dice, [0s, 15m, 1h]),
+  })
+
+  var controller = Controller(learner), model = Model { learner }
+  var periods = crowded_periods(edit dice, sign), time = 0s, degrees = 15
+  for _ in 0..120 {
+    if dice.below(10) == 0 {
+      edit edited = periods[dice.below(periods.size)]
+      edited.allowed_drift = Quantity(dice.below(4))
+    }
+
+    schedule = Schedule(periods.filter(_ => dice.below(100) > 0))
+    now = reading(time, Quantity(sign * degrees), Quantity(dice.below(4)))
+    is_overridden = dice.below(25) == 0
+    advice = controller.observe(schedule, now, is_overridden)
+    expect advice == model.observe(schedule, now, is_overridden)
+    expect controller.learner == model.learner
+
+    // The level usually moves as it's advised to, and the clock usually moves forward.
+    is_rising = advice.target is some(target) and Quantity(degrees) < target * sign
+    degrees += if is_rising {
+      pick(edit dice, [0, 1, 1, 3])
+    } else {
+      pick(edit dice, [-1, -1, 0, 1])
+    }
+
+    degrees = max(degrees, 14)
+    time += tick * if dice.below(40) == 0 { -2 } else { pick(edit dice, [0, 1, 1, 1, 1, 3]) }
+  }
+}
