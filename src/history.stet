@@ -41,6 +41,9 @@ pub fn History.predict(self, influence: Influence, step: InfluenceStep) -> Rate?
   // rate that was really seen. A trend toward bad news is followed all the way.
   claim if result is some(rate) { @samples.any(sample => rate <= sample.rate) }
 
+  // Influences that are less than a step apart show no trend, so the rate is one that was seen.
+  claim if result is some(rate) and @is_within(step) { @samples.any(sample => rate == sample.rate) }
+
   best = try @samples.max_by(sample => sample.rate)
   slope = @slope(step)
   estimates = @samples.map(sample => slope.carry(sample, influence)).sorted()
@@ -51,6 +54,8 @@ pub fn History.predict(self, influence: Influence, step: InfluenceStep) -> Rate?
 // The median slope between two samples. Those that are less than a step apart aren't compared,
 // since the slope between them is mostly noise.
 fn History.slope(self, step: InfluenceStep) -> Slope {
+  claim if @is_within(step) { result == Slope { rise: 0, run: 1 } }
+
   var slopes = List<Slope>()
   for low in @samples {
     for high in @samples {
@@ -69,4 +74,10 @@ fn History.slope(self, step: InfluenceStep) -> Slope {
 // What a sample's rate would have been under another influence, in a Quantity's units.
 fn Slope.carry(self, sample: Sample, influence: Influence) -> i128 {
   sample.rate.units + (i128(@rise) * (influence - sample.influence).units).floor_div(@run)
+}
+
+pub spec fn History.is_within(self, step: InfluenceStep) -> Bool {
+  every low in @samples {
+    every high in @samples { high.influence - low.influence < step }
+  }
 }

@@ -1,7 +1,7 @@
 // Learns the driven rate, the coasting rate and the safety margin from past episodes.
 
 import json { Json }
-import ./history { History, Sample }
+import ./history { History, InfluenceStep, Sample }
 import ./margin as margins
 import ./planner { Conditions, Plan }
 import ./quantities { Influence, Rate, Reading, Span, rate_of }
@@ -58,11 +58,15 @@ pub fn Learner.experience(self) -> Experience {
 
 // How fast the level is expected to move toward a target while it's driven.
 pub fn Learner.driven_rate(self, influence: Influence) -> Rate {
+  claim is_backed_by(@drives, result, @settings.guessed_drive_rate, @settings.influence_step)
+
   @drives.predict(influence, @settings.influence_step) else @settings.guessed_drive_rate
 }
 
 // The same while it coasts, so this is negative when the level drifts away.
 pub fn Learner.coasting_rate(self, influence: Influence) -> Rate {
+  claim is_backed_by(@coasts, result, -@settings.guessed_drift_rate, @settings.influence_step)
+
   @coasts.predict(influence, @settings.influence_step) else (-@settings.guessed_drift_rate)
 }
 
@@ -168,6 +172,18 @@ fn Learner.margin_after(self, last: Reading, period: Period) -> Span {
     margins.after_early(@margin, period.from - last.at, @settings.min_margin)
   } else {
     @margin  // It was given up before it was due, so it was neither late nor early.
+  }
+}
+
+// A rate is the guess until one is remembered, and then never better than the best of those. It's
+// exactly one of them, unless two were measured at least a step apart.
+spec fn is_backed_by(history: History, rate: Rate, guess: Rate, step: InfluenceStep) -> Bool {
+  if history.samples.is_empty() {
+    rate == guess
+  } else if history.is_within(step) {
+    any sample in history.samples { rate == sample.rate }
+  } else {
+    any sample in history.samples { rate <= sample.rate }
   }
 }
 

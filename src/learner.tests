@@ -29,6 +29,17 @@ test "an episode's influence is the mean of its two readings" {
   expect learner.driven_rate(5) == 2.5
 }
 
+test "both rates follow a trend just when its influences are at least a step apart" {
+  step: InfluenceStep = each(0.5, 2, 2.000001)
+  var learner = Learner(Settings { ..room, influence_step: step })
+  _ = learner.learn(drive(reading(5h, 15, 4), reading(8h, 21, 4)))
+  _ = learner.learn(drive(reading(6h, 15, 6), reading(8h, 21, 6)))
+  _ = learner.learn(coast(reading(17h, 21, 4), reading(18h, 19, 4)))
+  _ = learner.learn(coast(reading(17h, 21, 6), reading(18h, 20, 6)))
+  expect learner.driven_rate(2) == if step <= 2 { 1 } else { 2 }
+  expect learner.coasting_rate(2) == if step <= 2 { -3 } else { -2 }
+}
+
 test "a chiller's rates count toward its target too" {
   var learner = Learner(Settings { ..room, direction: :down, resting_level: 30 })
   _ = learner.learn(drive(reading(6h, 29), reading(8h, 21)))

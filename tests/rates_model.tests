@@ -1,0 +1,77 @@
+// Compares the learned rates with a slow model of README.md's line, which counts where the package
+// sorts.
+
+import headstart { Episode, Experience, Learner, Quantity, Settings }
+import json
+import random
+import /src/helpers { period, reading, room }
+
+// Both are in millionths.
+data Point { influence: Int, rate: Int }
+
+data Slope { rise: Int, run: Int }
+
+// Of two slopes in the middle it takes the higher, and of two estimates the lower.
+fn model_rate(all_points: [Point], influence: Int, step: Int) -> Quantity? {
+  points = all_points.last_items(30)
+  best = try points.map(point => point.rate).max()
+  var slopes = List<Slope>()
+  for from in points {
+    for to in points {
+      if to.influence >= from.influence + step {
+        slopes.push(Slope { rise: to.rate - from.rate, run: to.influence - from.influence })
+      }
+    }
+  }
+
+  median = slopes.first_where(slope => {
+    below = slopes.count(other => other.rise * slope.run < slope.rise * other.run)
+    above = slopes.count(other => other.rise * slope.run > slope.rise * other.run)
+    2 * below <= slopes.size and 2 * above < slopes.size
+  })
+
+  Slope { rise, run } = (median else Slope { rise: 0, run: 1 })
+  estimates =
+    points.map(point => (point.rate * run + rise * (influence - point.influence)).floor_div(run))
+  upper_half = estimates.filter(one => 2 * estimates.count(other => other <= one) >= points.size)
+  Quantity.units(min(try upper_half.min(), best))
+}
+
+type Count = Int where 0 <= it <= 80
+
+test "the rates are the model's, before and after saving" (seed: u32, count: Count) {
+  var dice = random.new(seed)
+  step = [250_000, 500_000, 1_000_000, 3_000_000][dice.below(4)]
+  spread = [2, 4, 24][dice.below(3)]
+  settings = Settings {
+    ..room,
+    resting_level: 0,
+    guessed_drive_rate: 3,
+    guessed_drift_rate: 0.7,
+    influence_step: Quantity.units(step),
+  }
+
+  var learner = Learner(settings), drives = List<Point>(), coasts = List<Point>()
+  for _ in 0..count {
+    (influence, change) = (250_000 * dice.below(spread), 500_000 * (dice.below(13) - 6))
+    hours = 1 + dice.below(3)
+    is_driven = dice.below(2) == 0
+    episode = Episode {
+      activity: if is_driven { :driven(period(8h, 17h, 21)) } else { :coasting },
+      first: reading(6h, 18, Quantity.units(influence) - 1),
+      last: reading(6h + 1h * hours, 18 + Quantity.units(change), Quantity.units(influence) + 1),
+      was_overridden: false,
+    }
+
+    expect learner.learn(episode) == :learned
+    edit points = if is_driven { drives } else { coasts }
+    points.push(Point { influence, rate: change.floor_div(hours) })
+  }
+
+  asked = 100_000 * (dice.below(200) - 70)
+  expect learner.driven_rate(Quantity.units(asked)) == (model_rate(drives, asked, step) else 3)
+  expect learner.coasting_rate(Quantity.units(asked)) == (model_rate(coasts, asked, step) else -0.7)
+
+  saved = json.encode(learner.experience())
+  expect Learner.resume(settings, json.decode<Experience>(saved)) == learner
+}
