@@ -4,7 +4,7 @@ import json { Json }
 import ./history { History, InfluenceStep, Sample }
 import ./margin as margins
 import ./planner { Conditions, Plan }
-import ./quantities { Influence, Rate, Reading, Span, rate_of }
+import ./quantities { Influence, Rate, Reading, Span, is_rate_of, rate_of }
 import ./schedule { Period, Schedule }
 import ./settings { Settings }
 
@@ -39,12 +39,19 @@ pub type Experience { drives: History, coasts: History, margin_micros: Microseco
 pub Experience is Json { is_saved = true }
 
 pub fn Learner.new(settings: Settings) -> Learner {
+  claim result.settings == settings and result.margin == settings.min_margin
+  claim result.drives.samples.is_empty() and result.coasts.samples.is_empty()
+
   Learner { settings, margin: settings.min_margin, drives: History(), coasts: History() }
 }
 
 // Carries on from an earlier learner's experience. The settings may have changed since, and the
 // margin is brought within their limits. The direction and the units have to be the same.
 pub fn Learner.resume(settings: Settings, take experience: Experience) -> Learner {
+  claim result.settings == settings
+  claim identical(result.drives, (old experience).drives)
+  claim identical(result.coasts, (old experience).coasts)
+
   Experience { drives, coasts, margin_micros } = take experience
   margin = (margin_micros * 1us).clamp(settings.min_margin, settings.max_margin)
   Learner { settings, margin, drives, coasts }
@@ -129,9 +136,25 @@ pub fn Learner.learn(edit self, episode: Episode) -> Lesson {
   // Being short never keeps a drive's arrival from counting.
   claim if episode.activity is :driven(period)
       and not episode.was_overridden
-      and measure(@settings, episode.first, episode.last) is not none
+      and (has_rate(episode) or measure(@settings, episode.first, episode.last) is not none)
       and not @settings.has_reached(episode.first.level, period) {
     if is_short { result is :margin_only } else { result is :learned }
+  }
+
+  // An episode that's fit to learn from is never turned away, and no other is let in.
+  claim if result is :learned { is_fit(@settings, episode) }
+  claim if is_fit(@settings, episode) and has_rate(episode) { result is :learned }
+  claim if result is :margin_only {
+    episode.activity is :driven(period) and not @settings.has_reached(episode.first.level, period)
+  }
+
+  // Its own rate is remembered, with those of its own kind.
+  claim if result is :learned {
+    if episode.activity is :coasting {
+      remembers(@settings, episode, old @coasts, @coasts) and identical(@drives, old @drives)
+    } else {
+      remembers(@settings, episode, old @drives, @drives) and identical(@coasts, old @coasts)
+    }
   }
 
   Episode { activity, first, last, was_overridden } = episode
@@ -185,6 +208,30 @@ spec fn is_backed_by(history: History, rate: Rate, guess: Rate, step: InfluenceS
   } else {
     any sample in history.samples { rate <= sample.rate }
   }
+}
+
+spec fn is_fit(settings: Settings, episode: Episode) -> Bool {
+  Episode { activity, first, last, was_overridden } = episode
+  not was_overridden and last.at - first.at >= settings.min_episode and match activity {
+    :driven(period) => not settings.has_reached(first.level, period)
+    :coasting => not settings.is_at_rest(first.level) and not settings.is_at_rest(last.level)
+  }
+}
+
+// Some time passed, and the level changed by no more than a trillion an hour.
+spec fn has_rate(episode: Episode) -> Bool {
+  micros = (episode.last.at - episode.first.at).micros()
+  change = episode.last.level.units - episode.first.level.units
+  micros > 0 and max(change, -change) * 3600 <= 1_000_000_000_000 * micros
+}
+
+// The episode joins the 29 before it, at the mean of its two influences.
+spec fn remembers(settings: Settings, episode: Episode, before: History, after: History) -> Bool {
+  Episode { first, last, .. } = episode
+  after.samples.last() is some(sample)
+    and after.samples == before.samples.last_items(29) + [sample]
+    and is_rate_of(sample.rate, settings.distance(first.level, last.level), last.at - first.at)
+    and -1 <= 2 * sample.influence.units - first.influence.units - last.influence.units <= 1
 }
 
 // Within its limits, the margin grows by at least the lateness and by at least a half. It shrinks

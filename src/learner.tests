@@ -55,6 +55,7 @@ test "an episode that can't be trusted changes nothing, and the lesson says why"
     (drive(reading(9h, 15), reading(7h, 21)), :too_brief),
     (drive(reading(6h, 21), reading(9h, 21)), :began_at_target),
     (coast(reading(17h, 21), reading(60h, 15)), :came_to_rest),
+    (coast(reading(17h, 21), reading(60h, 14)), :came_to_rest),
     (coast(reading(17h, 15), reading(18h, 15.1)), :came_to_rest),
   ]
 
@@ -71,6 +72,18 @@ test "a late arrival enlarges the margin at once, up to its limit" {
   expect learner.margin == 40m
   learner.arrive(9h)
   expect learner.margin == 1h
+}
+
+test "a margin may be fixed" {
+  var learner = Learner(Settings { ..room, max_margin: 10m })
+  learner.arrive(each(5h, 9h))
+  expect learner.margin == 10m
+}
+
+test "all of a long delay is added to the margin, and no more" {
+  var learner = Learner(Settings { ..room, max_margin: 24h })
+  learner.arrive(16h)
+  expect learner.margin == 8h + 15m
 }
 
 test "early arrivals take weeks to undo one late one" {
@@ -114,10 +127,12 @@ test "experience is saved and resumed with nothing lost" {
   expect Learner.resume(room, json.decode<Experience>(saved)) == learner
 }
 
-test "a resumed margin keeps to the new settings" {
+test "a resumed margin keeps to the new settings, and the rates are kept" {
   experience = json.decode<Experience>(saved)
   expect Learner.resume(Settings { ..room, max_margin: 20m }, experience).margin == 20m
   expect Learner.resume(Settings { ..room, min_margin: 50m }, experience).margin == 50m
+  resumed = Learner.resume(Settings { ..room, max_margin: 20m }, experience)
+  expect resumed.driven_rate(5) == 1.333333 and resumed.coasting_rate(5) == -0.5
 }
 
 test "damaged experience is refused" {

@@ -30,7 +30,15 @@ pub fn rate_of(change: Quantity, elapsed: Duration) -> Rate? {
     result is not none
   }
 
+  claim if result is some(rate) { is_rate_of(rate, change, elapsed) }
+
   if elapsed <= 0s { return none }
   units = try Int.of((i128(change.units) * micros_per_hour).floor_div(elapsed.micros()))
   Rate.of(Quantity.units(units))
+}
+
+pub spec fn is_rate_of(rate: Rate, change: Quantity, elapsed: Duration) -> Bool {
+  rate.units * elapsed.micros()
+    <= change.units * 3_600_000_000
+    < (rate.units + 1) * elapsed.micros()
 }
