@@ -2,8 +2,21 @@
 
 import ./src/learner { Episode, Learner, conditions_for }
 import ./src/planner
+import ./src/prediction { Prediction, floor, goal, height, scaled }
+import ./src/proofs/agreement
 import ./src/quantities { Influence, Level, Reading }
-import ./src/schedule { Schedule }
+import ./src/schedule { Period, Schedule }
+import ./src/settings { Settings }
+
+// The code shares these helpers with many of its claims, so they're checked against other terms.
+pub proof fn levels_are_compared_correctly(settings: Settings, level: Level, period: Period) {
+  spec here = height(settings, level)
+
+  claim scaled(settings.distance(level, period.target)) == height(settings, period.target) - here
+  claim settings.has_reached(level, period) == (here >= goal(settings, period))
+  claim settings.is_within_leeway(level, period) == (here >= floor(settings, period))
+  claim settings.is_at_rest(level) == (here <= height(settings, settings.resting_level))
+}
 
 pub proof fn no_plan_exceeds_its_limits(learner: Learner, schedule: Schedule, reading: Reading) {
   claim every plan in learner.plan(schedule, reading) {
@@ -19,18 +32,17 @@ pub proof fn no_plan_exceeds_its_limits(learner: Learner, schedule: Schedule, re
 
 pub proof fn a_predicted_miss_is_reported(learner: Learner, schedule: Schedule, reading: Reading) {
   spec plans = learner.plan(schedule, reading)
-  spec conditions = conditions_for(learner, reading)
+  spec expected = Prediction(learner, reading)
 
   claim every i, plan in plans {
-    if reading.at <= plan.period.from {
-      (plan.outlook is :on_track) == conditions.is_ready(
-        reading.level,
-        plan.period,
-        plans.get(i - 1),
-        plan.start,
-        plan.period.from,
-      )
-    }
+    (plan.outlook is :on_track) == expected.is_on_track(plan, plans.get(i - 1))
+  } by {
+    agreement.outlook_agrees(
+      conditions_for(learner, reading),
+      expected,
+      plan.period,
+      plans.get(i - 1),
+    )
   }
 
   // Nobody is left waiting when the drive could have started sooner.
@@ -71,8 +83,8 @@ pub proof fn a_bigger_shortfall_never_starts_later(
 
   conditions = conditions_for(learner, reading)
   prove conditions_for(learner, worse_reading) == conditions
-  prove conditions.are_plans_for(plans[..index], reading.level, periods[..index])
-  prove conditions.are_plans_for(worse_plans[..index], worse_level, periods[..index])
+  planner.first_plans_stand_alone(conditions, plans, reading.level, periods, index)
+  planner.first_plans_stand_alone(conditions, worse_plans, worse_level, harder, index)
   planner.last_outlook_is_no_better(
     conditions,
     worse_level,

@@ -63,10 +63,24 @@ test "periods that have ended get no plan" {
   expect Learner(room).plan(Schedule([]), reading(0h, 21)).is_empty()
 }
 
+test "during a period, a level within the tolerance is on track with no allowed drift" {
+  learner = Learner(Settings { ..room, tolerance: 0.5 })
+  schedule = Schedule([period(8h, 17h, 21)])
+  expect learner.plan(schedule, reading(12h, 20.5))[0].outlook == :on_track
+  expect learner.plan(schedule, reading(12h, 20.4))[0].outlook == :late(at(12h + 3m))
+}
+
 test "a period builds on the one before it" {
   schedule = Schedule([period(8h, 17h, 21), period(17h, 22h, 25)])
   evening = Learner(room).plan(schedule, reading(0h, 15))[1]
   expect evening.start == at(14h + 50m) and evening.outlook == :on_track
+}
+
+test "it counts only on the level that the one before has to keep" {
+  (drift, tolerance): (Level, Level) = each((2, 0), (0, 2), (2, 1))
+  schedule = Schedule([period(8h, 17h, 21, drift), period(17h, 22h, 25 + tolerance, 3)])
+  evening = Learner(Settings { ..room, tolerance }).plan(schedule, reading(0h, 15))[1]
+  expect evening.start == at(13h + 50m) and evening.outlook == :on_track
 }
 
 test "but not on a level that the one before won't have reached" {
@@ -93,6 +107,15 @@ test "a drive that loses ground gets the whole lead, and a warning" {
   _ = learner.learn(Episode { activity: :driven(day), first, last, was_overridden: false })
   expect learner.plan(Schedule([day]), reading(0h, 18))
     == [Plan { period: day, start: at(4h), stop: at(17h), outlook: :out_of_reach }]
+}
+
+test "a level isn't expected to outlast a drive that loses ground faster than a coast does" {
+  var learner = Learner(room)
+  (first, last) = (reading(5h, 22), reading(7h, 16))
+  toward = period(8h, 17h, 25)
+  _ = learner.learn(Episode { activity: :driven(toward), first, last, was_overridden: false })
+  expect learner.plan(Schedule([day]), reading(7h, 24))[0].outlook == :on_track
+  expect learner.plan(Schedule([day]), reading(7h, 23.9))[0].outlook == :out_of_reach
 }
 
 test "a level that gains while it coasts is only trusted to stay where it is" {

@@ -129,3 +129,15 @@ pub proof fn last_outlook_is_no_better(
     )
   }
 }
+
+pub proof fn first_plans_stand_alone(
+  conditions: Conditions,
+  plans: [Plan],
+  level: Level,
+  periods: [Period],
+  count: Size,
+) {
+  require conditions.are_plans_for(plans, level, periods), count <= periods.size
+
+  claim conditions.are_plans_for(plans[..count], level, periods[..count])
+}

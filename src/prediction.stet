@@ -1,0 +1,114 @@
+// What's predicted of the level, for the claims in proved.stet. It's written from NOTES.md, with
+// only the numbers that a user can read. It must call none of the planner's code or the methods of
+// Settings, or one slip would change both a plan and what it's judged by.
+
+import ./learner { Learner }
+import ./planner { Plan }
+import ./quantities { Level, Quantity, Rate, Reading, Span }
+import ./schedule { Period }
+import ./settings { Settings }
+
+pub data Prediction {
+  settings: Settings,
+  margin: Span,
+  reading: Reading,
+  driven_rate: Rate,
+  coasting_rate: Rate,
+}
+
+pub fn Prediction.new(learner: Learner, reading: Reading) -> Prediction {
+  Prediction {
+    settings: learner.settings,
+    margin: learner.margin,
+    reading,
+    driven_rate: learner.driven_rate(reading.influence),
+    coasting_rate: learner.coasting_rate(reading.influence),
+  }
+}
+
+// Levels and distances are scaled so that a rate's units are its change in each microsecond.
+pub spec fn scaled(amount: Quantity) -> Int { amount.units * 3_600_000_000 }
+
+// A level, counted in the direction of the drive.
+pub spec fn height(settings: Settings, level: Level) -> Int {
+  if settings.direction is :up { scaled(level) } else { -scaled(level) }
+}
+
+// The least height that has reached a period's target.
+pub spec fn goal(settings: Settings, period: Period) -> Int {
+  height(settings, period.target) - scaled(settings.tolerance)
+}
+
+// The least height that will do during a period.
+pub spec fn floor(settings: Settings, period: Period) -> Int {
+  min(goal(settings, period), height(settings, period.target) - scaled(period.allowed_drift))
+}
+
+// A level that's left alone never gains, and loses at least as much as it would if it were driven.
+pub spec fn Prediction.loss_rate(self) -> Int {
+  max(max(-@coasting_rate.units, -@driven_rate.units), 0)
+}
+
+// Where a level is at a time, if it was left at some height until then. It stops at rest.
+spec fn Prediction.drifted(self, from: Int, left_at: Moment, time: Moment) -> Int {
+  lowest = min(from, height(@settings, @settings.resting_level))
+  max(from - @loss_rate() * max(time.micros() - left_at.micros(), 0), lowest)
+}
+
+// The same, if it's driven from `start`. A drive that makes no headway is no better than none.
+spec fn Prediction.driven(self, from: Int, left_at: Moment, start: Moment, time: Moment) -> Int {
+  if @driven_rate <= 0 { return @drifted(from, left_at, time) }
+  @drifted(from, left_at, start) + @driven_rate.units * (time.micros() - start.micros())
+}
+
+// Whether a period's target is reached by `due`, if it's driven from `start`. That may follow from
+// the reading, or from the plan for the period before.
+pub spec fn Prediction.is_ready(
+  self,
+  period: Period,
+  previous: Plan?,
+  start: Moment,
+  due: Moment,
+) -> Bool {
+  @is_ready_from_reading(period, start, due)
+    or (previous is some(held) and @is_ready_after(held, period, start, due))
+}
+
+pub spec fn Prediction.is_ready_from_reading(
+  self,
+  period: Period,
+  start: Moment,
+  due: Moment,
+) -> Bool {
+  begin = max(start, @reading.at)
+  begin <= due
+    and @driven(height(@settings, @reading.level), @reading.at, begin, due)
+      >= goal(@settings, period)
+}
+
+// A period only promises its floor, from when it's ready until it ends, and only if the drive
+// works.
+pub spec fn Prediction.is_ready_after(
+  self,
+  held: Plan,
+  period: Period,
+  start: Moment,
+  due: Moment,
+) -> Bool {
+  begin = max(start, if held.outlook is :late(ready_at) { ready_at } else { held.period.from })
+  @driven_rate > 0
+    and held.outlook is not :out_of_reach
+    and begin <= due
+    and @driven(floor(@settings, held.period), held.period.until, begin, due)
+      >= goal(@settings, period)
+}
+
+// Until a period has begun, its target has to be ready in time. After that, its floor will do.
+pub spec fn Prediction.is_on_track(self, plan: Plan, previous: Plan?) -> Bool {
+  period = plan.period
+  if period.from < @reading.at {
+    return height(@settings, @reading.level) >= floor(@settings, period)
+  }
+
+  @is_ready(period, previous, plan.start, period.from)
+}
