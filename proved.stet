@@ -36,13 +36,9 @@ pub proof fn a_predicted_miss_is_reported(learner: Learner, schedule: Schedule, 
 
   claim every i, plan in plans {
     (plan.outlook is :on_track) == expected.is_on_track(plan, plans.get(i - 1))
+      and expected.explains_miss(plan, plans.get(i - 1))
   } by {
-    agreement.outlook_agrees(
-      conditions_for(learner, reading),
-      expected,
-      plan.period,
-      plans.get(i - 1),
-    )
+    agreement.plans_agree(learner, schedule, reading, i)
   }
 
   // Nobody is left waiting when the drive could have started sooner.
@@ -50,6 +46,20 @@ pub proof fn a_predicted_miss_is_reported(learner: Learner, schedule: Schedule, 
     if plan.outlook is not :on_track {
       plan.start == max(plan.period.from - learner.settings.max_lead, reading.at)
     }
+  }
+}
+
+pub proof fn a_start_is_the_last_that_leaves_the_margin(
+  learner: Learner,
+  schedule: Schedule,
+  reading: Reading,
+) {
+  spec plans = learner.plan(schedule, reading)
+
+  claim every i, plan in plans {
+    Prediction(learner, reading).explains_start(plan, plans.get(i - 1))
+  } by {
+    agreement.plans_agree(learner, schedule, reading, i)
   }
 }
 

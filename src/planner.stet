@@ -75,6 +75,16 @@ pub fn Conditions.plan(self, level: Level, period: Period, previous: Plan?) -> P
     result.start == earliest and result.stop >= period.until
   }
 
+  // A miss gives the first time at which the target is predicted to be reached, if there is one.
+  claim if result.outlook is :late(ready_at) { ready_at < period.until }
+  claim if @drive_rate <= 0 { result.outlook is not :late(_) }
+  claim every time: Moment {
+    if result.outlook is not :on_track and @drive_rate > 0 and time < period.until {
+      @is_ready(level, period, previous, result.start, time)
+        == (result.outlook is :late(ready_at) and ready_at <= time)
+    }
+  }
+
   // Each forecast is the worst that can be expected from what it knows, so the better one counts.
   measured = @forecast_from_level(level, period)
   carried = @forecast_from_plan(previous, period) else measured

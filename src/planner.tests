@@ -89,6 +89,18 @@ test "but not on a level that the one before won't have reached" {
   expect plans.map(plan => plan.outlook) == [:late(at(10h)), :late(at(12h))]
 }
 
+test "a late period is ready as soon as either the reading or the period before allows" {
+  schedule = Schedule([period(8h, 17h, 21), period(17h, 23h, 31)])
+  plans = Learner(room).plan(schedule, reading(0h, 15))
+  expect plans[1].start == at(13h) and plans[1].outlook == :late(at(18h))
+}
+
+test "a period that's out of reach promises nothing to the next" {
+  schedule = Schedule([period(8h, 9h, 30), period(9h, 17h, 30)])
+  plans = Learner(room).plan(schedule, reading(0h, 15))
+  expect plans.map(plan => plan.outlook) == [:out_of_reach, :late(at(12h + 30m))]
+}
+
 test "a demanding period may have to start before an easy one that comes first" {
   schedule = Schedule([period(7h, 8h, 16), period(8h, 17h, 21)])
   plans = Learner(room).plan(schedule, reading(0h, 15))

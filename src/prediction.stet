@@ -112,3 +112,30 @@ pub spec fn Prediction.is_on_track(self, plan: Plan, previous: Plan?) -> Bool {
 
   @is_ready(period, previous, plan.start, period.from)
 }
+
+// A late period is first ready at the time that it gives, and one that's out of reach never is.
+pub spec fn Prediction.explains_miss(self, plan: Plan, previous: Plan?) -> Bool {
+  period = plan.period
+  match plan.outlook {
+    :on_track => true
+    :late(ready_at) => ready_at < period.until
+      and @is_ready(period, previous, plan.start, ready_at)
+      and every time: Moment {
+        if time < ready_at { not @is_ready(period, previous, plan.start, time) }
+      }
+    :out_of_reach => every time: Moment {
+      if period.from <= time < period.until { not @is_ready(period, previous, plan.start, time) }
+    }
+  }
+}
+
+// A start is the last that leaves the whole margin. If none does, it's as early as it may be.
+pub spec fn Prediction.explains_start(self, plan: Plan, previous: Plan?) -> Bool {
+  period = plan.period
+  aim = period.from - @margin
+  (plan.start == max(period.from - @settings.max_lead, @reading.at)
+      or (@driven_rate > 0 and @is_ready(period, previous, plan.start, aim)))
+    and every later: Moment {
+      if @driven_rate > 0 and later > plan.start { not @is_ready(period, previous, later, aim) }
+    }
+}

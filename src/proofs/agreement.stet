@@ -3,9 +3,10 @@
 import ../learner { Learner, conditions_for }
 import ../planner { Conditions, Plan }
 import ../prediction { Prediction }
-import ../schedule { Period }
+import ../quantities { Reading }
+import ../schedule { Period, Schedule }
 
-pub spec fn agree(conditions: Conditions, expected: Prediction) -> Bool {
+spec fn agree(conditions: Conditions, expected: Prediction) -> Bool {
   conditions.now == expected.reading.at
     and conditions.settings == expected.settings
     and conditions.margin == expected.margin
@@ -13,7 +14,7 @@ pub spec fn agree(conditions: Conditions, expected: Prediction) -> Bool {
     and conditions.drift_rate.units == expected.loss_rate()
 }
 
-pub proof fn readiness_agrees(
+proof fn readiness_agrees(
   conditions: Conditions,
   expected: Prediction,
   period: Period,
@@ -36,7 +37,7 @@ pub proof fn readiness_agrees(
   }
 }
 
-pub proof fn outlook_agrees(
+proof fn plan_agrees(
   conditions: Conditions,
   expected: Prediction,
   period: Period,
@@ -44,9 +45,37 @@ pub proof fn outlook_agrees(
 ) {
   require agree(conditions, expected)
 
-  spec plan = conditions.plan(expected.reading.level, period, previous)
+  spec level = expected.reading.level
+  spec plan = conditions.plan(level, period, previous)
 
   claim (plan.outlook is :on_track) == expected.is_on_track(plan, previous)
+  claim expected.explains_miss(plan, previous)
+  claim expected.explains_start(plan, previous)
 
-  readiness_agrees(conditions, expected, period, previous, plan.start, period.from)
+  prove every start: Moment {
+    every due: Moment {
+      conditions.is_ready(level, period, previous, start, due)
+        == expected.is_ready(period, previous, start, due)
+    }
+  } by {
+    readiness_agrees(conditions, expected, period, previous, start, due)
+  }
+}
+
+pub proof fn plans_agree(learner: Learner, schedule: Schedule, reading: Reading, index: Size) {
+  spec plans = learner.plan(schedule, reading)
+  spec expected = Prediction(learner, reading)
+
+  require index < plans.size
+
+  spec plan = plans[index]
+  spec previous = plans.get(index - 1)
+
+  claim (plan.outlook is :on_track) == expected.is_on_track(plan, previous)
+  claim expected.explains_miss(plan, previous)
+  claim expected.explains_start(plan, previous)
+
+  conditions = conditions_for(learner, reading)
+  prove plan == conditions.plan(reading.level, plan.period, previous)
+  plan_agrees(conditions, expected, plan.period, previous)
 }
