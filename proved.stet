@@ -64,8 +64,10 @@ pub proof fn a_start_is_the_last_that_leaves_the_margin(
 }
 
 pub proof fn every_coast_is_safe(learner: Learner, schedule: Schedule, reading: Reading) {
-  claim every plan in learner.plan(schedule, reading) {
-    conditions_for(learner, reading).coasts_safely(plan, reading.level)
+  claim every i, plan in learner.plan(schedule, reading) {
+    Prediction(learner, reading).explains_stop(plan)
+  } by {
+    agreement.plans_agree(learner, schedule, reading, i)
   }
 }
 

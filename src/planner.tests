@@ -130,6 +130,15 @@ test "a level isn't expected to outlast a drive that loses ground faster than a 
   expect learner.plan(Schedule([day]), reading(7h, 23.9))[0].outlook == :out_of_reach
 }
 
+test "a drive that makes no headway gets no early stop, and promises nothing to the next period" {
+  var learner = Learner(room)
+  (first, last) = (reading(5h, 18), reading(7h, 18))
+  _ = learner.learn(Episode { activity: :driven(day), first, last, was_overridden: false })
+  plans = learner.plan(Schedule([day, period(17h, 20h, 18)]), reading(12h, 21))
+  expect plans[0].outlook == :on_track and plans[0].stop == at(17h)
+  expect plans[1].outlook == :out_of_reach
+}
+
 test "a level that gains while it coasts is only trusted to stay where it is" {
   var learner = Learner(room)
   (first, last) = (reading(15h, 21), reading(17h, 23))

@@ -139,3 +139,26 @@ pub spec fn Prediction.explains_start(self, plan: Plan, previous: Plan?) -> Bool
       if @driven_rate > 0 and later > plan.start { not @is_ready(period, previous, later, aim) }
     }
 }
+
+// Whether a level that's left at `stop` would keep within the allowed drift, even if the period ran
+// on for the margin. It may be at the edge of the tolerance, or as low as it's measured to be.
+pub spec fn Prediction.can_stop_at(self, period: Period, stop: Moment) -> Bool {
+  held = goal(@settings, period)
+  from = if period.from < @reading.at { min(held, height(@settings, @reading.level)) } else { held }
+  lowest = height(@settings, period.target) - scaled(period.allowed_drift)
+  from > lowest
+    and from - @loss_rate() * (period.until.micros() - stop.micros() + @margin.micros()) >= lowest
+}
+
+// A stop is early only if that's safe, and then it's as early as the limits allow.
+pub spec fn Prediction.explains_stop(self, plan: Plan) -> Bool {
+  period = plan.period
+  may_coast = plan.outlook is :on_track and @driven_rate > 0
+  earliest = max(period.until - @settings.max_coast, max(period.from, @reading.at))
+  (plan.stop >= period.until or (may_coast and @can_stop_at(period, plan.stop)))
+    and every sooner: Moment {
+      if may_coast and earliest <= sooner < min(plan.stop, period.until) {
+        not @can_stop_at(period, sooner)
+      }
+    }
+}

@@ -62,6 +62,17 @@ proof fn plan_agrees(
   }
 }
 
+proof fn stop_agrees(
+  conditions: Conditions,
+  expected: Prediction,
+  period: Period,
+  previous: Plan?,
+) {
+  require agree(conditions, expected)
+
+  claim expected.explains_stop(conditions.plan(expected.reading.level, period, previous))
+}
+
 pub proof fn plans_agree(learner: Learner, schedule: Schedule, reading: Reading, index: Size) {
   spec plans = learner.plan(schedule, reading)
   spec expected = Prediction(learner, reading)
@@ -74,8 +85,10 @@ pub proof fn plans_agree(learner: Learner, schedule: Schedule, reading: Reading,
   claim (plan.outlook is :on_track) == expected.is_on_track(plan, previous)
   claim expected.explains_miss(plan, previous)
   claim expected.explains_start(plan, previous)
+  claim expected.explains_stop(plan)
 
   conditions = conditions_for(learner, reading)
   prove plan == conditions.plan(reading.level, plan.period, previous)
   plan_agrees(conditions, expected, plan.period, previous)
+  stop_agrees(conditions, expected, plan.period, previous)
 }
