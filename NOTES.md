@@ -1,5 +1,8 @@
 # Notes
 
+## Open questions
+- Should the margin cover a start that's overdue by the whole margin? Today it's the time by which the target is reached early, so it covers a shorter delay while the level is drifting, and README.md says how often to read. Covering the whole delay would bring such starts forward.
+
 ## Rules that must always hold
 1. Under the same conditions, a bigger shortfall never gives me a later start.
 2. Nothing starts earlier than my maximum lead allows.

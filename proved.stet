@@ -63,6 +63,18 @@ pub proof fn a_start_is_the_last_that_leaves_the_margin(
   }
 }
 
+pub proof fn no_plan_promises_the_impossible(
+  learner: Learner,
+  schedule: Schedule,
+  reading: Reading,
+) {
+  claim every i, plan in learner.plan(schedule, reading) {
+    Prediction(learner, reading).is_possible(plan)
+  } by {
+    agreement.plans_are_possible(learner, schedule, reading, i)
+  }
+}
+
 pub proof fn every_coast_is_safe(learner: Learner, schedule: Schedule, reading: Reading) {
   claim every i, plan in learner.plan(schedule, reading) {
     Prediction(learner, reading).explains_stop(plan)

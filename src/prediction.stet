@@ -162,3 +162,23 @@ pub spec fn Prediction.explains_stop(self, plan: Plan) -> Bool {
       }
     }
 }
+
+// The harm that no rule may do, which is to promise a level that the drive couldn't reach in time
+// even if it were switched on now and nothing drifted.
+pub spec fn Prediction.is_possible(self, plan: Plan) -> Bool {
+  period = plan.period
+  match plan.outlook {
+    :on_track => if period.from < @reading.at {
+      @best_height(@reading.at) >= floor(@settings, period)
+    } else {
+      @best_height(period.from) >= goal(@settings, period)
+    }
+    :late(ready_at) => ready_at >= @reading.at and @best_height(ready_at) >= goal(@settings, period)
+    :out_of_reach => true
+  }
+}
+
+pub spec fn Prediction.best_height(self, time: Moment) -> Int {
+  height(@settings, @reading.level)
+    + max(@driven_rate.units, 0) * (time.micros() - @reading.at.micros())
+}

@@ -2,7 +2,7 @@
 
 import ../learner { Learner, conditions_for }
 import ../planner { Conditions, Plan }
-import ../prediction { Prediction }
+import ../prediction { Prediction, goal }
 import ../quantities { Reading }
 import ../schedule { Period, Schedule }
 
@@ -91,4 +91,42 @@ pub proof fn plans_agree(learner: Learner, schedule: Schedule, reading: Reading,
   prove plan == conditions.plan(reading.level, plan.period, previous)
   plan_agrees(conditions, expected, plan.period, previous)
   stop_agrees(conditions, expected, plan.period, previous)
+}
+
+proof fn readiness_is_possible(
+  expected: Prediction,
+  period: Period,
+  previous: Plan?,
+  start: Moment,
+  due: Moment,
+) {
+  require start >= expected.reading.at
+  require if previous is some(held) { expected.is_possible(held) }
+
+  claim if expected.is_ready(period, previous, start, due) {
+    due >= start and expected.best_height(due) >= goal(expected.settings, period)
+  }
+}
+
+// Each plan only counts on what the one before it promised, which was possible too.
+pub proof fn plans_are_possible(
+  learner: Learner,
+  schedule: Schedule,
+  reading: Reading,
+  index: Size,
+) {
+  spec plans = learner.plan(schedule, reading)
+  spec expected = Prediction(learner, reading)
+
+  require index < plans.size
+
+  claim expected.is_possible(plans[index])
+
+  decreases index
+
+  if index > 0 { plans_are_possible(learner, schedule, reading, index - 1) }
+  plans_agree(learner, schedule, reading, index)
+  plan = plans[index]
+  due = if plan.outlook is :late(ready_at) { ready_at } else { plan.period.from }
+  readiness_is_possible(expected, plan.period, plans.get(index - 1), plan.start, due)
 }
