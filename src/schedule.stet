@@ -26,6 +26,7 @@ pub ScheduleError is Shown {
 // Takes periods in any order. An overlap is refused, since it asks for two levels at once.
 pub fn Schedule.new(periods: [Period]) -> Schedule fails ScheduleError {
   claim if succeeds { is_permutation(result.periods, periods) }
+  claim if can_be_kept(periods) { succeeds }
 
   sorted = periods.sorted_by(period => period.from)
   for i, period in sorted {
@@ -47,5 +48,13 @@ pub fn Schedule.remaining(self, now: Moment) -> List<Period> {
 pub spec fn are_in_order(periods: [Period]) -> Bool {
   every later in 0..periods.size {
     every earlier in 0..later { periods[earlier].until <= periods[later].from }
+  }
+}
+
+// No period is empty, and no two overlap.
+spec fn can_be_kept(periods: [Period]) -> Bool {
+  every i, one in periods {
+    one.from < one.until
+      and every j, other in periods { i == j or one.until <= other.from or other.until <= one.from }
   }
 }

@@ -18,6 +18,18 @@ test "overlapping periods are refused" {
   expect Schedule([period(9h, 17h, 21), other]) fails :overlap(_, _)
 }
 
+test "the periods at fault are picked out from among good ones" {
+  (early, day, late) = (period(1h, 2h, 21), period(9h, 17h, 21), period(20h, 22h, 21))
+  (empty, lunch) = (period(18h, 18h, 21), period(12h, 13h, 23))
+  expect Schedule([late, empty, day, early]) fails ScheduleError.empty_period(empty)
+  expect Schedule([late, lunch, day, early]) fails ScheduleError.overlap(day, lunch)
+}
+
+test "a year of hourly periods is accepted" {
+  hours = List.filled_by(24 * 365, i => period(1h * i, 1h * (i + 1), 21))
+  expect Schedule(hours.reversed()).periods == hours
+}
+
 test "an error says which periods are at fault" {
   expect "{ScheduleError.empty_period(period(9h, 9h, 21))}"
     == "the period from 1970-01-01T09:00:00.000Z doesn't end after it begins"
