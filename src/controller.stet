@@ -137,18 +137,8 @@ pub fn Controller.observe(
     schedule.periods.has(run.period) and reading.at < run.period.until
   }
 
-  prove every period in driven {
-    schedule.periods.has(period)
-      and reading.at < period.until
-      and period.from - reading.at <= settings.max_lead
-  }
-
   prove every plan in plans {
     if is_left_short(settings, reading, plan.period) { driven.has(plan.period) }
-  }
-
-  prove every period in schedule.periods {
-    if is_left_short(settings, reading, period) { driven.has(period) }
   }
 
   // A period that hasn't begun can't be coasting, so once its start is due, it's driven.

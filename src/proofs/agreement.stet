@@ -14,29 +14,6 @@ spec fn agree(conditions: Conditions, expected: Prediction) -> Bool {
     and conditions.drift_rate.units == expected.loss_rate()
 }
 
-proof fn readiness_agrees(
-  conditions: Conditions,
-  expected: Prediction,
-  period: Period,
-  previous: Plan?,
-  start: Moment,
-  due: Moment,
-) {
-  require agree(conditions, expected)
-
-  claim conditions.is_ready(expected.reading.level, period, previous, start, due)
-    == expected.is_ready(period, previous, start, due)
-
-  prove conditions.forecast_from_level(expected.reading.level, period).is_ready(start, due)
-    == expected.is_ready_from_reading(period, start, due)
-
-  if previous is some(held) {
-    prove (conditions.forecast_from_plan(previous, period) is some(carried)
-        and carried.is_ready(start, due))
-      == expected.is_ready_after(held, period, start, due)
-  }
-}
-
 proof fn plan_agrees(
   conditions: Conditions,
   expected: Prediction,
@@ -57,8 +34,6 @@ proof fn plan_agrees(
       conditions.is_ready(level, period, previous, start, due)
         == expected.is_ready(period, previous, start, due)
     }
-  } by {
-    readiness_agrees(conditions, expected, period, previous, start, due)
   }
 }
 

@@ -33,9 +33,3 @@ pub proof fn better_is_ready_too(worse: Forecast, better: Forecast) {
     }
   }
 }
-
-pub proof fn sooner_is_ready_too(forecast: Forecast, sooner: Moment, start: Moment, due: Moment) {
-  require sooner <= start
-
-  claim if forecast.is_ready(start, due) { forecast.is_ready(sooner, due) }
-}

@@ -36,6 +36,7 @@ proof fn forecasts_are_no_better(
     }
   }
 
+  // A worse level or a harder target gives a forecast that's no better.
   forecast.better_is_ready_too(
     conditions.forecast_from_level(worse_level, harder),
     conditions.forecast_from_level(level, period),
@@ -82,16 +83,6 @@ proof fn outlook_is_no_better(
   claim conditions.is_no_better(worse, conditions.plan(level, period, previous))
 
   forecasts_are_no_better(conditions, worse_level, level, period, period, worse_previous, previous)
-  earliest = conditions.earliest_start(period)
-  forecast.sooner_is_ready_too(
-    conditions.forecast_from_level(level, period),
-    earliest,
-    worse.start,
-    period.from,
-  )
-  if conditions.forecast_from_plan(previous, period) is some(carried) {
-    forecast.sooner_is_ready_too(carried, earliest, worse.start, period.from)
-  }
 }
 
 pub proof fn last_outlook_is_no_better(
