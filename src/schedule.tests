@@ -31,7 +31,8 @@ test "a year of hourly periods is accepted" {
 }
 
 test "an error says which periods are at fault" {
-  expect "{ScheduleError.empty_period(period(9h, 9h, 21))}"
+  empty = period(9h, each(9h, 8h), 21)
+  expect "{ScheduleError.empty_period(empty)}"
     == "the period from 1970-01-01T09:00:00.000Z doesn't end after it begins"
   expect "{ScheduleError.overlap(period(6h, 10h, 18), period(9h, 17h, 21))}"
     == "the periods from 1970-01-01T06:00:00.000Z and from 1970-01-01T09:00:00.000Z overlap"
