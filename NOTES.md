@@ -18,15 +18,16 @@
 - A late arrival adds its lateness and half of the margin. An early one takes off a twentieth of its earliness, and never more than a twentieth of the margin.
 - A period includes its `from`, and not its `until`. A start or a stop that's already due is given as the reading's time.
 - A start that has lost some of its margin to the maximum lead is still on track, as long as it's predicted to arrive.
-- Once a period has begun, it's on track while the level is within its allowed drift or the tolerance, whichever is larger.
+- At a period's `from`, the target itself is due. After that, it's on track while the level is within its allowed drift or the tolerance, whichever is larger.
 - A period that isn't on track gets no early stop.
-- A period's plan counts on the level that the period just before it will hold, from when that one is predicted to be reached.
+- A period's plan counts on the target of the period just before it, less that one's allowed drift or the tolerance, whichever is larger. It does so from when that one is predicted to be reached.
 - A drive that's predicted to make no headway gets the whole lead, and no early stop.
-- A plan never counts on coasting to move the level toward its target.
+- A plan never counts on coasting to move the level toward its target, or to lose less than a drive that loses ground.
 - Every late arrival enlarges the margin, even one that was predicted, or whose start was already overdue. A drive that's given up short of its target is late only if that was after it was due.
 - Every other reason for refusing an episode comes before `min_episode`. So a drive in which no time passed, or too little for its rate to be within a trillion an hour, is too brief and doesn't count as an arrival.
 - A short drive is answered as `:margin_only` even if the margin didn't move, as when it was given up before it was due.
-- A controller keeps driving once it has started, until the stop. It gives up a coast only when the level has gone too far, and then drives until the period ends. It treats an edited period as a new one.
+- A controller keeps driving once it has started, until the stop. It gives up a coast only when the level has gone too far, and then drives until the period ends. It treats an edited period as a new one, and every period as new if the clock goes back. An override doesn't change what it has begun.
+- A controller plans before it learns from a reading, so an episode that has just ended shows in the next advice.
 - If a controller drives for several periods at once, its target is the most demanding.
-- A controller learns nothing from a drive that began after its period did, or from an episode during which the clock went back. Episodes that are under way aren't saved.
+- A controller learns nothing from a drive that began at or after its period's `from`, or from an episode during which the clock went back. Episodes that are under way aren't saved.
 - A controller measures a coast for `max_coast`, or for `max_lead` if that's zero. If `min_episode` is longer, it measures for that long, so that it can still learn. It only measures while the level is free to drift.
