@@ -109,6 +109,12 @@ test "a drive that never arrived is late only if it ran past its time" {
   expect learner.margin == 45m
 }
 
+test "a drive that's still short just as it's due is late" {
+  var learner = Learner(room)
+  expect learner.learn(drive(reading(5h, 15), reading(8h, 18))) == :learned
+  expect learner.margin == 15m
+}
+
 test "a level within the tolerance has arrived" {
   var learner = Learner(Settings { ..room, tolerance: 0.5 })
   learner.arrive(8h + 25m)
