@@ -1,6 +1,6 @@
 // The rules about plans and rates, stated for the calls that users make. Nothing imports this file.
 
-import ./src/learner { Episode, Learner, conditions_for }
+import ./src/learner { Episode, Learner, Lesson, conditions_for }
 import ./src/planner
 import ./src/prediction { Prediction, floor, goal, height, scaled }
 import ./src/proofs/agreement
@@ -139,6 +139,27 @@ pub proof fn a_short_episode_never_changes_a_rate(
 
   claim taught.driven_rate(influence) == learner.driven_rate(influence)
   claim taught.coasting_rate(influence) == learner.coasting_rate(influence)
+}
+
+// Planning and learning agree on what's late, so no miss that has come true is let off.
+pub proof fn a_missed_target_enlarges_the_margin(
+  learner: Learner,
+  episode: Episode,
+  period: Period,
+) {
+  spec taught = after_learning(learner, episode)
+  spec at_end = Prediction(learner, episode.last)
+
+  require episode.activity == :driven(period), period.from <= episode.last.at
+  require lesson_of(learner, episode) is :learned | :margin_only
+  require not at_end.is_ready_from_reading(period, episode.last.at, period.from)
+
+  claim taught.margin >= min(learner.margin + learner.margin / 2, learner.settings.max_margin)
+}
+
+fn lesson_of(learner: Learner, episode: Episode) -> Lesson {
+  var taught = copy learner
+  taught.learn(episode)
 }
 
 fn after_learning(learner: Learner, episode: Episode) -> Learner {
