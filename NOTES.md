@@ -23,7 +23,7 @@
 - A period's plan counts on the target of the period just before it, less that one's allowed drift or the tolerance, whichever is larger. It does so from when that one is predicted to be reached.
 - A drive that's predicted to make no headway gets the whole lead, and no early stop.
 - A plan never counts on coasting to move the level toward its target, or to lose less than a drive that loses ground.
-- Every late arrival enlarges the margin, even one that was predicted, or whose start was already overdue. A drive that's given up short of its target is late only if that was after it was due.
+- Every late arrival enlarges the margin, even one that was predicted, or whose start was already overdue. A drive that's given up short of its target is late, unless that was before it was due.
 - Every other reason for refusing an episode comes before `min_episode`. So a drive in which no time passed, or too little for its rate to be within a trillion an hour, is too brief and doesn't count as an arrival.
 - A short drive is answered as `:margin_only` even if the margin didn't move, as when it was given up before it was due.
 - A controller keeps driving once it has started, until the stop. It gives up a coast only when the level has gone too far, and then drives until the period ends. It treats an edited period as a new one, and every period as new if the clock goes back. An override doesn't change what it has begun.

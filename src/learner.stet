@@ -189,10 +189,10 @@ fn measure(settings: Settings, first: Reading, last: Reading) -> Sample? {
 }
 
 fn Learner.margin_after(self, last: Reading, period: Period) -> Span {
-  if last.at > period.from {
-    margins.after_late(@margin, last.at - period.from, @settings.max_margin)
-  } else if @settings.has_reached(last.level, period) {
+  if last.at <= period.from and @settings.has_reached(last.level, period) {
     margins.after_early(@margin, period.from - last.at, @settings.min_margin)
+  } else if last.at >= period.from {
+    margins.after_late(@margin, last.at - period.from, @settings.max_margin)
   } else {
     @margin  // It was given up before it was due, so it was neither late nor early.
   }
@@ -244,7 +244,7 @@ spec fn margin_follows(
   period: Period,
 ) -> Bool {
   lateness = last.at - period.from
-  if lateness > 0s {
+  if lateness > 0s or (lateness == 0s and not settings.has_reached(last.level, period)) {
     after >= min(before + max(lateness, before / 2), settings.max_margin)
   } else if settings.has_reached(last.level, period) {
     before - before / 20 <= after <= before
