@@ -24,6 +24,7 @@ pub type Controller {
   pub readonly learner: Learner,
   recorder: Recorder,
   runs: List<Run>,
+  awaited: List<Period>,  // These were still to come at the last reading.
   last_time: Moment?,
 }
   claim every run in @runs {
@@ -41,7 +42,7 @@ pub type Controller {
 pub fn Controller.new(take learner: Learner) -> Controller {
   claim identical(result.learner, old learner) and result.runs.is_empty()
 
-  Controller { learner, recorder: Recorder(), runs: [], last_time: none }
+  Controller { learner, recorder: Recorder(), runs: [], awaited: [], last_time: none }
 }
 
 // Call this with each reading, and follow its advice until the next. The schedule may change
@@ -69,11 +70,15 @@ pub fn Controller.observe(
     episode.first == reading or (old @recorder).has_episode_from(episode.first)
   }
 
-  // Without an interruption, each drive that begins ahead of its period is recorded.
+  // Without an interruption, each drive for a period that was known in advance is recorded.
+  claim every period: Period {
+    @awaited.has(period) == (schedule.periods.has(period) and reading.at < period.from)
+  }
+
   claim every plan in result.plans {
     if not is_interrupted
-        and plan.start <= reading.at
-        and is_worth_timing(@learner.settings, reading, plan.period)
+        and plan.start <= reading.at < plan.stop
+        and is_worth_timing(@learner.settings, reading, plan.period, old @awaited)
         and every run in old @runs { run.period != plan.period } {
       @recorder.has_drive_from(reading, plan.period)
     }
@@ -152,12 +157,25 @@ pub fn Controller.observe(
     if plan.start <= reading.at < plan.period.from { driven.has(plan.period) }
   }
 
+  // A period that has only just been started is driven, and wasn't before.
+  prove every plan in plans {
+    if plan.start <= reading.at < plan.stop
+        and every run in old @runs { run.period != plan.period } {
+      @runs.has(Run { period: plan.period, phase: :driving })
+        and driven.has(plan.period)
+        and not @recorder.driven.has(plan.period)
+    }
+  }
+
   if is_overridden or was_set_back {
     @recorder.interrupt(driven)
   } else {
-    for episode in @recorder.record(settings, reading, driven) { _ = @learner.learn(episode) }
+    for episode in @recorder.record(settings, reading, driven, @awaited) {
+      _ = @learner.learn(episode)
+    }
   }
 
+  @awaited = schedule.periods.filter(period => reading.at < period.from)
   Advice { target: most_demanding(settings, driven), plans }
 }
 

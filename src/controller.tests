@@ -127,6 +127,15 @@ test "being switched on during a period isn't a late arrival" {
   expect controller.learner == Learner(room)
 }
 
+test "nor is a period that's added or edited once it has begun" {
+  var controller = Controller(Learner(room))
+  known: List<Period> = if each(true, false) { [] } else { [Period { ..day, target: 15 }] }
+  _ = controller.see(7h + 59m, 15, known)
+  expect controller.see(each(8h, 10h), 15) == 21
+  _ = controller.see(14h, 21)
+  expect controller.learner == Learner(room)
+}
+
 test "a coast is measured for as long as an early stop can last" {
   var controller = Controller(Learner(room))
   _ = controller.see(12h, 21)

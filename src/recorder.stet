@@ -16,11 +16,13 @@ pub type Recorder {
 pub fn Recorder.new() -> Recorder { Recorder { open: [], driven: [] } }
 
 // Takes a reading and the periods that are driven from now on, and returns the episodes that ended.
+// `awaited` is the periods that were still to come at the reading before.
 pub fn Recorder.record(
   edit self,
   settings: Settings,
   reading: Reading,
   driven: [Period],
+  awaited: [Period],
 ) -> List<Episode> {
   // No episode reaches back to a time when it wasn't open.
   claim every episode in result { (old self).has_episode_from(episode.first) }
@@ -28,10 +30,10 @@ pub fn Recorder.record(
     episode.first == reading or (old self).has_episode_from(episode.first)
   }
 
-  // Each drive that begins ahead of its period is recorded, whatever else is being driven.
+  // Each drive for a period that was known in advance is recorded, whatever else is being driven.
   claim @driven == driven
   claim every period in driven {
-    if not (old @driven).has(period) and is_worth_timing(settings, reading, period) {
+    if not (old @driven).has(period) and is_worth_timing(settings, reading, period, awaited) {
       @has_drive_from(reading, period)
     }
   }
@@ -60,7 +62,7 @@ pub fn Recorder.record(
     }
   }
 
-  for activity in @new_activities(settings, reading, driven) {
+  for activity in @new_activities(settings, reading, driven, awaited) {
     open.push(Episode { activity, first: reading, last: reading, was_overridden: false })
   }
 
@@ -76,9 +78,10 @@ fn Recorder.new_activities(
   settings: Settings,
   reading: Reading,
   driven: [Period],
+  awaited: [Period],
 ) -> List<Activity> {
   claim every period in driven {
-    if not @driven.has(period) and is_worth_timing(settings, reading, period) {
+    if not @driven.has(period) and is_worth_timing(settings, reading, period, awaited) {
       result.has(:driven(period))
     }
   }
@@ -86,7 +89,7 @@ fn Recorder.new_activities(
   var activities = List<Activity>()
   for period in driven {
     // A period that had begun before it was first seen says nothing about the margin.
-    if @driven.has(period) or period.from <= reading.at { continue }
+    if @driven.has(period) or (period.from <= reading.at and not awaited.has(period)) { continue }
     if not settings.has_reached(reading.level, period) { activities.push(:driven(period)) }
   }
 
@@ -126,6 +129,12 @@ pub spec fn Recorder.has_drive_from(self, first: Reading, period: Period) -> Boo
   @open.has(Episode { activity: :driven(period), first, last: first, was_overridden: false })
 }
 
-pub spec fn is_worth_timing(settings: Settings, reading: Reading, period: Period) -> Bool {
-  reading.at < period.from and not settings.has_reached(reading.level, period)
+pub spec fn is_worth_timing(
+  settings: Settings,
+  reading: Reading,
+  period: Period,
+  awaited: [Period],
+) -> Bool {
+  (reading.at < period.from or awaited.has(period))
+    and not settings.has_reached(reading.level, period)
 }

@@ -9,7 +9,7 @@ import random
 import /src/helpers { period, reading }
 
 // `driven` is the periods that were driven from this reading until the next.
-data Entry { reading: Reading, driven: List<Period>, is_interrupted: Bool }
+data Entry { reading: Reading, schedule: Schedule, driven: List<Period>, is_interrupted: Bool }
 
 data Model {
   learner: Learner,
@@ -39,7 +39,13 @@ fn Model.observe(edit self, schedule: Schedule, now: Reading, is_overridden: Boo
     }
   }
 
-  @diary.push(Entry { reading: now, driven, is_interrupted: is_overridden or was_set_back })
+  @diary.push(Entry {
+    reading: now,
+    schedule,
+    driven,
+    is_interrupted: is_overridden or was_set_back,
+  })
+
   for episode in @episodes_just_ended() { _ = @learner.learn(episode) }
   Advice { target, plans }
 }
@@ -52,7 +58,11 @@ fn Model.episodes_just_ended(self) -> List<Episode> {
     first = entries[0]
     before = if start == 0 { List<Period>() } else { @diary[start - 1].driven }
     for toward in first.driven {
-      if before.has(toward) or first.reading.at >= toward.from { continue }
+      was_foreseen = @diary[..start + 1].last_items(2).any(entry => {
+        entry.reading.at < toward.from and entry.schedule.periods.has(toward)
+      })
+
+      if before.has(toward) or not was_foreseen { continue }
       end = entries.find_where(entry => @has_arrived(entry, toward) or not entry.driven.has(toward))
       if entries.size > 1 and end == entries.size - 1 {
         last = entries[entries.size - 1].reading
