@@ -37,3 +37,27 @@ test "being late for a period that was known in advance enlarges the margin" (se
 
   if was_late { expect controller.learner.margin >= 15m }
 }
+
+// The margin after one warm-up for a run of short bookings, if it was an hour before.
+fn margin_after_arriving(arrival: Duration) -> Duration {
+  var controller = Controller(Learner(room))
+  yesterday = Schedule([period(-16h, -7h, 21)])
+  _ = controller.observe(yesterday, reading(-18h, 15), is_overridden: false)
+  _ = controller.observe(yesterday, reading(-15h, 21), is_overridden: false)
+  expect controller.learner.margin == 1h
+
+  bookings = Schedule(List.filled_by(8, i => period(8h + 15m * i, 8h + 15m * (i + 1), 21)))
+  for now in [reading(4h, 15), reading(arrival - 1m, 20.9), reading(arrival, 21)] {
+    _ = controller.observe(bookings, now, is_overridden: false)
+  }
+
+  controller.learner.margin
+}
+
+test "a late arrival isn't outweighed by being early for the bookings after it" {
+  expect margin_after_arriving(8h + 10m) == 1h
+}
+
+test "one early arrival shrinks the margin once, however many bookings it serves" {
+  expect margin_after_arriving(7h + 40m) == 59m
+}
