@@ -84,6 +84,18 @@ pub fn Controller.observe(
     }
   }
 
+  // However many drives end together, the margin shrinks slowly, and not at all if one was due.
+  spec margin_before = (old @learner).margin
+
+  claim @learner.margin >= margin_before - margin_before / 20
+  claim every episode in (old @recorder).open {
+    if episode.activity is :driven(period)
+        and period.from <= reading.at
+        and @learner.settings.has_reached(reading.level, period) {
+      @learner.margin >= margin_before
+    }
+  }
+
   // The drive is only ever on for a period that's within the maximum lead, and hasn't ended.
   claim if result.target is some(target) {
     any period in schedule.periods {
