@@ -29,5 +29,6 @@
 - A controller keeps driving once it has started, until the stop. It gives up a coast only when the level has gone too far, and then drives until the period ends. It treats an edited period as a new one, and every period as new if the clock goes back. An override doesn't change what it has begun.
 - A controller plans before it learns from a reading, so an episode that has just ended shows in the next advice.
 - If a controller drives for several periods at once, its target is the most demanding.
+- When several of a controller's drives end at the same reading, each one that's due counts. If none is, only the one that began first counts, for both the rate and the margin.
 - A controller learns nothing from a drive for a period that had begun when it was first seen, from a recovery after a coast, or from an episode during which the clock went back. Episodes that are under way aren't saved.
 - A controller measures a coast for `max_coast`, or for `max_lead` if that's zero. If `min_episode` is longer, it measures for that long, so that it can still learn. It only measures while the level is free to drift.

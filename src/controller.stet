@@ -3,7 +3,7 @@
 // A plan moves as soon as the drive changes the level, so a program that obeyed each new plan would
 // switch on and off around every start and stop. A Controller sticks to what it has begun.
 
-import ./learner { Learner }
+import ./learner { Episode, Learner }
 import ./planner { Plan }
 import ./quantities { Level, Reading }
 import ./recorder { Recorder, is_worth_timing }
@@ -182,13 +182,41 @@ pub fn Controller.observe(
   if is_overridden or was_set_back {
     @recorder.interrupt(driven)
   } else {
-    for episode in @recorder.record(settings, reading, driven, @awaited) {
-      _ = @learner.learn(episode)
-    }
+    learn_together(edit @learner, @recorder.record(settings, reading, driven, @awaited))
   }
 
   @awaited = schedule.periods.filter(period => reading.at < period.from)
   Advice { target: most_demanding(settings, driven), plans }
+}
+
+// Drives that end at the same reading are one arrival. It counts for each period that's due, and if
+// none is, only for the first drive.
+fn learn_together(edit learner: Learner, episodes: [Episode]) {
+  spec before = old learner.margin
+
+  claim learner.settings == old learner.settings
+  claim if episodes.is_empty() { identical(learner, old learner) }
+  claim learner.margin >= before - before / 20
+  claim if episodes.any(is_due_drive) { learner.margin >= before }
+
+  var may_be_early = not episodes.any(is_due_drive)
+  for episode in episodes {
+    invariant learner.settings == old learner.settings
+    invariant learner.margin >= before - before / 20
+    invariant if may_be_early or episodes.any(is_due_drive) { learner.margin >= before }
+    invariant not (may_be_early and episodes.any(is_due_drive))
+
+    if episode.activity is :driven(_) and not is_due_drive(episode) {
+      if not may_be_early { continue }
+      may_be_early = false
+    }
+
+    _ = learner.learn(episode)
+  }
+}
+
+fn is_due_drive(episode: Episode) -> Bool {
+  episode.activity is :driven(period) and period.from <= episode.last.at
 }
 
 fn next_runs(runs: [Run], plans: [Plan], now: Moment) -> List<Run> {

@@ -247,7 +247,7 @@ spec fn margin_follows(
   if lateness > 0s or (lateness == 0s and not settings.has_reached(last.level, period)) {
     after >= min(before + max(lateness, before / 2), settings.max_margin)
   } else if settings.has_reached(last.level, period) {
-    before - before / 20 <= after <= before
+    before - min(-lateness, before) / 20 <= after <= before
       and (after < before or before == settings.min_margin or min(-lateness, before) < 20us)
   } else {
     after == before

@@ -46,7 +46,14 @@ fn Model.observe(edit self, schedule: Schedule, now: Reading, is_overridden: Boo
     is_interrupted: is_overridden or was_set_back,
   })
 
-  for episode in @episodes_just_ended() { _ = @learner.learn(episode) }
+  ended = @episodes_just_ended()
+  drives = ended.filter(episode => episode.activity is not :coasting)
+  due_drives = drives.filter(drive => drive.activity is :driven(toward) and toward.from <= now.at)
+  counted = if due_drives.is_empty() { drives.first_items(1) } else { due_drives[..] }
+  for episode in ended {
+    if episode.activity is :coasting or counted.has(episode) { _ = @learner.learn(episode) }
+  }
+
   Advice { target, plans }
 }
 
