@@ -1,7 +1,7 @@
 // Cuts a stream of readings into episodes.
 
 import ./learner { Activity, Episode }
-import ./quantities { Level, Reading }
+import ./quantities { Level, Quantity, Reading }
 import ./schedule { Period }
 import ./settings { Settings }
 
@@ -11,6 +11,9 @@ pub type Recorder {
 
   // The periods that have been driven since the last reading.
   pub readonly driven: List<Period>,
+
+  // How far past its setting the thermostat may hold the level, during the coast that's under way.
+  overshoot: Quantity = 0,
 }
 
 pub fn Recorder.new() -> Recorder { Recorder { open: [], driven: [] } }
@@ -53,27 +56,35 @@ pub fn Recorder.record(
   var ended = List<Episode>(), open = List<Episode>()
   for episode in @open {
     extended = Episode { ..episode, last: reading }
-    if episode.activity is :coasting and not is_adrift(settings, reading.level, @driven) {
+    if episode.activity is :coasting
+        and not is_adrift(settings, reading.level, @driven, @overshoot) {
       ended.push(episode)  // The drift was halted at some time since the reading before.
-    } else if is_over(settings, extended, driven) {
+    } else if is_over(settings, extended, driven, @overshoot) {
       ended.push(extended)
     } else {
       open.push(extended)
     }
   }
 
-  for activity in @new_activities(settings, reading, driven, awaited) {
+  var activities = @new_drives(settings, reading, driven, awaited), overshoot = @overshoot
+  has_stopped = @driven.any(period => not driven.has(period))
+  if has_stopped and not open.any(episode => episode.activity is :coasting) {
+    overshoot = @measure_overshoot(settings, reading.level)
+    if is_adrift(settings, reading.level, driven, overshoot) { activities.push(:coasting) }
+  }
+
+  for activity in activities {
     open.push(Episode { activity, first: reading, last: reading, was_overridden: false })
   }
 
-  self = Recorder { open, driven }
+  self = Recorder { open, driven, overshoot }
   ended
 }
 
 // Drops the episodes that are under way. A drive or a coast that carries on isn't picked up again.
 pub fn Recorder.interrupt(edit self, driven: [Period]) { self = Recorder { open: [], driven } }
 
-fn Recorder.new_activities(
+fn Recorder.new_drives(
   self,
   settings: Settings,
   reading: Reading,
@@ -93,24 +104,30 @@ fn Recorder.new_activities(
     if not settings.has_reached(reading.level, period) { activities.push(:driven(period)) }
   }
 
-  has_stopped = @driven.any(period => not driven.has(period))
-  if has_stopped and is_adrift(settings, reading.level, driven) { activities.push(:coasting) }
   activities
 }
 
-fn is_over(settings: Settings, episode: Episode, driven: [Period]) -> Bool {
+// A thermostat that has left the level past one target may hold it as far past the next. It may
+// also wander by the tolerance.
+fn Recorder.measure_overshoot(self, settings: Settings, level: Level) -> Quantity {
+  past_target = @driven.map(period => settings.distance(period.target, level)).min()
+    else panic("a coast follows a drive")
+  max(past_target, settings.tolerance)
+}
+
+fn is_over(settings: Settings, episode: Episode, driven: [Period], overshoot: Quantity) -> Bool {
   Episode { activity, first, last, .. } = episode
   match activity {
     :driven(period) => settings.has_reached(last.level, period) or not driven.has(period)
-    :coasting =>
-      not is_adrift(settings, last.level, driven) or last.at - first.at >= coast_window(settings)
+    :coasting => not is_adrift(settings, last.level, driven, overshoot)
+      or last.at - first.at >= coast_window(settings)
   }
 }
 
 // Whether the level is free to drift, with neither the drive nor its resting level to hold it.
-fn is_adrift(settings: Settings, level: Level, driven: [Period]) -> Bool {
-  not settings.is_at_rest(level)
-    and driven.all(period => settings.distance(level, period.target) < 0)
+fn is_adrift(settings: Settings, level: Level, driven: [Period], overshoot: Quantity) -> Bool {
+  settings.distance(settings.resting_level, level) > overshoot
+    and driven.all(period => settings.distance(period.target, level) > overshoot)
 }
 
 // Drift is usually fastest at first, so a coast is only measured for as long as an early stop can

@@ -58,7 +58,7 @@ fn Model.observe(edit self, schedule: Schedule, now: Reading, is_overridden: Boo
 }
 
 fn Model.episodes_just_ended(self) -> List<Episode> {
-  var episodes = List<Episode>()
+  var episodes = List<Episode>(), coasting_until = 0
   since = (@diary.find_last_where(entry => entry.is_interrupted) else -1) + 1
   for start in since..@diary.size {
     entries = @diary[start..]
@@ -82,7 +82,15 @@ fn Model.episodes_just_ended(self) -> List<Episode> {
       }
     }
 
-    if before.any(ended => not first.driven.has(ended)) and @end_of_coast(entries) is some(last) {
+    if start < coasting_until or before.all(held => first.driven.has(held)) { continue }
+    top = before.map(held => @height(held.target)).max() else panic("a drive has stopped")
+    overshoot = max(@height(first.reading.level) - top, @learner.settings.tolerance)
+    if not @is_free(first.reading, first.driven, overshoot) { continue }
+
+    coasting_until = @diary.size
+    (steps, last) = @end_of_coast(entries, overshoot) else continue
+    coasting_until = start + steps
+    if coasting_until == @diary.size - 1 {
       episodes.push(Episode {
         activity: :coasting,
         first: first.reading,
@@ -95,28 +103,25 @@ fn Model.episodes_just_ended(self) -> List<Episode> {
   episodes
 }
 
-// The last reading of a coast that began with the first entry, if it took the last entry to end it.
-fn Model.end_of_coast(self, entries: [Entry]) -> Reading? {
+// Which entry ended a coast that began with the first, and the last reading that counts.
+fn Model.end_of_coast(self, entries: [Entry], overshoot: Quantity) -> (Int, Reading)? {
   Settings { max_coast, max_lead, min_episode, .. } = @learner.settings
   window = max(if max_coast == 0s { max_lead } else { max_coast }, min_episode)
-  if not @is_free(entries[0].reading, entries[0].driven) { return none }
   for i in 1..entries.size {
     (earlier, later) = (entries[i - 1], entries[i])
-    was_caught = not @is_free(later.reading, earlier.driven)
-    if was_caught
-        or not @is_free(later.reading, later.driven)
+    if not @is_free(later.reading, earlier.driven, overshoot) { return (i, earlier.reading) }
+    if not @is_free(later.reading, later.driven, overshoot)
         or later.reading.at >= entries[0].reading.at + window {
-      if i < entries.size - 1 { return none }
-      return if was_caught { earlier.reading } else { later.reading }
+      return (i, later.reading)
     }
   }
 
   none
 }
 
-fn Model.is_free(self, now: Reading, driven: [Period]) -> Bool {
+fn Model.is_free(self, now: Reading, driven: [Period], overshoot: Quantity) -> Bool {
   floors = driven.map(held => held.target) + [@learner.settings.resting_level]
-  floors.all(floor => @height(now.level) > @height(floor))
+  floors.all(floor => @height(now.level) > @height(floor) + overshoot)
 }
 
 fn Model.has_arrived(self, entry: Entry, toward: Period) -> Bool {

@@ -6,10 +6,11 @@ import /src/helpers { at, period, reading, room }
 
 test "a level that's held just over its target after a changeover isn't coasting" {
   schedule = Schedule([period(8h, 12h, 21), period(12h, 17h, 21, 1)])
-  var controller = Controller(Learner(Settings { ..room, tolerance: each(0, 0.2) }))
+  (tolerance, stop): (Quantity, Duration) = each((0, 16h + 10m), (0.2, 16h + 22m))
+  var controller = Controller(Learner(Settings { ..room, tolerance }))
   for hour in 11..=15 {
     advice = controller.observe(schedule, reading(1h * hour, 21.1), is_overridden: false)
-    expect advice.target == 21 and advice.plans.last()?.stop == at(16h + 10m)
+    expect advice.target == 21 and advice.plans.last()?.stop == at(stop)
   }
 
   expect controller.learner.coasting_rate(5) == -1
