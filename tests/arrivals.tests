@@ -61,3 +61,23 @@ test "a late arrival isn't outweighed by being early for the bookings after it" 
 test "one early arrival shrinks the margin once, however many bookings it serves" {
   expect margin_after_arriving(7h + 40m) == 59m
 }
+
+test "a slow morning that misses three bookings doesn't outvote two good ones" {
+  var controller = Controller(Learner(room))
+  for day in 0..3 {
+    midnight = 24h * day
+    bookings =
+      Schedule([8h, 9h, 10h].map(from => period(midnight + from, midnight + from + 1h, 21)))
+    levels: List<(Duration, Level)> = if day < 2 {
+      [(4h + 50m, 15), (7h + 50m, 21)]
+    } else {
+      [(5h, 15), (8h, 16.5), (9h, 17), (10h, 17.5), (11h, 18)]
+    }
+
+    for (time, level) in levels {
+      _ = controller.observe(bookings, reading(midnight + time, level), is_overridden: false)
+    }
+  }
+
+  expect controller.learner.driven_rate(5) == 2 and controller.learner.margin == 1h
+}
