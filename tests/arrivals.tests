@@ -1,6 +1,6 @@
-// Whatever the schedule and the gaps between readings, a controller's margin follows its arrivals.
+// Whatever the schedule and the gaps between readings, a controller counts each arrival once.
 
-import headstart { Controller, Learner, Level, Quantity, Schedule, Settings }
+import headstart { Controller, Learner, Level, Period, Quantity, Schedule, Settings }
 import random
 import /src/helpers { period, reading, room }
 
@@ -80,4 +80,32 @@ test "a slow morning that misses three bookings doesn't outvote two good ones" {
   }
 
   expect controller.learner.driven_rate(5) == 2 and controller.learner.margin == 1h
+}
+
+test "however a day is divided into bookings, its warm-up has one vote on the rate" (seed: u32) {
+  var dice = random.new(seed)
+  var controller = Controller(Learner(room))
+  for day, is_slow in [false, false, true, true] {
+    // No booking asks for more than the first.
+    var bookings = List<Period>(), end = 24h * day + 8h
+    for i in 0..1 + dice.below(12) {
+      from = end
+      end += 10m * (1 + dice.below(6))
+      bookings.push(period(from, end, if i == 0 { 21 } else { Quantity(19 + dice.below(3)) }))
+    }
+
+    schedule = Schedule(bookings)
+    gain: Quantity = if is_slow { 0.02 } else { 0.5 }  // A slow day misses every booking.
+    var level: Level = 15
+    for step in 0..24 * 6 {
+      now = reading(24h * day + 10m * step, level)
+      if controller.observe(schedule, now, is_overridden: false).target is some(target)
+          and level < target {
+        level += gain
+      }
+    }
+
+    // It takes two slow days to match two good ones.
+    expect controller.learner.driven_rate(5) == if day < 3 { 3 } else { 0.12 }
+  }
 }
