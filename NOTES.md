@@ -30,6 +30,7 @@
 - A controller plans before it learns from a reading, so an episode that has just ended shows in the next advice.
 - If a controller drives for several periods at once, its target is the most demanding.
 - When several of a controller's drives end at the same reading, each one that's due counts. If none is, only the one that began first counts, for both the rate and the margin.
+- A controller learns one rate from a warm-up. A drive counts only for the margin if it overlaps the last one that taught a rate, or another such drive, and its target is no more demanding than the one that taught.
 - A controller learns nothing from a drive for a period that had begun when it was first seen, from a recovery after a coast, or from an episode during which the clock went back. Episodes that are under way aren't saved.
 - A controller measures a coast for `max_coast`, or for `max_lead` if that's zero. If `min_episode` is longer, it measures for that long, so that it can still learn.
 - A controller measures one coast at a time, and only while the level is free to drift. For that, the level has to be past the resting level and every driven target by more than the tolerance, and by more than it was past the old target when the coast began. So a changeover to the same target begins no coast.

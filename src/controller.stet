@@ -3,12 +3,13 @@
 // A plan moves as soon as the drive changes the level, so a program that obeyed each new plan would
 // switch on and off around every start and stop. A Controller sticks to what it has begun.
 
-import ./learner { Episode, Learner }
+import ./learner { Learner }
 import ./planner { Plan }
 import ./quantities { Level, Reading }
 import ./recorder { Recorder, is_worth_timing }
 import ./schedule { Period, Schedule }
 import ./settings { Settings }
+import ./teacher { Teacher }
 
 // `target` is the level to drive toward and hold now, or none to coast. `plans` are made afresh
 // from the reading, and their outlooks warn of targets that will be missed.
@@ -23,6 +24,7 @@ type Run { period: Period, phase: Phase }
 pub type Controller {
   pub readonly learner: Learner,
   recorder: Recorder,
+  teacher: Teacher,
   runs: List<Run>,
   awaited: List<Period>,  // These were still to come at the last reading.
   last_time: Moment?,
@@ -42,7 +44,14 @@ pub type Controller {
 pub fn Controller.new(take learner: Learner) -> Controller {
   claim identical(result.learner, old learner) and result.runs.is_empty()
 
-  Controller { learner, recorder: Recorder(), runs: [], awaited: [], last_time: none }
+  Controller {
+    learner,
+    recorder: Recorder(),
+    teacher: Teacher(),
+    runs: [],
+    awaited: [],
+    last_time: none,
+  }
 }
 
 // Call this with each reading, and follow its advice until the next. The schedule may change
@@ -136,7 +145,10 @@ pub fn Controller.observe(
 
   // If the clock was set back, what was begun may no longer be due, and can't be timed.
   was_set_back = @last_time is some(time) and reading.at < time
-  if was_set_back { @runs.clear() }
+  if was_set_back {
+    @runs.clear()
+    @teacher = Teacher()
+  }
 
   plans = @learner.plan(schedule, reading)
   @runs = next_runs(@runs, plans, reading.at)
@@ -182,41 +194,11 @@ pub fn Controller.observe(
   if is_overridden or was_set_back {
     @recorder.interrupt(driven)
   } else {
-    learn_together(edit @learner, @recorder.record(settings, reading, driven, @awaited))
+    @teacher.teach(edit @learner, @recorder.record(settings, reading, driven, @awaited))
   }
 
   @awaited = schedule.periods.filter(period => reading.at < period.from)
   Advice { target: most_demanding(settings, driven), plans }
-}
-
-// Drives that end at the same reading are one arrival. It counts for each period that's due, and if
-// none is, only for the first drive.
-fn learn_together(edit learner: Learner, episodes: [Episode]) {
-  spec before = old learner.margin
-
-  claim learner.settings == old learner.settings
-  claim if episodes.is_empty() { identical(learner, old learner) }
-  claim learner.margin >= before - before / 20
-  claim if episodes.any(is_due_drive) { learner.margin >= before }
-
-  var may_be_early = not episodes.any(is_due_drive)
-  for episode in episodes {
-    invariant learner.settings == old learner.settings
-    invariant learner.margin >= before - before / 20
-    invariant if may_be_early or episodes.any(is_due_drive) { learner.margin >= before }
-    invariant not (may_be_early and episodes.any(is_due_drive))
-
-    if episode.activity is :driven(_) and not is_due_drive(episode) {
-      if not may_be_early { continue }
-      may_be_early = false
-    }
-
-    _ = learner.learn(episode)
-  }
-}
-
-fn is_due_drive(episode: Episode) -> Bool {
-  episode.activity is :driven(period) and period.from <= episode.last.at
 }
 
 fn next_runs(runs: [Run], plans: [Plan], now: Moment) -> List<Run> {

@@ -181,6 +181,13 @@ pub fn Learner.learn(edit self, episode: Episode) -> Lesson {
   :learned
 }
 
+// For a drive whose rate has been learned already. The package's users don't see this either.
+pub fn learn_margin_only(edit learner: Learner, drive: Episode) {
+  var taught = copy learner
+  _ = taught.learn(drive)
+  learner.margin = taught.margin
+}
+
 fn measure(settings: Settings, first: Reading, last: Reading) -> Sample? {
   Sample {
     influence: (first.influence + last.influence).div(2, :half_even),

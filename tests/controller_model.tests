@@ -7,6 +7,7 @@ import headstart {
 }
 import random
 import /src/helpers { period, reading }
+import /src/learner { learn_margin_only }
 
 // `driven` is the periods that were driven from this reading until the next.
 data Entry { reading: Reading, schedule: Schedule, driven: List<Period>, is_interrupted: Bool }
@@ -17,6 +18,7 @@ data Model {
   started: List<Period> = [],
   stopped: List<Period> = [],
   restarted: List<Period> = [],
+  warm_up: List<Episode> = [],  // The last drive that taught a rate, and those that repeated it.
 }
 
 fn Model.observe(edit self, schedule: Schedule, now: Reading, is_overridden: Bool) -> Advice {
@@ -51,10 +53,27 @@ fn Model.observe(edit self, schedule: Schedule, now: Reading, is_overridden: Boo
   due_drives = drives.filter(drive => drive.activity is :driven(toward) and toward.from <= now.at)
   counted = if due_drives.is_empty() { drives.first_items(1) } else { due_drives[..] }
   for episode in ended {
-    if episode.activity is :coasting or counted.has(episode) { _ = @learner.learn(episode) }
+    if episode.activity is :coasting { _ = @learner.learn(episode) }
+    if counted.has(episode) { @count_drive(episode) }
   }
 
+  if was_set_back { @warm_up.clear() }
   Advice { target, plans }
+}
+
+fn Model.count_drive(edit self, drive: Episode) {
+  overlaps = @warm_up.any(earlier => drive.first.at < earlier.last.at)
+  goes_no_further = @warm_up.any(earlier => {
+    (drive.activity, earlier.activity) is (:driven(toward), :driven(other))
+      and @height(toward.target) <= @height(other.target)
+  })
+
+  if overlaps and goes_no_further {
+    learn_margin_only(edit @learner, drive)
+    @warm_up.push(drive)
+  } else if @learner.learn(drive) is :learned {
+    @warm_up = [drive]
+  }
 }
 
 fn Model.episodes_just_ended(self) -> List<Episode> {

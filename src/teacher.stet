@@ -1,0 +1,60 @@
+// Passes a controller's episodes to its learner. One warm-up is timed for each period that it
+// serves, and mustn't count as that many.
+
+import ./learner { Episode, Learner, learn_margin_only }
+import ./quantities { Level }
+
+// A drive, together with those that overlap it and go no further.
+type WarmUp { target: Level, until: Moment }
+
+// `taught` is the last warm-up that taught a rate.
+pub type Teacher { taught: WarmUp? }
+
+pub fn Teacher.new() -> Teacher { Teacher { taught: none } }
+
+// Drives that end at the same reading are one arrival. It counts for each period that's due, and if
+// none is, only for the first drive.
+pub fn Teacher.teach(edit self, edit learner: Learner, episodes: [Episode]) {
+  spec before = old learner.margin
+
+  claim learner.settings == old learner.settings
+  claim if episodes.is_empty() { identical(learner, old learner) }
+  claim learner.margin >= before - before / 20
+  claim if episodes.any(is_due_drive) { learner.margin >= before }
+
+  var may_be_early = not episodes.any(is_due_drive)
+  for episode in episodes {
+    invariant learner.settings == old learner.settings
+    invariant learner.margin >= before - before / 20
+    invariant if may_be_early or episodes.any(is_due_drive) { learner.margin >= before }
+    invariant not (may_be_early and episodes.any(is_due_drive))
+
+    if episode.activity is :driven(_) and not is_due_drive(episode) {
+      if not may_be_early { continue }
+      may_be_early = false
+    }
+
+    @teach_one(edit learner, episode)
+  }
+}
+
+fn Teacher.teach_one(edit self, edit learner: Learner, episode: Episode) {
+  :driven(period) = episode.activity else {
+    _ = learner.learn(episode)
+    return
+  }
+
+  // A drive that goes further does teach, since the last part of the way may be the slowest.
+  if edit @taught is some(warm_up)
+      and episode.first.at < warm_up.until
+      and learner.settings.distance(warm_up.target, period.target) <= 0 {
+    warm_up.until = episode.last.at
+    learn_margin_only(edit learner, episode)
+  } else if learner.learn(episode) is :learned {
+    @taught = WarmUp { target: period.target, until: episode.last.at }
+  }
+}
+
+fn is_due_drive(episode: Episode) -> Bool {
+  episode.activity is :driven(period) and period.from <= episode.last.at
+}
