@@ -207,3 +207,23 @@ test "an episode isn't timed across a clock that was set back" {
   _ = controller.see(7h, 21)
   expect controller.learner == Learner(room)
 }
+
+test "after the clock is set back, a drive at the same hour is a new warm-up" {
+  var controller = Controller(Learner(room))
+  _ = controller.see(5h, 15)
+  _ = controller.see(7h, 21)
+  _ = controller.see(0h, 15)
+  _ = controller.see(6h, 15)
+  _ = controller.see(10h, 21)
+  expect controller.learner.driven_rate(5) == 1.5
+}
+
+test "a drive whose warm-up has taught already still counts as an early arrival" {
+  periods = [period(7h, 7h + 10m, 21), day]
+  var controller = Controller(Learner(room))
+  _ = controller.see(5h + 10m, 15, periods)
+  _ = controller.see(7h + 10m, 20, periods)
+  expect controller.learner.driven_rate(5) == 2.5 and controller.learner.margin == 25m
+  _ = controller.see(7h + 40m, 21, periods)
+  expect controller.learner.driven_rate(5) == 2.5 and controller.learner.margin == 24m
+}
