@@ -2,6 +2,12 @@
 
 ## Open questions
 - Should the margin cover a start that's overdue by the whole margin? Today it's the time by which the target is reached early, so it covers a shorter delay while the level is drifting, and README.md says how often to read. Covering the whole delay would bring such starts forward.
+- Should a controller give up a coast as soon as it's predicted to go too far? Today it waits until it has, with no warning. README.md's office, at 20.1 at 16:30, goes on coasting although its fresh plan stops at 16:59. Following that plan would keep within the drift, and switch more often on a noisy sensor.
+- Should a period be reported if its target will be reached but can't be held? Today a level that's at its target is on track, even if the drive is predicted to lose 2 degrees an hour all day. That would need a new outlook.
+- Should a coast be measured only as far as the allowed drift? Today it's averaged over `max_coast`. An oven that loses 240 degrees an hour at first is learned as losing 86 over two hours, and stops too early every day. Shorter coasts would more often fall under `min_episode`.
+- Should a coast be measured only while no target is advised, and refused if it ends within the tolerance of rest? Today a thermostat that holds further past a lower target than it did past the last, and beyond the tolerance, teaches too slow a drift. So does a weekend that a user records as ending 0.1 above rest. But a schedule with no gaps might then never learn its drift.
+- Should a slope need more than one episode under a different influence? Today 29 drives at 2 an hour, and one at 1 an hour a step away, predict no headway two steps away. Asking for more would be slower to notice a real cold snap.
+- Should a plan count on the previous period's whole allowed drift when that one has no early stop? Today it does, which can warn of a miss that won't happen.
 
 ## Rules that must always hold
 1. Under the same conditions, a bigger shortfall never gives me a later start.

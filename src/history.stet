@@ -1,7 +1,8 @@
 // Predicts a rate from the rates that were measured under other outside influences.
 //
 // It fits a straight line by the Theil-Sen method, which takes medians where least squares takes
-// means. So one odd episode, such as a morning with a window open, hardly moves the line.
+// means. So one odd episode, such as a morning with a window open, hardly moves the line, as long
+// as the others span enough influences to show a slope.
 
 import json { Json }
 import ./quantities { Influence, Quantity, Rate }
