@@ -22,3 +22,15 @@ pub const room = Settings {
   guessed_drift_rate: 1,
   min_margin: 10m,
 }
+
+// This is README.md's office.
+pub const office = Settings {
+  max_lead: 4h,
+  max_coast: 2h,
+  resting_level: 15,
+  guessed_drive_rate: 2,
+  guessed_drift_rate: 1,
+  tolerance: 0.2,
+}
+
+pub const today = period(8h, 17h, 21, 1)

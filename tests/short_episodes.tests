@@ -6,19 +6,8 @@ import headstart {
 }
 import json
 import random
-import /src/helpers { at, period, reading }
+import /src/helpers { at, office, period, reading, today }
 
-// This is README.md's office.
-const office = Settings {
-  max_lead: 4h,
-  max_coast: 2h,
-  resting_level: 15,
-  guessed_drive_rate: 2,
-  guessed_drift_rate: 1,
-  tolerance: 0.2,
-}
-
-const today = period(8h, 17h, 21, 1)
 const tomorrow = period(24h + 8h, 24h + 17h, 21, 1)
 
 fn see(edit controller: Controller, time: Duration, level: Level, periods: [Period]) -> List<Plan> {
