@@ -5,6 +5,7 @@
 
 import ./learner { Learner }
 import ./planner { Plan }
+import ./prediction { Prediction }
 import ./quantities { Level, Reading }
 import ./recorder { Recorder, is_worth_timing }
 import ./schedule { Period, Schedule }
@@ -117,6 +118,15 @@ pub fn Controller.observe(
   // Nobody is left short during a period with the drive off.
   claim every period in schedule.periods {
     if is_left_short(@learner.settings, reading, period) { @serves(result.target, period) }
+  }
+
+  // No period is left to coast when that's predicted to take the level further than it allows.
+  spec expected = Prediction(old @learner, reading)
+
+  claim every period in schedule.periods {
+    if period.from <= reading.at < period.until and expected.drifts_too_far(period) {
+      @serves(result.target, period)
+    }
   }
 
   // Whatever else is under way, nobody waits for a period to begin once its start is due.

@@ -1,6 +1,6 @@
-// What's predicted of the level, for the claims in proved.stet. It's written from NOTES.md, with
-// only the numbers that a user can read. It must call none of the planner's code or the methods of
-// Settings, or one slip would change both a plan and what it's judged by.
+// What's predicted of the level, for the claims about plans and advice. It's written from NOTES.md,
+// with only the numbers that a user can read. It must call none of the planner's code or the
+// methods of Settings, or one slip would change both a plan and what it's judged by.
 
 import ./learner { Learner }
 import ./planner { Plan }
@@ -148,6 +148,12 @@ pub spec fn Prediction.can_stop_at(self, period: Period, stop: Moment) -> Bool {
   lowest = height(@settings, period.target) - scaled(period.allowed_drift)
   from > lowest
     and from - @loss_rate() * (period.until.micros() - stop.micros() + @margin.micros()) >= lowest
+}
+
+// Whether the level would be beyond the allowed drift when a period ends, if it were left from now.
+pub spec fn Prediction.drifts_too_far(self, period: Period) -> Bool {
+  @drifted(height(@settings, @reading.level), @reading.at, period.until)
+    < height(@settings, period.target) - scaled(period.allowed_drift)
 }
 
 // A stop is early only if that's safe, and then it's as early as the limits allow.
