@@ -2,7 +2,6 @@
 
 ## Open questions
 - Should the margin cover a start that's overdue by the whole margin? Today it's the time by which the target is reached early, so it covers a shorter delay while the level is drifting, and README.md says how often to read. Covering the whole delay would bring such starts forward.
-- Should a controller give up a coast as soon as it's predicted to go too far? Today it waits until it has, with no warning. README.md's office, at 20.1 at 16:30, goes on coasting although its fresh plan stops at 16:59. Following that plan would keep within the drift, and switch more often on a noisy sensor.
 - Should a period be reported if its target will be reached but can't be held? Today a level that's at its target is on track, even if the drive is predicted to lose 2 degrees an hour all day. That would need a new outlook.
 - Should a coast be measured only as far as the allowed drift? Today it's averaged over `max_coast`. An oven that loses 240 degrees an hour at first is learned as losing 86 over two hours, and stops too early every day. Shorter coasts would more often fall under `min_episode`.
 - Should a coast be measured only while no target is advised, and refused if it ends within the tolerance of rest? Today a thermostat that holds further past a lower target than it did past the last, and beyond the tolerance, teaches too slow a drift. So does a weekend that a user records as ending 0.1 above rest. But a schedule with no gaps might then never learn its drift.
@@ -17,6 +16,7 @@
 5. Arriving late enlarges the safety margin quickly, and arriving early shrinks it slowly, however short the drive was.
 6. An early stop is never predicted to let the level drift further than I allowed.
 7. An episode that's shorter than my `min_episode` never changes the learned rates, or displaces one that's remembered.
+8. A controller never lets a period coast when that's predicted to take the level further than I allowed.
 
 ## Other rules
 - "The same conditions" are the same time, outside influence, settings and experience, with the shortfall made bigger by a worse reading, a more demanding target or both. If a worse reading comes with a *less* demanding target, the start can be later, since the level has less far to drift before it comes to rest.
@@ -32,8 +32,9 @@
 - Every late arrival enlarges the margin, even one that was predicted, or whose start was already overdue. A drive that's given up short of its target is late, unless that was before it was due.
 - Every other reason for refusing an episode comes before `min_episode`. So a drive in which no time passed, or too little for its rate to be within a trillion an hour, is too brief and doesn't count as an arrival.
 - A short drive is answered as `:margin_only` even if the margin didn't move, as when it was given up before it was due.
-- A controller keeps driving once it has started, until the stop. It gives up a coast only when the level has gone too far, and then drives until the period ends. It treats an edited period as a new one, and every period as new if the clock goes back. An override doesn't change what it has begun.
-- A controller plans before it learns from a reading, so an episode that has just ended shows in the next advice.
+- A controller keeps driving once it has started, until the stop. It treats an edited period as a new one, and every period as new if the clock goes back. An override doesn't change what it has begun.
+- A controller gives up a coast at the first reading at which the period isn't on track, or the level is predicted to end it beyond the allowed drift. It then drives until the period ends. That prediction starts from the reading, stops at the resting level and adds no margin, and ending exactly on the allowed drift is fine.
+- A controller plans, and judges a coast, before it learns from a reading, so an episode that has just ended shows in the next advice.
 - If a controller drives for several periods at once, its target is the most demanding.
 - When several of a controller's drives end at the same reading, each one that's due counts. If none is, only the one that began first counts, for both the rate and the margin.
 - A controller learns one rate from a warm-up. A drive counts only for the margin if it overlaps the last one that taught a rate, or another such drive, and its target is no more demanding than the one that taught.

@@ -3,7 +3,7 @@
 // A plan moves as soon as the drive changes the level, so a program that obeyed each new plan would
 // switch on and off around every start and stop. A Controller sticks to what it has begun.
 
-import ./learner { Learner }
+import ./learner { Learner, conditions_for }
 import ./planner { Plan }
 import ./prediction { Prediction }
 import ./quantities { Level, Reading }
@@ -16,7 +16,7 @@ import ./teacher { Teacher }
 // from the reading, and their outlooks warn of targets that will be missed.
 pub data Advice { target: Level?, plans: List<Plan> }
 
-// A period is `recovering` if its coast went too far. It's then driven until it ends.
+// A period is `recovering` if its coast was given up. It's then driven until it ends.
 type Phase = driving | coasting | recovering
 
 // A period whose start has come, and which hasn't ended.
@@ -136,7 +136,7 @@ pub fn Controller.observe(
 
   // Each period goes through its phases on time, and the target is that of the ones being driven.
   claim every plan in result.plans {
-    follows(plan, reading.at, (old self).runs_at(reading.at), @runs)
+    follows(plan, expected, (old self).runs_at(reading.at), @runs)
   }
 
   claim every run in @runs {
@@ -161,7 +161,7 @@ pub fn Controller.observe(
   }
 
   plans = @learner.plan(schedule, reading)
-  @runs = next_runs(@runs, plans, reading.at)
+  @runs = next_runs(@runs, plans, @learner, reading)
   @last_time = reading.at
 
   settings = @learner.settings
@@ -178,6 +178,17 @@ pub fn Controller.observe(
 
   prove every plan in plans {
     if is_left_short(settings, reading, plan.period) { driven.has(plan.period) }
+  }
+
+  // A coast that would go too far neither begins nor goes on.
+  prove every plan in plans {
+    if plan.stop <= reading.at { not expected.drifts_too_far(plan.period) }
+  }
+
+  prove every plan in plans {
+    if plan.period.from <= reading.at and expected.drifts_too_far(plan.period) {
+      driven.has(plan.period)
+    }
   }
 
   // A period that hasn't begun can't be coasting, so once its start is due, it's driven.
@@ -211,7 +222,7 @@ pub fn Controller.observe(
   Advice { target: most_demanding(settings, driven), plans }
 }
 
-fn next_runs(runs: [Run], plans: [Plan], now: Moment) -> List<Run> {
+fn next_runs(runs: [Run], plans: [Plan], learner: Learner, reading: Reading) -> List<Run> {
   proved require has_one_phase_each(runs)
   proved require every plan in plans {
     every other in plans {
@@ -220,24 +231,31 @@ fn next_runs(runs: [Run], plans: [Plan], now: Moment) -> List<Run> {
   }
 
   claim has_one_phase_each(result)
-  claim every plan in plans { follows(plan, now, runs, result) }
+  claim every plan in plans { follows(plan, Prediction(learner, reading), runs, result) }
   claim every run in result {
     any plan in plans { plan.period == run.period }
   }
 
-  plans.filter_map(plan => next_run(runs, plan, now))
+  plans.filter_map(plan => next_run(runs, plan, learner, reading))
 }
 
-fn next_run(runs: [Run], plan: Plan, now: Moment) -> Run? {
+fn next_run(runs: [Run], plan: Plan, learner: Learner, reading: Reading) -> Run? {
   begun = runs.first_where(run => run.period == plan.period)?.phase
-  if begun is none and now < plan.start { return none }
+  if begun is none and reading.at < plan.start { return none }
   phase: Phase = match begun else :driving {
-    :driving => if plan.stop <= now { :coasting } else { :driving }
-    :coasting => if plan.outlook is :on_track { :coasting } else { :recovering }
+    :driving => if plan.stop <= reading.at { :coasting } else { :driving }
+    :coasting => if may_keep_coasting(plan, learner, reading) { :coasting } else { :recovering }
     :recovering => :recovering
   }
 
   Run { period: plan.period, phase }
+}
+
+fn may_keep_coasting(plan: Plan, learner: Learner, reading: Reading) -> Bool {
+  claim result == is_coast_safe(plan, Prediction(learner, reading))
+
+  plan.outlook is :on_track
+    and not conditions_for(learner, reading).drifts_too_far(reading.level, plan.period)
 }
 
 fn driven_periods(runs: [Run]) -> List<Period> {
@@ -287,19 +305,22 @@ spec fn has_one_phase_each(runs: [Run]) -> Bool {
   }
 }
 
+spec fn is_coast_safe(plan: Plan, expected: Prediction) -> Bool {
+  plan.outlook is :on_track and not expected.drifts_too_far(plan.period)
+}
+
 // A period is driven from its start until its stop, even if a later plan puts the start off. Then
-// it coasts while it's on track, and if that ever fails, it's driven until it ends.
-spec fn follows(plan: Plan, now: Moment, before: [Run], after: [Run]) -> Bool {
+// it coasts while that's safe, and if it ever isn't, it's driven until it ends.
+spec fn follows(plan: Plan, expected: Prediction, before: [Run], after: [Run]) -> Bool {
+  now = expected.reading.at
   driving = Run { period: plan.period, phase: :driving }
   coasting = Run { ..driving, phase: :coasting }
   recovering = Run { ..driving, phase: :recovering }
   is_due = before.has(driving)
     or (plan.start <= now and not before.has(coasting) and not before.has(recovering))
-  is_on_track = plan.outlook is :on_track
+  is_safe = is_coast_safe(plan, expected)
 
   after.has(driving) == (is_due and now < plan.stop)
-    and after.has(coasting)
-      == ((is_due and plan.stop <= now) or (before.has(coasting) and is_on_track))
-    and after.has(recovering)
-      == (before.has(recovering) or (before.has(coasting) and not is_on_track))
+    and after.has(coasting) == ((is_due and plan.stop <= now) or (before.has(coasting) and is_safe))
+    and after.has(recovering) == (before.has(recovering) or (before.has(coasting) and not is_safe))
 }

@@ -23,11 +23,11 @@ test "a drive that's ahead of its plan isn't switched off again" {
   expect controller.see(5h + 10m, 19) == 21
 }
 
-test "a coast is only given up if it goes too far, and isn't tried again" {
+test "a coast is only given up if it's heading too far, and isn't tried again" {
   var controller = Controller(Learner(room))
   expect controller.see(16h + 10m, 21) is none
-  expect controller.see(16h + 20m, 20) is none
-  expect controller.see(16h + 21m, 19.9) == 21
+  expect controller.see(16h + 20m, 20.7) is none
+  expect controller.see(16h + 21m, each(20.6, 19.9)) == 21
   expect controller.see(16h + 55m, 21) == 21
 }
 

@@ -106,6 +106,11 @@ pub fn Forecast.arrives_by(self, start: Moment, due: Moment) -> Bool {
   micros_for(@work_at(begin), @drive_rate) <= (due - begin).micros()
 }
 
+// Whether the shortfall would be more than `limit` at a time, if the drive stayed off.
+pub fn Forecast.drifts_beyond(self, limit: Shortfall, time: Moment) -> Bool {
+  @work_at(time) > work(limit)
+}
+
 fn Forecast.work_at(self, time: Moment) -> i128 {
   claim result == @exact_work_at(time)
 

@@ -98,6 +98,13 @@ pub fn Learner.plan(self, schedule: Schedule, reading: Reading) -> List<Plan> {
     }
   }
 
+  // A stop is only due if the level can be left from now.
+  claim every plan in result {
+    if plan.stop <= reading.at {
+      not conditions_for(self, reading).drifts_too_far(reading.level, plan.period)
+    }
+  }
+
   conditions_for(self, reading).plan_all(reading.level, schedule.remaining(reading.at))
 }
 

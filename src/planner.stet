@@ -170,6 +170,13 @@ fn Conditions.coast_time(self, level: Level, period: Period) -> Span {
   Int(micros.clamp(0, @settings.max_coast.micros())) * 1us
 }
 
+// Whether a coast from now would end beyond the allowed drift. Unlike a stop, this leaves no
+// margin, or the least noise in a reading would end a coast that's going as planned.
+pub fn Conditions.drifts_too_far(self, level: Level, period: Period) -> Bool {
+  allowed_shortfall = period.allowed_drift - @settings.tolerance
+  @forecast_from_level(level, period).drifts_beyond(allowed_shortfall, period.until)
+}
+
 // The claims above are written in these terms.
 
 pub spec fn Conditions.keeps_limits(self, plan: Plan) -> Bool {

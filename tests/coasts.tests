@@ -1,6 +1,7 @@
 // A coast is given up as soon as it's predicted to go too far, and no sooner.
 
-import headstart { Controller, Direction, Level }
+import headstart { Controller, Direction, Level, Settings }
+import /src/helpers { office }
 import ./mirror { Mirror }
 
 test "a coast that's predicted to go too far is given up until the period ends" {
@@ -17,4 +18,25 @@ test "a coast that's predicted to go too far is given up until the period ends" 
     expect advice.target == target.map(wanted => mirror.level(wanted))
     expect advice.plans[0].outlook == :on_track
   }
+}
+
+// Whether a coast that began at 16:17 goes on after a reading at 16:30.
+fn keeps_coasting(direction: Direction, level: Level, settings: Settings = office) -> Bool {
+  mirror = Mirror { direction }
+  var controller = Controller(mirror.learner(settings))
+  _ = mirror.show(edit controller, 16h, 21)
+  expect mirror.show(edit controller, 16h + 17m, 21).target is none
+  mirror.show(edit controller, 16h + 30m, level).target is none
+}
+
+test "a coast may use up its margin, and end exactly on the allowed drift" {
+  direction = each(Direction.all)
+  expect keeps_coasting(direction, 20.5)
+  expect not keeps_coasting(direction, 20.499999)
+}
+
+test "a coast goes on if the level will come to rest within the allowed drift" {
+  direction = each(Direction.all)
+  expect keeps_coasting(direction, 20.1, Settings { ..office, resting_level: 20 })
+  expect not keeps_coasting(direction, 20.1, Settings { ..office, resting_level: 19.999999 })
 }

@@ -32,7 +32,10 @@ fn Model.observe(edit self, schedule: Schedule, now: Reading, is_overridden: Boo
   var driven = List<Period>(), target: Level? = none
   for plan in plans {
     due = plan.period
-    if @stopped.has(due) and plan.outlook is not :on_track { @restarted.push_unique(due) }
+    if @stopped.has(due) and (plan.outlook is not :on_track or @would_end_too_low(now, due)) {
+      @restarted.push_unique(due)
+    }
+
     if plan.start <= now.at { @started.push_unique(due) }
     if plan.stop <= now.at { @stopped.push_unique(due) }
     if (@started.has(due) and not @stopped.has(due)) or @restarted.has(due) {
@@ -59,6 +62,15 @@ fn Model.observe(edit self, schedule: Schedule, now: Reading, is_overridden: Boo
 
   if was_set_back { @warm_up.clear() }
   Advice { target, plans }
+}
+
+fn Model.would_end_too_low(self, now: Reading, due: Period) -> Bool {
+  rate = min(@learner.coasting_rate(now.influence), @learner.driven_rate(now.influence))
+  lowest = @height(due.target) - due.allowed_drift
+  spare = @height(now.level) - lowest
+  spare < 0
+    or (@height(@learner.settings.resting_level) < lowest
+      and spare * 60 + rate * ((due.until - now.at) / 1m) < 0)
 }
 
 fn Model.count_drive(edit self, drive: Episode) {
