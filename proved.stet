@@ -49,6 +49,21 @@ pub proof fn a_predicted_miss_is_reported(learner: Learner, schedule: Schedule, 
   }
 }
 
+pub proof fn a_target_that_is_on_track_can_be_held(
+  learner: Learner,
+  schedule: Schedule,
+  reading: Reading,
+  time: Moment,
+) {
+  claim every i, plan in learner.plan(schedule, reading) {
+    if plan.outlook is :on_track and time <= plan.period.until {
+      not Prediction(learner, reading).has_slipped(plan.period, time)
+    }
+  } by {
+    agreement.plans_agree(learner, schedule, reading, i)
+  }
+}
+
 pub proof fn a_start_is_the_last_that_leaves_the_margin(
   learner: Learner,
   schedule: Schedule,

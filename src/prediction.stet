@@ -113,6 +113,17 @@ pub spec fn Prediction.is_on_track(self, plan: Plan, previous: Plan?) -> Bool {
   @is_ready(period, previous, plan.start, period.from)
 }
 
+// Whether a drive that loses ground has let the level under a period's floor by some time. It loses
+// at the driven rate from when the period begins, or from the reading, until it comes to rest.
+pub spec fn Prediction.has_slipped(self, period: Period, time: Moment) -> Bool {
+  begin = max(period.from, @reading.at)
+  from = @drifted(height(@settings, @reading.level), @reading.at, begin)
+  lowest = min(from, height(@settings, @settings.resting_level))
+  @driven_rate < 0
+    and max(from + @driven_rate.units * (time.micros() - begin.micros()), lowest)
+      < floor(@settings, period)
+}
+
 // A late period is first ready at the time that it gives, and one that's out of reach never is.
 pub spec fn Prediction.explains_miss(self, plan: Plan, previous: Plan?) -> Bool {
   period = plan.period
