@@ -2,7 +2,6 @@
 
 ## Open questions
 - Should the margin cover a start that's overdue by the whole margin? Today it's the time by which the target is reached early, so it covers a shorter delay while the level is drifting, and README.md says how often to read. Covering the whole delay would bring such starts forward.
-- Should a period be reported if its target will be reached but can't be held? Today a level that's at its target is on track, even if the drive is predicted to lose 2 degrees an hour all day. That would need a new outlook.
 - Should a coast be measured only as far as the allowed drift? Today it's averaged over `max_coast`. An oven that loses 240 degrees an hour at first is learned as losing 86 over two hours, and stops too early every day. Shorter coasts would more often fall under `min_episode`.
 - Should a coast be measured only while no target is advised, and refused if it ends within the tolerance of rest? Today a thermostat that holds further past a lower target than it did past the last, and beyond the tolerance, teaches too slow a drift. So does a weekend that a user records as ending 0.1 above rest. But a schedule with no gaps might then never learn its drift.
 - Should a slope need more than one episode under a different influence? Today 29 drives at 2 an hour, and one at 1 an hour a step away, predict no headway two steps away. Asking for more would be slower to notice a real cold snap.
@@ -17,6 +16,7 @@
 6. An early stop is never predicted to let the level drift further than I allowed.
 7. An episode that's shorter than my `min_episode` never changes the learned rates, or displaces one that's remembered.
 8. A controller never lets a period coast when that's predicted to take the level further than I allowed.
+9. A period is never called on track if, even when driven, its level is predicted to go beyond both my allowed drift and the tolerance.
 
 ## Other rules
 - "The same conditions" are the same time, outside influence, settings and experience, with the shortfall made bigger by a worse reading, a more demanding target or both. If a worse reading comes with a *less* demanding target, the start can be later, since the level has less far to drift before it comes to rest.
@@ -24,7 +24,8 @@
 - A late arrival adds its lateness and half of the margin. An early one takes off a twentieth of its earliness, and never more than a twentieth of the margin.
 - A period includes its `from`, and not its `until`. A start or a stop that's already due is given as the reading's time.
 - A start that has lost some of its margin to the maximum lead is still on track, as long as it's predicted to arrive.
-- At a period's `from`, the target itself is due. After that, it's on track while the level is within its allowed drift or the tolerance, whichever is larger.
+- At a period's `from`, the target itself is due. After that, it isn't missed while the level is within its allowed drift or the tolerance, whichever is larger.
+- A target that isn't missed won't hold if the driven rate is negative, and the last time at which the level is predicted to be within that distance is before the period's `until`. The level drifts until the period begins. From then, or from the reading if that's later, it loses ground at the driven rate, and stops at the resting level.
 - A period that isn't on track gets no early stop.
 - A period's plan counts on the target of the period just before it, less that one's allowed drift or the tolerance, whichever is larger. It does so from when that one is predicted to be reached.
 - A drive that's predicted to make no headway gets the whole lead, and no early stop.

@@ -36,6 +36,7 @@ pub proof fn a_predicted_miss_is_reported(learner: Learner, schedule: Schedule, 
 
   claim every i, plan in plans {
     (plan.outlook is :on_track) == expected.is_on_track(plan, plans.get(i - 1))
+      and (plan.outlook is :on_track | :wont_hold(_)) == expected.is_in_time(plan, plans.get(i - 1))
       and expected.explains_miss(plan, plans.get(i - 1))
   } by {
     agreement.plans_agree(learner, schedule, reading, i)

@@ -13,7 +13,7 @@ import ./settings { Settings }
 import ./teacher { Teacher }
 
 // `target` is the level to drive toward and hold now, or none to coast. `plans` are made afresh
-// from the reading, and their outlooks warn of targets that will be missed.
+// from the reading, and their outlooks warn of targets that will be missed or can't be held.
 pub data Advice { target: Level?, plans: List<Plan> }
 
 // A period is `recovering` if its coast was given up. It's then driven until it ends.

@@ -30,6 +30,14 @@ pub spec fn Forecast.is_ready(self, start: Moment, due: Moment) -> Bool {
     }
 }
 
+// Whether a drive that loses ground from `start` has let the shortfall past `limit` by some time.
+pub spec fn Forecast.has_slipped(self, limit: Shortfall, start: Moment, time: Moment) -> Bool {
+  @drive_rate < 0
+    and @shortfall_at_rest > limit
+    and @exact_work_at(start) - @drive_rate.units * (time.micros() - start.micros())
+      > limit.units * 3_600_000_000
+}
+
 spec fn Forecast.exact_work_at(self, time: Moment) -> Int {
   room_to_drift = max(@shortfall_at_rest.units - @shortfall.units, 0) * 3_600_000_000
   drift = @drift_rate.units * max(time.micros() - @known_until.micros(), 0)
@@ -109,6 +117,24 @@ pub fn Forecast.arrives_by(self, start: Moment, due: Moment) -> Bool {
 // Whether the shortfall would be more than `limit` at a time, if the drive stayed off.
 pub fn Forecast.drifts_beyond(self, limit: Shortfall, time: Moment) -> Bool {
   @work_at(time) > work(limit)
+}
+
+// The last moment at which the shortfall is within `limit`, if it drifts until `start` and is then
+// driven. It's none if that's not before `end`, or the drive loses no ground.
+pub fn Forecast.holds_until(self, limit: Shortfall, start: Moment, end: Moment) -> Moment? {
+  require if @drive_rate < 0 { not @drifts_beyond(limit, start) }
+
+  claim if result is some(time) { @drive_rate < 0 and start <= time < end }
+  claim every other: Moment {
+    if other <= end {
+      @has_slipped(limit, start, other) == (result is some(time) and time < other)
+    }
+  }
+
+  if @drive_rate >= 0 or @shortfall_at_rest <= limit { return none }
+  held_for = (work(limit) - @work_at(start)) / -@drive_rate.units
+  if held_for >= (end - start).micros() { return none }
+  start + Int(held_for) * 1us
 }
 
 fn Forecast.work_at(self, time: Moment) -> i128 {

@@ -53,4 +53,6 @@ test "times are rounded to the safe side" {
   uneven = Forecast { ..night, drive_rate: 7, drift_rate: 0 }
   expect uneven.latest_start(at(1h)) == at(1h - 1_028_571_429us)
   expect uneven.arrival(at(0h), at(1h)) == at(1_028_571_429us)
+  losing = Forecast { ..night, drive_rate: -7 }
+  expect losing.holds_until(4, at(0h), at(1h)) == at(1_028_571_428us)
 }

@@ -7,12 +7,14 @@ import ./quantities { Level, Rate, Span, micros_per_hour }
 import ./schedule { Period }
 import ./settings { Settings }
 
-// What's predicted for a period's target. Once the period has begun, it's on track as long as the
-// level is within its allowed drift.
+// What's predicted for a period's target. Once the period has begun, the level has to stay within
+// its allowed drift or the tolerance. If a drive that loses ground can't keep it there until the
+// end, `:wont_hold` gives the last time at which it does.
 pub type Outlook =
   | on_track
   | late(ready_at: Moment)
   | out_of_reach  // It won't be reached before the period ends.
+  | wont_hold(holds_until: Moment)
 
 // Drive toward the period's target from `start`, hold the level there, and let it coast from
 // `stop`.
@@ -63,13 +65,13 @@ pub fn Conditions.plan(self, level: Level, period: Period, previous: Plan?) -> P
   }
 
   // A miss is reported just when one is predicted, and then the drive gets all the time it can.
+  spec is_in_time = result.outlook is :on_track | :wont_hold(_)
+
   claim if @now <= period.from {
-    (result.outlook is :on_track) == @is_ready(level, period, previous, result.start, period.from)
+    is_in_time == @is_ready(level, period, previous, result.start, period.from)
   }
 
-  claim if period.from < @now {
-    (result.outlook is :on_track) == @settings.is_within_leeway(level, period)
-  }
+  claim if period.from < @now { is_in_time == @settings.is_within_leeway(level, period) }
 
   claim if result.outlook is not :on_track {
     result.start == earliest and result.stop >= period.until
@@ -85,12 +87,28 @@ pub fn Conditions.plan(self, level: Level, period: Period, previous: Plan?) -> P
     }
   }
 
+  // A target that's in time but is predicted to slip gives the last time before it does.
+  claim if result.outlook is :wont_hold(time) {
+    @drive_rate < 0 and max(period.from, @now) <= time < period.until
+  }
+
+  claim every time: Moment {
+    if is_in_time and time <= period.until {
+      @has_slipped(level, period, time)
+        == (result.outlook is :wont_hold(holds_until) and holds_until < time)
+    }
+  }
+
   // Each forecast is the worst that can be expected from what it knows, so the better one counts.
   measured = @forecast_from_level(level, period)
   carried = @forecast_from_plan(previous, period) else measured
   start = max(@start(measured, period), @start(carried, period))
-  outlook = if @is_on_track(level, period, start, measured, carried) {
-    Outlook.on_track
+  allowed_shortfall = @settings.leeway(period) - @settings.tolerance
+  outlook = if @is_in_time(level, period, start, measured, carried) {
+    match measured.holds_until(allowed_shortfall, max(period.from, @now), period.until) {
+      some(time) => Outlook.wont_hold(time)
+      none => Outlook.on_track
+    }
   } else {
     miss(measured.arrival(start, period.until), carried.arrival(start, period.until))
   }
@@ -121,7 +139,7 @@ pub fn Conditions.forecast_from_plan(self, previous: Plan?, period: Period) -> F
     known_from: match held.outlook {
       :on_track => held.period.from
       :late(ready_at) => ready_at
-      :out_of_reach => return none
+      :out_of_reach | :wont_hold(_) => return none
     },
     known_until: held.period.until,
   }
@@ -136,7 +154,7 @@ fn Conditions.start(self, expected: Forecast, period: Period) -> Moment {
   max(expected.latest_start(period.from - @margin) else earliest, earliest)
 }
 
-fn Conditions.is_on_track(
+fn Conditions.is_in_time(
   self,
   level: Level,
   period: Period,
@@ -212,6 +230,12 @@ pub spec fn Conditions.is_ready(
 ) -> Bool {
   @forecast_from_level(level, period).is_ready(start, due)
     or (@forecast_from_plan(previous, period) is some(carried) and carried.is_ready(start, due))
+}
+
+// Whether the level is predicted to be beyond its leeway at some time, though it's driven.
+pub spec fn Conditions.has_slipped(self, level: Level, period: Period, time: Moment) -> Bool {
+  limit = @settings.leeway(period) - @settings.tolerance
+  @forecast_from_level(level, period).has_slipped(limit, max(period.from, @now), time)
 }
 
 // The same period, apart from a target that may be further in the drive's direction.

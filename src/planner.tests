@@ -126,7 +126,7 @@ test "a level isn't expected to outlast a drive that loses ground faster than a 
   (first, last) = (reading(5h, 22), reading(7h, 16))
   toward = period(8h, 17h, 25)
   _ = learner.learn(Episode { activity: :driven(toward), first, last, was_overridden: false })
-  expect learner.plan(Schedule([day]), reading(7h, 24))[0].outlook == :on_track
+  expect learner.plan(Schedule([day]), reading(7h, 24))[0].outlook == :wont_hold(at(8h + 20m))
   expect learner.plan(Schedule([day]), reading(7h, 23.9))[0].outlook == :out_of_reach
 }
 

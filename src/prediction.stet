@@ -97,14 +97,14 @@ pub spec fn Prediction.is_ready_after(
 ) -> Bool {
   begin = max(start, if held.outlook is :late(ready_at) { ready_at } else { held.period.from })
   @driven_rate > 0
-    and held.outlook is not :out_of_reach
+    and held.outlook is :on_track | :late(_)
     and begin <= due
     and @driven(floor(@settings, held.period), held.period.until, begin, due)
       >= goal(@settings, period)
 }
 
 // Until a period has begun, its target has to be ready in time. After that, its floor will do.
-pub spec fn Prediction.is_on_track(self, plan: Plan, previous: Plan?) -> Bool {
+pub spec fn Prediction.is_in_time(self, plan: Plan, previous: Plan?) -> Bool {
   period = plan.period
   if period.from < @reading.at {
     return height(@settings, @reading.level) >= floor(@settings, period)
@@ -124,7 +124,12 @@ pub spec fn Prediction.has_slipped(self, period: Period, time: Moment) -> Bool {
       < floor(@settings, period)
 }
 
-// A late period is first ready at the time that it gives, and one that's out of reach never is.
+pub spec fn Prediction.is_on_track(self, plan: Plan, previous: Plan?) -> Bool {
+  @is_in_time(plan, previous) and not @has_slipped(plan.period, plan.period.until)
+}
+
+// A late period is first ready at the time that it gives, and one that's out of reach never is. One
+// that won't hold slips just after the time that it gives.
 pub spec fn Prediction.explains_miss(self, plan: Plan, previous: Plan?) -> Bool {
   period = plan.period
   match plan.outlook {
@@ -137,6 +142,10 @@ pub spec fn Prediction.explains_miss(self, plan: Plan, previous: Plan?) -> Bool 
     :out_of_reach => every time: Moment {
       if period.from <= time < period.until { not @is_ready(period, previous, plan.start, time) }
     }
+    :wont_hold(holds_until) => max(period.from, @reading.at) <= holds_until < period.until
+      and every time: Moment {
+        if time <= period.until { @has_slipped(period, time) == (holds_until < time) }
+      }
   }
 }
 
@@ -185,7 +194,7 @@ pub spec fn Prediction.explains_stop(self, plan: Plan) -> Bool {
 pub spec fn Prediction.is_possible(self, plan: Plan) -> Bool {
   period = plan.period
   match plan.outlook {
-    :on_track => if period.from < @reading.at {
+    :on_track | :wont_hold(_) => if period.from < @reading.at {
       @best_height(@reading.at) >= floor(@settings, period)
     } else {
       @best_height(period.from) >= goal(@settings, period)

@@ -14,6 +14,30 @@ spec fn agree(conditions: Conditions, expected: Prediction) -> Bool {
     and conditions.drift_rate.units == expected.loss_rate()
 }
 
+proof fn forecasts_agree(
+  conditions: Conditions,
+  expected: Prediction,
+  period: Period,
+  previous: Plan?,
+) {
+  require agree(conditions, expected)
+
+  spec level = expected.reading.level
+
+  claim every start: Moment {
+    every due: Moment {
+      conditions.is_ready(level, period, previous, start, due)
+        == expected.is_ready(period, previous, start, due)
+    }
+  }
+
+  claim every time: Moment {
+    if not expected.has_slipped(period, max(period.from, conditions.now)) {
+      conditions.has_slipped(level, period, time) == expected.has_slipped(period, time)
+    }
+  }
+}
+
 proof fn plan_agrees(
   conditions: Conditions,
   expected: Prediction,
@@ -26,15 +50,11 @@ proof fn plan_agrees(
   spec plan = conditions.plan(level, period, previous)
 
   claim (plan.outlook is :on_track) == expected.is_on_track(plan, previous)
+  claim (plan.outlook is :on_track | :wont_hold(_)) == expected.is_in_time(plan, previous)
   claim expected.explains_miss(plan, previous)
   claim expected.explains_start(plan, previous)
 
-  prove every start: Moment {
-    every due: Moment {
-      conditions.is_ready(level, period, previous, start, due)
-        == expected.is_ready(period, previous, start, due)
-    }
-  }
+  forecasts_agree(conditions, expected, period, previous)
 }
 
 proof fn stop_agrees(
@@ -58,6 +78,7 @@ pub proof fn plans_agree(learner: Learner, schedule: Schedule, reading: Reading,
   spec previous = plans.get(index - 1)
 
   claim (plan.outlook is :on_track) == expected.is_on_track(plan, previous)
+  claim (plan.outlook is :on_track | :wont_hold(_)) == expected.is_in_time(plan, previous)
   claim expected.explains_miss(plan, previous)
   claim expected.explains_start(plan, previous)
   claim expected.explains_stop(plan)
