@@ -32,3 +32,39 @@ test "an oven's coast is measured until it has lasted long enough and lost its a
     expect controller.learner.coasting_rate(5) == rate
   }
 }
+
+type FirstRate = Int where 60 <= it <= 240
+type AllowedDrift = Int where 30 <= it <= 60
+type Hours = Int where 1 <= it <= 8
+
+test "however long a coast may be, an oven's early stop lasts and keeps within its drift" (
+  direction: Direction,
+  first_rate: FirstRate,
+  allowed_drift: AllowedDrift,
+  max_coast: Hours,
+) {
+  mirror = Mirror { direction }
+  settings = Settings {
+    ..oven,
+    max_coast: 1h * max_coast,
+    guessed_drift_rate: Quantity(first_rate),
+  }
+
+  var controller = Controller(mirror.learner(settings))
+  for day in 0..3 {
+    closing = 24h * day + 2h
+    baking = [period(closing - 2h, closing, 220, Quantity(allowed_drift))]
+    var level = 220.0, has_stopped = false
+    for minute in 0..60 * (2 + max_coast) {
+      time = 24h * day + 1m * minute
+      measured = Quantity.from_float(level, :half_even) else panic("the level is small")
+      is_off = mirror.show(edit controller, time, measured, baking).target is none
+      if time <= closing { expect level >= F64(220 - allowed_drift) }
+      if has_stopped or time == closing - 1m { expect is_off }
+      has_stopped = is_off
+
+      // It loses heat in proportion to how far it is from rest.
+      if is_off { level -= F64(first_rate) / 60.0 * (level - 20.0) / 200.0 }
+    }
+  }
+}
