@@ -2,7 +2,6 @@
 
 ## Open questions
 - Should the margin cover a start that's overdue by the whole margin? Today it's the time by which the target is reached early, so it covers a shorter delay while the level is drifting, and README.md says how often to read. Covering the whole delay would bring such starts forward.
-- Should a coast be measured only as far as the allowed drift? Today it's averaged over `max_coast`. An oven that loses 240 degrees an hour at first is learned as losing 86 over two hours, and stops too early every day. Shorter coasts would more often fall under `min_episode`.
 - Should a coast be measured only while no target is advised, and refused if it ends within the tolerance of rest? Today a thermostat that holds further past a lower target than it did past the last, and beyond the tolerance, teaches too slow a drift. So does a weekend that a user records as ending 0.1 above rest. But a schedule with no gaps might then never learn its drift.
 - Should a slope need more than one episode under a different influence? Today 29 drives at 2 an hour, and one at 1 an hour a step away, predict no headway two steps away. Asking for more would be slower to notice a real cold snap.
 - Should a plan count on the previous period's whole allowed drift when that one has no early stop? Today it does, which can warn of a miss that won't happen.
@@ -40,5 +39,6 @@
 - When several of a controller's drives end at the same reading, each one that's due counts. If none is, only the one that began first counts, for both the rate and the margin.
 - A controller learns one rate from a warm-up. A drive counts only for the margin if it overlaps the last one that taught a rate, or another such drive, and its target is no more demanding than the one that taught.
 - A controller learns nothing from a drive for a period that had begun when it was first seen, from a recovery after a coast, or from an episode during which the clock went back. Episodes that are under way aren't saved.
-- A controller measures a coast for `max_coast`, or for `max_lead` if that's zero. If `min_episode` is longer, it measures for that long, so that it can still learn.
+- A controller measures a coast for up to `max_coast`, or `max_lead` if that's zero. If `min_episode` is longer, it measures for that long, so that it can still learn.
+- It also finishes measuring at the first reading at which the coast has both lasted `min_episode` and lost more than the allowed drift since it began. That's the allowed drift of the period whose drive had just stopped, or of the earliest if there were several. This doesn't apply if that's no more than the tolerance, or `max_coast` is zero.
 - A controller measures one coast at a time, and only while the level is free to drift. For that, the level has to be past the resting level and every driven target by more than the tolerance, and by more than it was past the old target when the coast began. So a changeover to the same target begins no coast.

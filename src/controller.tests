@@ -137,11 +137,12 @@ test "nor is a period that's added or edited once it has begun" {
 }
 
 test "a coast is measured for as long as an early stop can last" {
+  periods = [Period { ..day, allowed_drift: 4 }]
   var controller = Controller(Learner(room))
-  _ = controller.see(12h, 21)
-  _ = controller.see(17h, 21)
-  _ = controller.see(18h, 19)
-  _ = controller.see(19h, 18)
+  _ = controller.see(12h, 21, periods)
+  _ = controller.see(17h, 21, periods)
+  _ = controller.see(18h, 19, periods)
+  _ = controller.see(19h, 18, periods)
   expect controller.learner.coasting_rate(5) == -1.5
 }
 
@@ -187,7 +188,7 @@ test "a coast ends when the next drive starts" {
 
 test "an override at any point of a drive or a coast spoils all of it" {
   drive: List<(Duration, Level)> = [(5h, 15), (6h, 16), (7h, 17), (9h, 21), (10h, 21)]
-  coast: List<(Duration, Level)> = [(17h, 21), (17h + 30m, 19), (18h, 18), (19h, 17), (23h, 16)]
+  coast: List<(Duration, Level)> = [(17h, 21), (17h + 30m, 20.5), (18h, 20), (19h, 17), (23h, 16)]
   is_drive = each(true, false)
   overridden_step = each(0..4)
   var controller = Controller(Learner(room))

@@ -1,7 +1,7 @@
 // Cuts a stream of readings into episodes.
 
 import ./learner { Activity, Episode }
-import ./quantities { Level, Quantity, Reading }
+import ./quantities { Distance, Level, Quantity, Reading }
 import ./schedule { Period }
 import ./settings { Settings }
 
@@ -14,12 +14,16 @@ pub type Recorder {
 
   // How far past its setting the thermostat may hold the level, during the coast that's under way.
   overshoot: Quantity = 0,
+
+  // The allowed drift of the period whose stop began that coast.
+  allowed_drift: Distance = 0,
 }
 
 pub fn Recorder.new() -> Recorder { Recorder { open: [], driven: [] } }
 
 // Takes a reading and the periods that are driven from now on, and returns the episodes that ended.
-// `awaited` is the periods that were still to come at the reading before.
+// `driven` is in order of time. `awaited` is the periods that were still to come at the reading
+// before.
 pub fn Recorder.record(
   edit self,
   settings: Settings,
@@ -59,17 +63,19 @@ pub fn Recorder.record(
     if episode.activity is :coasting
         and not is_adrift(settings, reading.level, @driven, @overshoot) {
       ended.push(episode)  // The drift was halted at some time since the reading before.
-    } else if is_over(settings, extended, driven, @overshoot) {
+    } else if @is_over(settings, extended, driven) {
       ended.push(extended)
     } else {
       open.push(extended)
     }
   }
 
-  var activities = @new_drives(settings, reading, driven, awaited), overshoot = @overshoot
-  has_stopped = @driven.any(period => not driven.has(period))
-  if has_stopped and not open.any(episode => episode.activity is :coasting) {
+  var activities = @new_drives(settings, reading, driven, awaited)
+  var overshoot = @overshoot, allowed_drift = @allowed_drift
+  if @driven.first_where(period => not driven.has(period)) is some(stopped)
+      and not open.any(episode => episode.activity is :coasting) {
     overshoot = @measure_overshoot(settings, reading.level)
+    allowed_drift = stopped.allowed_drift
     if is_adrift(settings, reading.level, driven, overshoot) { activities.push(:coasting) }
   }
 
@@ -77,7 +83,7 @@ pub fn Recorder.record(
     open.push(Episode { activity, first: reading, last: reading, was_overridden: false })
   }
 
-  self = Recorder { open, driven, overshoot }
+  self = Recorder { open, driven, overshoot, allowed_drift }
   ended
 }
 
@@ -115,12 +121,13 @@ fn Recorder.measure_overshoot(self, settings: Settings, level: Level) -> Quantit
   max(past_target, settings.tolerance)
 }
 
-fn is_over(settings: Settings, episode: Episode, driven: [Period], overshoot: Quantity) -> Bool {
+fn Recorder.is_over(self, settings: Settings, episode: Episode, driven: [Period]) -> Bool {
   Episode { activity, first, last, .. } = episode
   match activity {
     :driven(period) => settings.has_reached(last.level, period) or not driven.has(period)
-    :coasting => not is_adrift(settings, last.level, driven, overshoot)
+    :coasting => not is_adrift(settings, last.level, driven, @overshoot)
       or last.at - first.at >= coast_window(settings)
+      or has_drifted_enough(settings, episode, @allowed_drift)
   }
 }
 
@@ -136,6 +143,15 @@ fn is_adrift(settings: Settings, level: Level, driven: [Period], overshoot: Quan
 fn coast_window(settings: Settings) -> Duration {
   useful = if settings.max_coast > 0s { settings.max_coast } else { settings.max_lead }
   max(useful, settings.min_episode)
+}
+
+// An early stop loses no more than the allowed drift, so the slower drift after that says nothing
+// about one. That doesn't matter if the settings or the period allow no early stop.
+fn has_drifted_enough(settings: Settings, coast: Episode, allowed_drift: Distance) -> Bool {
+  can_stop_early = settings.max_coast > 0s and allowed_drift > settings.tolerance
+  can_stop_early
+    and coast.last.at - coast.first.at >= settings.min_episode
+    and settings.distance(coast.last.level, coast.first.level) > allowed_drift
 }
 
 pub spec fn Recorder.has_episode_from(self, first: Reading) -> Bool {

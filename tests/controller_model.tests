@@ -118,8 +118,10 @@ fn Model.episodes_just_ended(self) -> List<Episode> {
     overshoot = max(@height(first.reading.level) - top, @learner.settings.tolerance)
     if not @is_free(first.reading, first.driven, overshoot) { continue }
 
+    stopped = before.filter(held => not first.driven.has(held))
+    earliest = stopped.min_by(held => held.from) else panic("a drive has stopped")
     coasting_until = @diary.size
-    (steps, last) = @end_of_coast(entries, overshoot) else continue
+    (steps, last) = @end_of_coast(entries, overshoot, earliest.allowed_drift) else continue
     coasting_until = start + steps
     if coasting_until == @diary.size - 1 {
       episodes.push(Episode {
@@ -135,14 +137,25 @@ fn Model.episodes_just_ended(self) -> List<Episode> {
 }
 
 // Which entry ended a coast that began with the first, and the last reading that counts.
-fn Model.end_of_coast(self, entries: [Entry], overshoot: Quantity) -> (Int, Reading)? {
-  Settings { max_coast, max_lead, min_episode, .. } = @learner.settings
+fn Model.end_of_coast(
+  self,
+  entries: [Entry],
+  overshoot: Quantity,
+  allowed_drift: Quantity,
+) -> (Int, Reading)? {
+  Settings { max_coast, max_lead, min_episode, tolerance, .. } = @learner.settings
   window = max(if max_coast == 0s { max_lead } else { max_coast }, min_episode)
   for i in 1..entries.size {
     (earlier, later) = (entries[i - 1], entries[i])
     if not @is_free(later.reading, earlier.driven, overshoot) { return (i, earlier.reading) }
     if not @is_free(later.reading, later.driven, overshoot)
         or later.reading.at >= entries[0].reading.at + window {
+      return (i, later.reading)
+    }
+
+    if allowed_drift <= tolerance or max_coast == 0s { continue }
+    if later.reading.at >= entries[0].reading.at + min_episode
+        and @height(later.reading.level) < @height(entries[0].reading.level) - allowed_drift {
       return (i, later.reading)
     }
   }

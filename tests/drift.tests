@@ -1,7 +1,7 @@
 // Drift slows as the level nears rest, so the slow end of a coast says little about an early stop.
 
-import headstart { Controller, Direction, Level, Quantity, Settings }
-import /src/helpers { period }
+import headstart { Controller, Direction, Level, Period, Quantity, Settings }
+import /src/helpers { office, period, today }
 import ./mirror { Mirror }
 
 const oven = Settings {
@@ -31,6 +31,58 @@ test "an oven's coast is measured until it has lasted long enough and lost its a
     expect mirror.show(edit controller, time, level, baking).target is none
     expect controller.learner.coasting_rate(5) == rate
   }
+}
+
+// The coasting rate after each reading.
+fn rates_after(
+  direction: Direction,
+  readings: [(Duration, Level)],
+  periods: [Period],
+  settings: Settings = office,
+) -> List<Quantity> {
+  mirror = Mirror { direction }
+  var controller = Controller(mirror.learner(settings)), rates = List<Quantity>()
+  for (time, level) in readings {
+    _ = mirror.show(edit controller, time, level, periods)
+    rates.push(controller.learner.coasting_rate(5))
+  }
+
+  rates
+}
+
+test "a coast that has lost exactly its allowed drift is still being measured" {
+  readings: List<(Duration, Level)> = [
+    (16h, 21),
+    (16h + 17m, 21),
+    (17h + 7m, 20),
+    (17h + 57m, 19.5),
+  ]
+  expect rates_after(each(Direction.all), readings, [today]) == [-1, -1, -1, -0.9]
+}
+
+test "the allowed drift only ends a coast if there could be an early stop" {
+  direction = each(Direction.all)
+  readings: List<(Duration, Level)> = [(16h, 21), (17h, 21), (18h, 19), (19h, 18), (21h, 16)]
+  cases: List<(Quantity, Duration, List<Quantity>)> = [
+    (0, 2h, [-1, -1, -1, -1.5, -1.5]),
+    (0.2, 2h, [-1, -1, -1, -1.5, -1.5]),
+    (0.200001, 2h, [-1, -1, -2, -2, -2]),
+    (1, 0s, [-1, -1, -1, -1, -1.25]),
+  ]
+
+  for (allowed_drift, max_coast, rates) in cases {
+    periods = [Period { ..today, allowed_drift }]
+    expect rates_after(direction, readings, periods, Settings { ..office, max_coast }) == rates
+  }
+}
+
+test "if several drives stop together, the earliest period's allowed drift ends the coast" {
+  direction = each(Direction.all)
+  readings: List<(Duration, Level)> = [(8h, 15), (10h, 21), (11h, 19)]
+  strict_first = [period(8h, 9h, 21, 1), period(9h, 10h, 21, 3)]
+  strict_last = [period(8h, 9h, 21, 3), period(9h, 10h, 21, 1)]
+  expect rates_after(direction, readings, strict_first) == [-1, -1, -2]
+  expect rates_after(direction, readings, strict_last) == [-1, -1, -1]
 }
 
 type FirstRate = Int where 60 <= it <= 240
