@@ -1,7 +1,7 @@
 // Drift slows as the level nears rest, so the slow end of a coast says little about an early stop.
 
-import headstart { Controller, Direction, Level, Period, Quantity, Settings }
-import /src/helpers { office, period, today }
+import headstart { Controller, Direction, Episode, Level, Period, Quantity, Schedule, Settings }
+import /src/helpers { at, office, period, today }
 import ./mirror { Mirror }
 
 const oven = Settings {
@@ -119,4 +119,18 @@ test "however long a coast may be, an oven's early stop lasts and keeps within i
       if is_off { level -= F64(first_rate) / 60.0 * (level - 20.0) / 200.0 }
     }
   }
+}
+
+// A coast from 21 that lasts 57 hours, and ends at 02:00.
+fn weekend(mirror: Mirror, last_level: Level) -> Episode {
+  (first, last) = (mirror.reading(2h - 57h, 21), mirror.reading(2h, last_level))
+  Episode { activity: :coasting, first, last, was_overridden: false }
+}
+
+test "a weekend that ends within the tolerance of rest teaches nothing" {
+  mirror = Mirror { direction: each(Direction.all) }
+  var learner = mirror.learner()
+  expect learner.learn(weekend(mirror, each(15.1, 15.2))) == :came_to_rest
+  plan = learner.plan(Schedule([mirror.period(today)]), mirror.reading(2h, 16.5))[0]
+  expect plan.start == at(5h + 1m) and plan.stop == at(16h + 17m)
 }
