@@ -157,6 +157,17 @@ pub proof fn a_short_episode_never_changes_a_rate(
   claim taught.coasting_rate(influence) == learner.coasting_rate(influence)
 }
 
+// Nobody can tell how long it lay there.
+pub proof fn a_coast_near_rest_teaches_nothing(learner: Learner, episode: Episode) {
+  spec settings = learner.settings
+  spec lowest = min(height(settings, episode.first.level), height(settings, episode.last.level))
+
+  require episode.activity is :coasting
+  require lowest <= height(settings, settings.resting_level) + scaled(settings.tolerance)
+
+  claim identical(after_learning(learner, episode), learner)
+}
+
 // Planning and learning agree on what's late, so no miss that has come true is let off.
 pub proof fn a_missed_target_enlarges_the_margin(
   learner: Learner,
