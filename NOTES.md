@@ -2,7 +2,7 @@
 
 ## Open questions
 - Should the margin cover a start that's overdue by the whole margin? Today it's the time by which the target is reached early, so it covers a shorter delay while the level is drifting, and README.md says how often to read. Covering the whole delay would bring such starts forward.
-- Should a coast be measured only while no target is advised, and refused if it ends within the tolerance of rest? Today a thermostat that holds further past a lower target than it did past the last, and beyond the tolerance, teaches too slow a drift. So does a weekend that a user records as ending 0.1 above rest. But a schedule with no gaps might then never learn its drift.
+- Should a coast be measured only while no target is advised? Today a thermostat that holds further past a lower target than it did past the last, and beyond the tolerance, teaches too slow a drift. But a schedule with no gaps might then never learn its drift.
 - Should a slope need more than one episode under a different influence? Today 29 drives at 2 an hour, and one at 1 an hour a step away, predict no headway two steps away. Asking for more would be slower to notice a real cold snap.
 - Should a plan count on the previous period's whole allowed drift when that one has no early stop? Today it does, which can warn of a miss that won't happen.
 
@@ -16,6 +16,7 @@
 7. An episode that's shorter than my `min_episode` never changes the learned rates, or displaces one that's remembered.
 8. A controller never lets a period coast when that's predicted to take the level further than I allowed.
 9. A period is never called on track if, even when driven, its level is predicted to go beyond both my allowed drift and the tolerance.
+10. A coast that ends within the tolerance of rest never changes the learned rates.
 
 ## Other rules
 - "The same conditions" are the same time, outside influence, settings and experience, with the shortfall made bigger by a worse reading, a more demanding target or both. If a worse reading comes with a *less* demanding target, the start can be later, since the level has less far to drift before it comes to rest.
@@ -30,6 +31,7 @@
 - A drive that's predicted to make no headway gets the whole lead, and no early stop.
 - A plan never counts on coasting to move the level toward its target, or to lose less than a drive that loses ground.
 - Every late arrival enlarges the margin, even one that was predicted, or whose start was already overdue. A drive that's given up short of its target is late, unless that was before it was due.
+- A coast has come to rest if it begins or ends within the tolerance of the resting level, the edge included, or on the far side of it.
 - Every other reason for refusing an episode comes before `min_episode`. So a drive in which no time passed, or too little for its rate to be within a trillion an hour, is too brief and doesn't count as an arrival.
 - A short drive is answered as `:margin_only` even if the margin didn't move, as when it was given up before it was due.
 - A controller keeps driving once it has started, until the stop. It treats an edited period as a new one, and every period as new if the clock goes back. An override doesn't change what it has begun.

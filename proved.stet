@@ -15,7 +15,8 @@ pub proof fn levels_are_compared_correctly(settings: Settings, level: Level, per
   claim scaled(settings.distance(level, period.target)) == height(settings, period.target) - here
   claim settings.has_reached(level, period) == (here >= goal(settings, period))
   claim settings.is_within_leeway(level, period) == (here >= floor(settings, period))
-  claim settings.is_at_rest(level) == (here <= height(settings, settings.resting_level))
+  claim settings.is_at_rest(level)
+    == (here <= height(settings, settings.resting_level) + scaled(settings.tolerance))
 }
 
 pub proof fn no_plan_exceeds_its_limits(learner: Learner, schedule: Schedule, reading: Reading) {

@@ -17,8 +17,8 @@ pub data Settings {
   max_coast: Span,
 
   // The furthest that the level drifts when it's left alone: a room's setback temperature, a cold
-  // oven or an empty tank. Give it as your sensor reads it, since a coast that ends short of it may
-  // be taken to have drifted all the while.
+  // oven or an empty tank. Give it as your sensor reads it, since a coast that ends short of it by
+  // more than the tolerance may be taken to have drifted all the while.
   resting_level: Level,
 
   // Guesses at how fast the level is driven and how fast it drifts back. Each is only used until
@@ -27,7 +27,7 @@ pub data Settings {
   guessed_drift_rate: PositiveRate,
 
   // A level that's this near a target has reached it, since a thermostat may settle just short.
-  // Nor does a controller take a level this near a target, or the resting level, to be coasting.
+  // Nor does a controller take it to be coasting. A level this near the resting level is at rest.
   tolerance: Distance = 0,
 
   // The safety margin begins at `min_margin`, and stays between the two.
@@ -67,4 +67,6 @@ pub fn Settings.is_within_leeway(self, level: Level, period: Period) -> Bool {
   @distance(level, period.target) <= @leeway(period)
 }
 
-pub fn Settings.is_at_rest(self, level: Level) -> Bool { @distance(@resting_level, level) <= 0 }
+pub fn Settings.is_at_rest(self, level: Level) -> Bool {
+  @distance(@resting_level, level) <= @tolerance
+}

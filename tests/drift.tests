@@ -1,6 +1,9 @@
 // Drift slows as the level nears rest, so the slow end of a coast says little about an early stop.
 
-import headstart { Controller, Direction, Episode, Level, Period, Quantity, Schedule, Settings }
+import headstart {
+  Controller, Direction, Episode, Experience, Learner, Level, Period, Quantity, Schedule, Settings,
+}
+import json
 import /src/helpers { at, office, period, today }
 import ./mirror { Mirror }
 
@@ -133,4 +136,18 @@ test "a weekend that ends within the tolerance of rest teaches nothing" {
   expect learner.learn(weekend(mirror, each(15.1, 15.2))) == :came_to_rest
   plan = learner.plan(Schedule([mirror.period(today)]), mirror.reading(2h, 16.5))[0]
   expect plan.start == at(5h + 1m) and plan.stop == at(16h + 17m)
+}
+
+test "one that ends any further from rest is learned" {
+  mirror = Mirror { direction: each(Direction.all) }
+  (last_level, rate): (Level, Quantity) = each((15.3, -0.1), (15.200001, -0.101755))
+  var learner = mirror.learner()
+  expect learner.learn(weekend(mirror, last_level)) == :learned
+  expect learner.coasting_rate(5) == rate
+}
+
+test "a rate that was learned near rest and saved is still used" {
+  saved = `{"drives":{"samples":[]},"coasts":{"samples":[{"influence":5.000000,"rate":-0.103509}]},`
+    + `"margin_micros":300000000}`
+  expect Learner.resume(office, json.decode<Experience>(saved)).coasting_rate(5) == -0.103509
 }
