@@ -1,8 +1,9 @@
 // Whatever the schedule and the gaps between readings, a controller counts each arrival once.
 
-import headstart { Controller, Learner, Level, Period, Quantity, Schedule, Settings }
+import headstart { Controller, Direction, Learner, Level, Period, Quantity, Schedule, Settings }
 import random
-import /src/helpers { period, reading, room }
+import /src/helpers { period, reading, room, today }
+import ./mirror { Mirror }
 
 test "a start that falls between readings still teaches, though its period has begun" {
   schedule = Schedule([period(8h, 17h, 21)])
@@ -108,4 +109,45 @@ test "however a day is divided into bookings, its warm-up has one vote on the ra
     // It takes two slow days to match two good ones.
     expect controller.learner.driven_rate(5) == if day < 3 { 3 } else { 0.12 }
   }
+}
+
+test "a drive that's canceled after five minutes doesn't silence the rest of the warm-up" {
+  mirror = Mirror { direction: each(Direction.all) }
+  bookings = [period(8h, 8h + 30m, 21, 1), period(8h + 30m, 17h, 21, 1)]
+  var controller = Controller(mirror.learner())
+  _ = mirror.show(edit controller, 6h, 15, bookings)
+  _ = mirror.show(edit controller, 6h + 5m, 15.1, bookings[1..])
+  _ = mirror.show(edit controller, 8h, 21, bookings[1..])
+  expect controller.learner.driven_rate(5) == 3
+}
+
+type MinuteOfWarmUp = Int where 0 <= it <= 60
+type ShortMinutes = Int where 0 <= it < 15
+type Degrees = Int where 20 <= it <= 22
+
+test "a drive that's too short to teach a rate never keeps a warm-up from teaching one" (
+  direction: Direction,
+  booked_at: MinuteOfWarmUp,
+  kept_for: ShortMinutes,
+  target: Degrees,
+) {
+  mirror = Mirror { direction }
+  with_booking: List<Period> = [period(7h + 30m, 8h, Quantity(target)), today]
+  steps: List<(Int, List<Period>)> = [
+    (0, [today]),
+    (booked_at, with_booking),
+    (booked_at + kept_for, [today]),
+    (120, [today]),
+  ]
+  var controller = Controller(mirror.learner())
+  for (minute, periods) in steps {
+    _ = mirror.show(
+      edit controller,
+      6h + 1m * minute,
+      15 + Quantity.units(50_000 * minute),
+      periods,
+    )
+  }
+
+  expect controller.learner.driven_rate(5) == 3
 }
