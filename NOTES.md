@@ -1,10 +1,7 @@
 # Notes
 
 ## Open questions
-- Should the margin cover a start that's overdue by the whole margin? Today it's the time by which the target is reached early, so it covers a shorter delay while the level is drifting, and README.md says how often to read. Covering the whole delay would bring such starts forward.
-- Should a coast be measured only while no target is advised? Today a thermostat that holds further past a lower target than it did past the last, and beyond the tolerance, teaches too slow a drift. But a schedule with no gaps might then never learn its drift.
-- Should a slope need more than one episode under a different influence? Today 29 drives at 2 an hour, and one at 1 an hour a step away, predict no headway two steps away. Asking for more would be slower to notice a real cold snap.
-- Should a plan count on the previous period's whole allowed drift when that one has no early stop? Today it does, which can warn of a miss that won't happen.
+None.
 
 ## Rules that must always hold
 1. Under the same conditions, a bigger shortfall never gives me a later start.
@@ -23,13 +20,15 @@
 - Each period says how far from its target the level may have drifted by its end, and a coast is safe if it stays within that. By default that's nothing, so there's no early stop.
 - A late arrival adds its lateness and half of the margin. An early one takes off a twentieth of its earliness, and never more than a twentieth of the margin.
 - A period includes its `from`, and not its `until`. A start or a stop that's already due is given as the reading's time.
+- The margin is the time by which the target is reached early. While the level is drifting, it covers less than that much delay in a start that's overdue.
 - A start that has lost some of its margin to the maximum lead is still on track, as long as it's predicted to arrive.
 - At a period's `from`, the target itself is due. After that, it isn't missed while the level is within its allowed drift or the tolerance, whichever is larger.
 - A target that isn't missed won't hold if the driven rate is negative, and the last time at which the level is predicted to be within that distance is before the period's `until`. The level drifts until the period begins. From then, or from the reading if that's later, it loses ground at the driven rate, and stops at the resting level.
 - A period that isn't on track gets no early stop.
-- A period's plan counts on the target of the period just before it, less that one's allowed drift or the tolerance, whichever is larger. It does so from when that one is predicted to be reached.
+- A period's plan counts on the target of the period just before it, less that one's allowed drift or the tolerance, whichever is larger. It does so from when that one is predicted to be reached, and even if that one has no early stop, which can warn of a miss that won't happen.
 - A drive that's predicted to make no headway gets the whole lead, and no early stop.
 - A plan never counts on coasting to move the level toward its target, or to lose less than a drive that loses ground.
+- One episode under a different influence is enough to set a rate's slope.
 - Every late arrival enlarges the margin, even one that was predicted, or whose start was already overdue. A drive that's given up short of its target is late, unless that was before it was due.
 - A coast has come to rest if it begins or ends within the tolerance of the resting level, the edge included, or on the far side of it.
 - Every other reason for refusing an episode comes before `min_episode`. So a drive in which no time passed, or too little for its rate to be within a trillion an hour, is too brief and doesn't count as an arrival.
@@ -43,4 +42,4 @@
 - A controller learns nothing from a drive for a period that had begun when it was first seen, from a recovery after a coast, or from an episode during which the clock went back. Episodes that are under way aren't saved.
 - A controller measures a coast for up to `max_coast`, or `max_lead` if that's zero. If `min_episode` is longer, it measures for that long, so that it can still learn.
 - It also finishes measuring at the first reading at which the coast has both lasted `min_episode` and lost more than the allowed drift since it began. That's the allowed drift of the period whose drive had just stopped, or of the earliest if there were several. This doesn't apply if that's no more than the tolerance, or `max_coast` is zero.
-- A controller measures one coast at a time, and only while the level is free to drift. For that, the level has to be past the resting level and every driven target by more than the tolerance, and by more than it was past the old target when the coast began. So a changeover to the same target begins no coast.
+- A controller measures one coast at a time, and only while the level is free to drift. For that, the level has to be past the resting level and every driven target by more than the tolerance, and by more than it was past the old target when the coast began. So a changeover to the same target begins no coast, but a coast is measured while a lower target is advised.
