@@ -4,7 +4,9 @@
 None.
 
 ## Rules that must always hold
-1. Under the same conditions, a bigger shortfall never gives me a later start.
+Each of these covers cold starts too, with the cold rate and the cold margin.
+
+1. Under the same conditions, a bigger shortfall never gives me a later start, whichever periods are marked.
 2. Nothing starts earlier than my maximum lead allows.
 3. If my target is predicted to be missed, I'm told in advance, and the start is as early as it can be.
 4. An episode that I interrupted by hand never changes the learned rates or the safety margin.
@@ -14,6 +16,8 @@ None.
 8. A controller never lets a period coast when that's predicted to take the level further than I allowed.
 9. A period is never called on track if, even when driven, its level is predicted to go beyond both my allowed drift and the tolerance.
 10. A coast that ends within the tolerance of rest never changes the learned rates.
+11. Marking a period as a cold start never gives any period a later start, from the same reading and experience.
+12. A cold drive never changes the ordinary rates or the ordinary margin.
 
 ## Other rules
 - "The same conditions" are the same time, outside influence, settings and experience, with the shortfall made bigger by a worse reading, a more demanding target or both. If a worse reading comes with a *less* demanding target, the start can be later, since the level has less far to drift before it comes to rest.
@@ -43,3 +47,14 @@ None.
 - A controller measures a coast for up to `max_coast`, or `max_lead` if that's zero. If `min_episode` is longer, it measures for that long, so that it can still learn.
 - It also finishes measuring at the first reading at which the coast has both lasted `min_episode` and lost more than the allowed drift since it began. That's the allowed drift of the period whose drive had just stopped, or of the earliest if there were several. This doesn't apply if that's no more than the tolerance, or `max_coast` is zero.
 - A controller measures one coast at a time, and only while the level is free to drift. For that, the level has to be past the resting level and every driven target by more than the tolerance, and by more than it was past the old target when the coast began. So a changeover to the same target begins no coast, but a coast is measured while a lower target is advised.
+
+### Cold starts
+- Changing a period's mark edits it, so a controller gives up timing its drive and treats it as a new period.
+- Marking a schedule marks each period that begins at least the shortest break after the one before it ends. The first is judged only if I say when the last one before it ended. No mark is ever taken off.
+- A cold drive counts, and is answered, by the same rules as any other. That includes a controller's rules on drives that end together or share a warm-up, which take no notice of which are cold.
+- A controller's drive for an ordinary period is cold if, at the reading at which it begins, it starts or goes on timing a cold drive. That one may be for an ordinary period too. It doesn't count if it ends at that reading, or isn't being timed, as after an override. A drive that began earlier stays ordinary.
+- The cold margin begins at `min_margin` and moves by the same amounts as the ordinary one. It shrinks no further than the ordinary margin and rises with it, but doesn't follow it back down.
+- An ordinary period is planned as cold if the plan just before it is cold, and is out of reach or won't hold. A period that has ended has no plan, so it makes no other cold.
+- A cold plan uses the cold rate wherever an ordinary one uses the driven rate, and so does a controller in judging that period's coast. Its start leaves the cold margin, and its stop the ordinary one.
+- An ordinary plan counts on a cold one just before it that's on track or late, even if the cold rate makes no headway.
+- On resuming, the cold margin is brought between the resumed ordinary margin and its own maximum. Experience from before cold starts gives its one margin for both, and each is then brought within its own limits.
