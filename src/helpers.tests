@@ -9,6 +9,8 @@ pub fn period(from: Duration, until: Duration, target: Level, drift: Distance = 
   Period { from: at(from), until: at(until), target, allowed_drift: drift }
 }
 
+pub fn marked(ordinary: Period) -> Period { Period { ..ordinary, is_cold_start: true } }
+
 pub fn reading(time: Duration, level: Level, influence: Influence = 5) -> Reading {
   Reading { at: at(time), level, influence }
 }
@@ -34,3 +36,6 @@ pub const office = Settings {
 }
 
 pub const today = period(8h, 17h, 21, 1)
+
+// The same hours, some days from today.
+pub fn workday(day: Int) -> Period { period(24h * day + 8h, 24h * day + 17h, 21, 1) }

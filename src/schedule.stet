@@ -1,10 +1,18 @@
 // The periods in which a level is required.
 
-import ./quantities { Distance, Level }
+import ./quantities { Distance, Level, Span }
 
 // The level has to be at `target` by `from`. Toward `until`, it may be left to drift, as long as it
 // stays within `allowed_drift` of the target.
-pub data Period { from: Moment, until: Moment, target: Level, allowed_drift: Distance = 0 }
+pub data Period {
+  from: Moment,
+  until: Moment,
+  target: Level,
+  allowed_drift: Distance = 0,
+
+  // A cold start, such as a Monday morning, has a driven rate and a margin of its own.
+  is_cold_start: Bool = false,
+}
 
 // Periods in order of time. One may begin just as another ends, but none overlap.
 pub type Schedule { pub readonly periods: List<Period> }
@@ -35,6 +43,32 @@ pub fn Schedule.new(periods: [Period]) -> Schedule fails ScheduleError {
   }
 
   Schedule { periods: sorted }
+}
+
+// The same schedule, with a cold start marked after each break of at least `shortest_break`.
+// `last_ended` is when the last period before this schedule ended. Without it, the first period is
+// left as it is.
+pub fn Schedule.with_cold_starts(
+  self,
+  shortest_break: Span,
+  last_ended: Moment? = none,
+) -> Schedule {
+  claim result.periods.size == @periods.size
+  claim every i, period in @periods {
+    ended = if i == 0 { last_ended } else { @periods[i - 1].until }
+    follows_break =
+      ended is some(time) and period.from.micros() >= time.micros() + shortest_break.micros()
+    result.periods[i] == Period { ..period, is_cold_start: period.is_cold_start or follows_break }
+  }
+
+  periods = List.filled_by(@periods.size, i => {
+    period = @periods[i]
+    break_began = @periods.get(i - 1)?.until else last_ended
+    follows_break = break_began is some(time) and period.from - time >= shortest_break
+    Period { ..period, is_cold_start: period.is_cold_start or follows_break }
+  })
+
+  Schedule { periods }
 }
 
 // The periods that haven't ended.

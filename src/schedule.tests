@@ -1,4 +1,4 @@
-import ./helpers { period }
+import ./helpers { at, marked, period, workday }
 
 test "periods are put in order, and may touch" {
   morning = period(6h, 9h, 18)
@@ -37,3 +37,31 @@ test "an error says which periods are at fault" {
   expect "{ScheduleError.overlap(period(6h, 10h, 18), period(9h, 17h, 21))}"
     == "the periods from 1970-01-01T06:00:00.000Z and from 1970-01-01T09:00:00.000Z overlap"
 }
+
+test "a period is marked if it follows a long enough break, and keeps a mark that it has" {
+  (thursday, friday, monday, tuesday) = (workday(0), workday(1), workday(4), workday(5))
+  last = each(tuesday, marked(tuesday))
+  week = Schedule([thursday, friday, monday, last])
+  expect week.with_cold_starts(63h).periods == [thursday, friday, marked(monday), last]
+  expect week.with_cold_starts(63h + 1m).periods == week.periods
+  expect week.with_cold_starts(15h).periods
+    == [thursday, marked(friday), marked(monday), marked(tuesday)]
+
+  monday_before = at(17h - 72h)
+  expect week.with_cold_starts(63h, last_ended: monday_before).periods
+    == [marked(thursday), friday, marked(monday), last]
+}
+
+test "a first period that follows too short a break, or none, is left as it is" {
+  first = each(period(8h, 17h, 21), marked(period(8h, 17h, 21)))
+  last_ended = at(each(1us, 8h, 100h))
+  expect Schedule([first]).with_cold_starts(8h, last_ended).periods == [first]
+}
+
+test "periods that touch have a break of zero" {
+  (morning, day) = (period(6h, 9h, 18), period(9h, 17h, 21))
+  expect Schedule([day, morning]).with_cold_starts(0s).periods == [morning, marked(day)]
+  expect Schedule([day, morning]).with_cold_starts(1us).periods == [morning, day]
+}
+
+expect Schedule([]).with_cold_starts(0s, at(0s)).periods.is_empty()
