@@ -35,6 +35,9 @@ pub const office = Settings {
   tolerance: 0.2,
 }
 
+// The same office, with the longer lead and margin that cold starts need.
+pub const heavy_office = Settings { ..office, max_lead: 8h, max_cold_margin: 3h }
+
 pub const today = period(8h, 17h, 21, 1)
 
 // The same hours, some days from today.

@@ -1,4 +1,5 @@
-// Learns the driven rate, the coasting rate and the safety margin from past episodes.
+// Learns the driven rate, the coasting rate and the safety margin from past episodes. Cold starts
+// have a driven rate and a margin of their own.
 
 import json { Json }
 import ./history { History, InfluenceStep, Sample }
@@ -27,40 +28,68 @@ pub type Lesson =
 pub type Learner {
   pub readonly settings: Settings,
   pub readonly margin: Span,
+  pub readonly cold_margin: Span,
   drives: History,
+  cold_drives: History,
   coasts: History,
 }
   claim @settings.min_margin <= @margin <= @settings.max_margin
+  claim @margin <= @cold_margin <= max(@settings.max_cold_margin, @settings.max_margin)
 
 type Microseconds = Int where 0 <= it <= 1 << 60  // This is as long as a Duration can be.
 
 // All that has been learned, in a form to keep between runs of a program.
-pub type Experience { drives: History, coasts: History, margin_micros: Microseconds }
+pub type Experience {
+  drives: History,
+  coasts: History,
+  margin_micros: Microseconds,
+
+  // What was saved before there were cold starts has neither of these.
+  cold_drives: History = History(),
+  cold_margin_micros: Microseconds? = none,
+}
+
 pub Experience is Json { is_saved = true }
 
 pub fn Learner.new(settings: Settings) -> Learner {
   claim result.settings == settings and result.margin == settings.min_margin
   claim result.drives.samples.is_empty() and result.coasts.samples.is_empty()
+  claim result.cold_margin == settings.min_margin and result.cold_drives.samples.is_empty()
 
-  Learner { settings, margin: settings.min_margin, drives: History(), coasts: History() }
+  Learner {
+    settings,
+    margin: settings.min_margin,
+    cold_margin: settings.min_margin,
+    drives: History(),
+    cold_drives: History(),
+    coasts: History(),
+  }
 }
 
 // Carries on from an earlier learner's experience. The settings may have changed since, and the
-// margin is brought within their limits. The direction and the units have to be the same.
+// margins are brought within their limits. The direction and the units have to be the same.
 pub fn Learner.resume(settings: Settings, take experience: Experience) -> Learner {
   claim result.settings == settings
   claim identical(result.drives, (old experience).drives)
   claim identical(result.coasts, (old experience).coasts)
+  claim identical(result.cold_drives, (old experience).cold_drives)
 
-  Experience { drives, coasts, margin_micros } = take experience
+  Experience { drives, coasts, margin_micros, cold_drives, cold_margin_micros } = take experience
   margin = (margin_micros * 1us).clamp(settings.min_margin, settings.max_margin)
-  Learner { settings, margin, drives, coasts }
+  cold_margin = ((cold_margin_micros else margin_micros) * 1us).clamp(margin, cold_limit(settings))
+  Learner { settings, margin, cold_margin, drives, cold_drives, coasts }
 }
 
 pub fn Learner.experience(self) -> Experience {
   claim identical(Learner.resume(@settings, result), self)
 
-  Experience { drives: @drives, coasts: @coasts, margin_micros: @margin.micros() }
+  Experience {
+    drives: @drives,
+    coasts: @coasts,
+    margin_micros: @margin.micros(),
+    cold_drives: @cold_drives,
+    cold_margin_micros: @cold_margin.micros(),
+  }
 }
 
 // How fast the level is expected to move toward a target while it's driven.
@@ -68,6 +97,21 @@ pub fn Learner.driven_rate(self, influence: Influence) -> Rate {
   claim is_backed_by(@drives, result, @settings.guessed_drive_rate, @settings.influence_step)
 
   @drives.predict(influence, @settings.influence_step) else @settings.guessed_drive_rate
+}
+
+// The same for a cold start, which is never expected to be the faster.
+pub fn Learner.cold_rate(self, influence: Influence) -> Rate {
+  claim result <= @driven_rate(influence)
+  claim if @cold_drives.samples.is_empty() { result == @driven_rate(influence) }
+  claim if @cold_drives.predict(influence, @settings.influence_step) is some(fitted) {
+    result == min(fitted, @driven_rate(influence))
+  }
+
+  @cold_rate_up_to(@driven_rate(influence), influence)
+}
+
+fn Learner.cold_rate_up_to(self, driven_rate: Rate, influence: Influence) -> Rate {
+  min(@cold_drives.predict(influence, @settings.influence_step) else driven_rate, driven_rate)
 }
 
 // The same while it coasts, so this is negative when the level drifts away.
@@ -128,16 +172,34 @@ pub fn Learner.learn(edit self, episode: Episode) -> Lesson {
   claim if result is not :learned | :margin_only { identical(self, old self) }
   claim @settings == old @settings
   claim if result is :learned | :margin_only and episode.activity is :driven(period) {
-    margin_follows(@settings, old @margin, @margin, episode.last, period)
+    if period.is_cold_start {
+      limits = (@margin, max(@settings.max_cold_margin, @settings.max_margin))
+      margin_follows(@settings, limits, old @cold_margin, @cold_margin, episode.last, period)
+    } else {
+      limits = (@settings.min_margin, @settings.max_margin)
+      margin_follows(@settings, limits, old @margin, @margin, episode.last, period)
+    }
   }
 
   claim if episode.activity is :coasting { @margin == old @margin }
 
-  // A short episode changes neither rate, and displaces nothing that's remembered.
+  // A cold drive teaches nothing else, and nothing else teaches the cold rate. Otherwise the cold
+  // margin only moves when it's overtaken.
+  spec is_cold = episode.activity is :driven(period) and period.is_cold_start
+
+  claim if is_cold {
+    @margin == old @margin and identical(@drives, old @drives) and identical(@coasts, old @coasts)
+  } else {
+    @cold_margin == max(old @cold_margin, @margin) and identical(@cold_drives, old @cold_drives)
+  }
+
+  // A short episode changes no rate, and displaces nothing that's remembered.
   spec is_short = episode.last.at - episode.first.at < (old @settings).min_episode
 
   claim if is_short {
-    identical(@drives, old @drives) and identical(@coasts, old @coasts)
+    identical(@drives, old @drives)
+      and identical(@cold_drives, old @cold_drives)
+      and identical(@coasts, old @coasts)
   }
 
   // Being short never keeps a drive's arrival from counting.
@@ -159,6 +221,8 @@ pub fn Learner.learn(edit self, episode: Episode) -> Lesson {
   claim if result is :learned {
     if episode.activity is :coasting {
       remembers(@settings, episode, old @coasts, @coasts) and identical(@drives, old @drives)
+    } else if is_cold {
+      remembers(@settings, episode, old @cold_drives, @cold_drives)
     } else {
       remembers(@settings, episode, old @drives, @drives) and identical(@coasts, old @coasts)
     }
@@ -171,9 +235,9 @@ pub fn Learner.learn(edit self, episode: Episode) -> Lesson {
   match activity {
     :driven(period) => {
       if @settings.has_reached(first.level, period) { return :began_at_target }
-      @margin = @margin_after(last, period)
+      @count_arrival(last, period)
       if not is_long_enough { return :margin_only }
-      @drives.add(sample)
+      if period.is_cold_start { @cold_drives.add(sample) } else { @drives.add(sample) }
     }
     :coasting => {
       if @settings.is_at_rest(first.level) or @settings.is_at_rest(last.level) {
@@ -193,6 +257,7 @@ pub fn learn_margin_only(edit learner: Learner, drive: Episode) {
   var taught = copy learner
   _ = taught.learn(drive)
   learner.margin = taught.margin
+  learner.cold_margin = taught.cold_margin
 }
 
 fn measure(settings: Settings, first: Reading, last: Reading) -> Sample? {
@@ -202,13 +267,31 @@ fn measure(settings: Settings, first: Reading, last: Reading) -> Sample? {
   }
 }
 
-fn Learner.margin_after(self, last: Reading, period: Period) -> Span {
-  if last.at <= period.from and @settings.has_reached(last.level, period) {
-    margins.after_early(@margin, period.from - last.at, @settings.min_margin)
-  } else if last.at >= period.from {
-    margins.after_late(@margin, last.at - period.from, @settings.max_margin)
+fn Learner.count_arrival(edit self, last: Reading, period: Period) {
+  if period.is_cold_start {
+    @cold_margin = @margin_after(last, period, @cold_margin, @margin, cold_limit(@settings))
   } else {
-    @margin  // It was given up before it was due, so it was neither late nor early.
+    @margin = @margin_after(last, period, @margin, @settings.min_margin, @settings.max_margin)
+    @cold_margin = max(@cold_margin, @margin)
+  }
+}
+
+fn cold_limit(settings: Settings) -> Span { max(settings.max_cold_margin, settings.max_margin) }
+
+fn Learner.margin_after(
+  self,
+  last: Reading,
+  period: Period,
+  margin: Span,
+  least: Span,
+  most: Span,
+) -> Span {
+  if last.at <= period.from and @settings.has_reached(last.level, period) {
+    margins.after_early(margin, period.from - last.at, least)
+  } else if last.at >= period.from {
+    margins.after_late(margin, last.at - period.from, most)
+  } else {
+    margin  // It was given up before it was due, so it was neither late nor early.
   }
 }
 
@@ -252,17 +335,19 @@ spec fn remembers(settings: Settings, episode: Episode, before: History, after: 
 // just when an arrival is early, by no more than a twentieth, which may round to nothing.
 spec fn margin_follows(
   settings: Settings,
+  limits: (Span, Span),
   before: Span,
   after: Span,
   last: Reading,
   period: Period,
 ) -> Bool {
+  (least, most) = limits
   lateness = last.at - period.from
   if lateness > 0s or (lateness == 0s and not settings.has_reached(last.level, period)) {
-    after >= min(before + max(lateness, before / 2), settings.max_margin)
+    after >= min(before + max(lateness, before / 2), most)
   } else if settings.has_reached(last.level, period) {
     before - min(-lateness, before) / 20 <= after <= before
-      and (after < before or before == settings.min_margin or min(-lateness, before) < 20us)
+      and (after < before or before == least or min(-lateness, before) < 20us)
   } else {
     after == before
   }

@@ -1,5 +1,5 @@
 import json
-import ./helpers { period, reading, room }
+import ./helpers { marked, period, reading, room }
 
 fn drive(first: Reading, last: Reading) -> Episode {
   Episode { activity: :driven(period(8h, 17h, 21)), first, last, was_overridden: false }
@@ -122,15 +122,35 @@ test "a level within the tolerance has arrived" {
   expect learner.margin == 38m
 }
 
+// This is what was saved before there were cold starts.
 const saved = `{"drives":{"samples":[{"influence":5.000000,"rate":1.333333}]},`
   + `"coasts":{"samples":[{"influence":5.000000,"rate":-0.500000}]},"margin_micros":2700000000}`
+
+fn saved_with_cold(samples: Str, margin_micros: Str) -> Text {
+  saved.trim_suffix("}")
+    + `,"cold_drives":{"samples":[`
+    + samples
+    + `]},"cold_margin_micros":`
+    + margin_micros
+    + "}"
+}
 
 test "experience is saved and resumed with nothing lost" {
   var learner = Learner(room)
   learner.arrive(8h + 30m)
   _ = learner.learn(coast(reading(16h, 21), reading(18h, 20)))
-  expect json.encode(learner.experience()) == saved
+  expect json.encode(learner.experience()) == saved_with_cold("", "2700000000")
   expect Learner.resume(room, json.decode<Experience>(saved)) == learner
+
+  monday = marked(period(8h, 17h, 21))
+  _ = learner.learn(Episode {
+    ..drive(reading(3h, 15), reading(9h, 21)),
+    activity: :driven(monday),
+  })
+
+  with_cold = saved_with_cold(`{"influence":5.000000,"rate":1.000000}`, "3600000000")
+  expect json.encode(learner.experience()) == with_cold
+  expect Learner.resume(room, json.decode<Experience>(with_cold)) == learner
 }
 
 test "a resumed margin keeps to the new settings, and the rates are kept" {
@@ -147,6 +167,8 @@ test "damaged experience is refused" {
     saved.replace("1.333333", "2000000000000"),
     saved.replace("[", "[" + `{"influence":5,"rate":1},`.repeat(30)),
     saved.replace("coasts", "other"),
+    saved_with_cold("", "-1"),
+    saved_with_cold(List.filled(31, `{"influence":5,"rate":1}`).join(","), "0"),
   )
 
   expect json.decode<Experience>(damaged) fails json.Error { .. }

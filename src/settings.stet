@@ -41,6 +41,10 @@ pub data Settings {
   // sensor's rounding and noise. Lower it for something that's ready within minutes, and raise it
   // for a coarse sensor.
   min_episode: Span = 15m,
+
+  // The most that the cold margin may be, since long warm-ups vary by hours. If this is less than
+  // `max_margin`, as it is by default, then `max_margin` applies.
+  max_cold_margin: Span = 0s,
 } where min_margin <= max_margin
 
 // How far it is from one level to another, where the way that the drive pushes is positive.

@@ -1,9 +1,9 @@
 // Lets a case that's written for a heater run in either direction. Going down negates every level.
 
 import headstart {
-  Advice, Controller, Direction, Learner, Level, Period, Reading, Schedule, Settings,
+  Advice, Controller, Direction, Episode, Learner, Level, Period, Reading, Schedule, Settings,
 }
-import /src/helpers { office, reading, today }
+import /src/helpers { marked, office, reading, today, workday }
 
 pub data Mirror { direction: Direction }
 
@@ -25,6 +25,26 @@ pub fn Mirror.learner(self, settings: Settings = office) -> Learner {
     direction: @direction,
     resting_level: @level(settings.resting_level),
   })
+}
+
+// A drive for yesterday's period. Each end of it is a time of that day, and a level.
+pub fn Mirror.drive(
+  self,
+  first: (Duration, Level),
+  last: (Duration, Level),
+  is_cold: Bool,
+) -> Episode {
+  Episode {
+    activity: :driven(@period(if is_cold { marked(workday(-1)) } else { workday(-1) })),
+    first: @reading(first.0 - 24h, first.1),
+    last: @reading(last.0 - 24h, last.1),
+    was_overridden: false,
+  }
+}
+
+// It gains a degree an hour, and is an hour late.
+pub fn Mirror.slow_drive(self, is_cold: Bool = true) -> Episode {
+  @drive((3h, 15), (9h, 21), is_cold)
 }
 
 pub fn Mirror.show(

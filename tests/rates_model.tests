@@ -4,7 +4,7 @@
 import headstart { Episode, Experience, Learner, Quantity, Settings }
 import json
 import random
-import /src/helpers { period, reading, room }
+import /src/helpers { marked, period, reading, room }
 
 // Both are in millionths.
 data Point { influence: Int, rate: Int }
@@ -37,7 +37,7 @@ fn model_rate(all_points: [Point], influence: Int, step: Int) -> Quantity? {
   Quantity.units(min(try upper_half.min(), best))
 }
 
-type Count = Int where 0 <= it <= 80
+type Count = Int where 0 <= it <= 120
 
 test "the rates are the model's, before and after saving" (seed: u32, count: Count) {
   var dice = random.new(seed)
@@ -52,24 +52,33 @@ test "the rates are the model's, before and after saving" (seed: u32, count: Cou
   }
 
   var learner = Learner(settings), drives = List<Point>(), coasts = List<Point>()
+  var cold_drives = List<Point>()
+  day = period(8h, 17h, 21)
   for _ in 0..count {
     (influence, change) = (250_000 * dice.below(spread), 500_000 * (dice.below(13) - 6))
     hours = 1 + dice.below(3)
-    is_driven = dice.below(2) == 0
+    (is_driven, is_cold) = (dice.below(3) > 0, dice.below(2) == 0)
     episode = Episode {
-      activity: if is_driven { :driven(period(8h, 17h, 21)) } else { :coasting },
+      activity: if is_driven {
+        :driven(if is_cold { marked(day) } else { day })
+      } else {
+        :coasting
+      },
       first: reading(6h, 18, Quantity.units(influence) - 1),
       last: reading(6h + 1h * hours, 18 + Quantity.units(change), Quantity.units(influence) + 1),
       was_overridden: false,
     }
 
     expect learner.learn(episode) == :learned
-    edit points = if is_driven { drives } else { coasts }
+    edit points = if not is_driven { coasts } else if is_cold { cold_drives } else { drives }
     points.push(Point { influence, rate: change.floor_div(hours) })
   }
 
   asked = 100_000 * (dice.below(200) - 70)
-  expect learner.driven_rate(Quantity.units(asked)) == (model_rate(drives, asked, step) else 3)
+  driven_rate = model_rate(drives, asked, step) else 3
+  expect learner.driven_rate(Quantity.units(asked)) == driven_rate
+  expect learner.cold_rate(Quantity.units(asked))
+    == min(model_rate(cold_drives, asked, step) else driven_rate, driven_rate)
   expect learner.coasting_rate(Quantity.units(asked)) == (model_rate(coasts, asked, step) else -0.7)
 
   saved = json.encode(learner.experience())
