@@ -1,8 +1,8 @@
 // The rules about plans and rates, stated for the calls that users make. Nothing imports this file.
 
-import ./src/learner { Episode, Learner, Lesson, conditions_for }
-import ./src/planner
-import ./src/prediction { Prediction, floor, goal, height, scaled }
+import ./src/learner { Episode, Learner, Lesson, planner_for }
+import ./src/planner { Planned }
+import ./src/prediction { Prediction, floor, goal, height, is_planned_cold, scaled }
 import ./src/proofs/agreement
 import ./src/quantities { Influence, Level, Reading }
 import ./src/schedule { Period, Schedule }
@@ -33,9 +33,9 @@ pub proof fn no_plan_exceeds_its_limits(learner: Learner, schedule: Schedule, re
 
 pub proof fn a_predicted_miss_is_reported(learner: Learner, schedule: Schedule, reading: Reading) {
   spec plans = learner.plan(schedule, reading)
-  spec expected = Prediction(learner, reading)
 
   claim every i, plan in plans {
+    expected = Prediction(learner, reading, is_planned_cold(plans, i))
     (plan.outlook is :on_track) == expected.is_on_track(plan, plans.get(i - 1))
       and (plan.outlook is :on_track | :wont_hold(_)) == expected.is_in_time(plan, plans.get(i - 1))
       and expected.explains_miss(plan, plans.get(i - 1))
@@ -57,9 +57,11 @@ pub proof fn a_target_that_is_on_track_can_be_held(
   reading: Reading,
   time: Moment,
 ) {
-  claim every i, plan in learner.plan(schedule, reading) {
+  spec plans = learner.plan(schedule, reading)
+
+  claim every i, plan in plans {
     if plan.outlook is :on_track and time <= plan.period.until {
-      not Prediction(learner, reading).has_slipped(plan.period, time)
+      not Prediction(learner, reading, is_planned_cold(plans, i)).has_slipped(plan.period, time)
     }
   } by {
     agreement.plans_agree(learner, schedule, reading, i)
@@ -74,7 +76,7 @@ pub proof fn a_start_is_the_last_that_leaves_the_margin(
   spec plans = learner.plan(schedule, reading)
 
   claim every i, plan in plans {
-    Prediction(learner, reading).explains_start(plan, plans.get(i - 1))
+    Prediction(learner, reading, is_planned_cold(plans, i)).explains_start(plan, plans.get(i - 1))
   } by {
     agreement.plans_agree(learner, schedule, reading, i)
   }
@@ -85,16 +87,29 @@ pub proof fn no_plan_promises_the_impossible(
   schedule: Schedule,
   reading: Reading,
 ) {
-  claim every i, plan in learner.plan(schedule, reading) {
-    Prediction(learner, reading).is_possible(plan)
+  spec plans = learner.plan(schedule, reading)
+
+  claim every i, plan in plans {
+    Prediction(learner, reading, is_cold: false).is_possible(plan)
   } by {
-    agreement.plans_are_possible(learner, schedule, reading, i)
+    agreement.plans_are_possible(learner, schedule, reading, i, are_all_cold: false)
+  }
+
+  // A cold plan can only do better than the cold rate by counting on an ordinary one before it.
+  claim every i, plan in plans {
+    if every earlier in 0..=i { is_planned_cold(plans, earlier) } {
+      Prediction(learner, reading, is_cold: true).is_possible(plan)
+    }
+  } by {
+    agreement.plans_are_possible(learner, schedule, reading, i, are_all_cold: true)
   }
 }
 
 pub proof fn every_coast_is_safe(learner: Learner, schedule: Schedule, reading: Reading) {
-  claim every i, plan in learner.plan(schedule, reading) {
-    Prediction(learner, reading).explains_stop(plan)
+  spec plans = learner.plan(schedule, reading)
+
+  claim every i, plan in plans {
+    Prediction(learner, reading, is_planned_cold(plans, i)).explains_stop(plan)
   } by {
     agreement.plans_agree(learner, schedule, reading, i)
   }
@@ -122,27 +137,54 @@ pub proof fn a_bigger_shortfall_never_starts_later(
 
   claim worse_plans[index].start <= plans[index].start
 
-  conditions = conditions_for(learner, reading)
-  prove conditions_for(learner, worse_reading) == conditions
-  planner.first_plans_stand_alone(conditions, plans, reading.level, periods, index)
-  planner.first_plans_stand_alone(conditions, worse_plans, worse_level, harder, index)
-  planner.last_outlook_is_no_better(
-    conditions,
-    worse_level,
-    reading.level,
-    periods[..index],
-    worse_plans[..index],
-    plans[..index],
+  prove planner_for(learner, worse_reading) == planner_for(learner, reading)
+  planner.plan_starts_no_later(
+    planner_for(learner, reading),
+    Planned { level: worse_level, periods: harder, plans: worse_plans },
+    Planned { level: reading.level, periods, plans },
+    index,
   )
-  planner.start_is_no_later(
-    conditions,
-    worse_level,
-    reading.level,
-    harder[index],
-    periods[index],
-    worse_plans.get(index - 1),
-    plans.get(index - 1),
+}
+
+// Any number of periods may have been marked, before or after the one at `index`, or that one
+// itself.
+pub proof fn a_mark_never_gives_a_later_start(
+  learner: Learner,
+  schedule: Schedule,
+  marked_schedule: Schedule,
+  reading: Reading,
+  index: Size,
+) {
+  spec periods = schedule.remaining(reading.at)
+  spec marked = marked_schedule.remaining(reading.at)
+  spec plans = learner.plan(schedule, reading)
+  spec marked_plans = learner.plan(marked_schedule, reading)
+
+  require index < periods.size, marked.size == periods.size
+  require every i, period in periods { planner.is_as_cold(marked[i], period) }
+
+  claim marked_plans[index].start <= plans[index].start
+
+  planner.plan_starts_no_later(
+    planner_for(learner, reading),
+    Planned { level: reading.level, periods: marked, plans: marked_plans },
+    Planned { level: reading.level, periods, plans },
+    index,
   )
+}
+
+pub proof fn a_cold_drive_changes_nothing_ordinary(
+  learner: Learner,
+  episode: Episode,
+  influence: Influence,
+) {
+  spec taught = after_learning(learner, episode)
+
+  require episode.activity is :driven(period) and period.is_cold_start
+
+  claim taught.driven_rate(influence) == learner.driven_rate(influence)
+  claim taught.coasting_rate(influence) == learner.coasting_rate(influence)
+  claim taught.margin == learner.margin
 }
 
 pub proof fn a_short_episode_never_changes_a_rate(
@@ -155,6 +197,7 @@ pub proof fn a_short_episode_never_changes_a_rate(
   require episode.last.at - episode.first.at < learner.settings.min_episode
 
   claim taught.driven_rate(influence) == learner.driven_rate(influence)
+  claim taught.cold_rate(influence) == learner.cold_rate(influence)
   claim taught.coasting_rate(influence) == learner.coasting_rate(influence)
 }
 
@@ -176,13 +219,18 @@ pub proof fn a_missed_target_enlarges_the_margin(
   period: Period,
 ) {
   spec taught = after_learning(learner, episode)
-  spec at_end = Prediction(learner, episode.last)
+  spec at_end = Prediction(learner, episode.last, period.is_cold_start)
 
   require episode.activity == :driven(period), period.from <= episode.last.at
   require lesson_of(learner, episode) is :learned | :margin_only
   require not at_end.is_ready_from_reading(period, episode.last.at, period.from)
 
-  claim taught.margin >= min(learner.margin + learner.margin / 2, learner.settings.max_margin)
+  claim if period.is_cold_start {
+    most = max(learner.settings.max_cold_margin, learner.settings.max_margin)
+    taught.cold_margin >= min(learner.cold_margin + learner.cold_margin / 2, most)
+  } else {
+    taught.margin >= min(learner.margin + learner.margin / 2, learner.settings.max_margin)
+  }
 }
 
 fn lesson_of(learner: Learner, episode: Episode) -> Lesson {

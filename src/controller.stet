@@ -3,7 +3,7 @@
 // A plan moves as soon as the drive changes the level, so a program that obeyed each new plan would
 // switch on and off around every start and stop. A Controller sticks to what it has begun.
 
-import ./learner { Learner, conditions_for }
+import ./learner { Learner, planner_for }
 import ./planner { Plan }
 import ./prediction { Prediction }
 import ./quantities { Level, Reading }
@@ -121,10 +121,8 @@ pub fn Controller.observe(
   }
 
   // No period is left to coast when that's predicted to take the level further than it allows.
-  spec expected = Prediction(old @learner, reading)
-
   claim every period in schedule.periods {
-    if period.from <= reading.at < period.until and expected.drifts_too_far(period) {
+    if period.from <= reading.at < period.until and drifts_too_far(old @learner, reading, period) {
       @serves(result.target, period)
     }
   }
@@ -136,7 +134,7 @@ pub fn Controller.observe(
 
   // Each period goes through its phases on time, and the target is that of the ones being driven.
   claim every plan in result.plans {
-    follows(plan, expected, (old self).runs_at(reading.at), @runs)
+    follows(plan, old @learner, reading, (old self).runs_at(reading.at), @runs)
   }
 
   claim every run in @runs {
@@ -182,11 +180,11 @@ pub fn Controller.observe(
 
   // A coast that would go too far neither begins nor goes on.
   prove every plan in plans {
-    if plan.stop <= reading.at { not expected.drifts_too_far(plan.period) }
+    if plan.stop <= reading.at { not drifts_too_far(@learner, reading, plan.period) }
   }
 
   prove every plan in plans {
-    if plan.period.from <= reading.at and expected.drifts_too_far(plan.period) {
+    if plan.period.from <= reading.at and drifts_too_far(@learner, reading, plan.period) {
       driven.has(plan.period)
     }
   }
@@ -231,7 +229,7 @@ fn next_runs(runs: [Run], plans: [Plan], learner: Learner, reading: Reading) -> 
   }
 
   claim has_one_phase_each(result)
-  claim every plan in plans { follows(plan, Prediction(learner, reading), runs, result) }
+  claim every plan in plans { follows(plan, learner, reading, runs, result) }
   claim every run in result {
     any plan in plans { plan.period == run.period }
   }
@@ -252,10 +250,12 @@ fn next_run(runs: [Run], plan: Plan, learner: Learner, reading: Reading) -> Run?
 }
 
 fn may_keep_coasting(plan: Plan, learner: Learner, reading: Reading) -> Bool {
-  claim result == is_coast_safe(plan, Prediction(learner, reading))
+  claim result == is_coast_safe(plan, learner, reading)
 
-  plan.outlook is :on_track
-    and not conditions_for(learner, reading).drifts_too_far(reading.level, plan.period)
+  // A period that's coasting has begun, so no plan comes before it, and only its mark makes it
+  // cold.
+  conditions = planner_for(learner, reading).conditions(plan.period.is_cold_start)
+  plan.outlook is :on_track and not conditions.drifts_too_far(reading.level, plan.period)
 }
 
 fn driven_periods(runs: [Run]) -> List<Period> {
@@ -305,20 +305,30 @@ spec fn has_one_phase_each(runs: [Run]) -> Bool {
   }
 }
 
-spec fn is_coast_safe(plan: Plan, expected: Prediction) -> Bool {
-  plan.outlook is :on_track and not expected.drifts_too_far(plan.period)
+spec fn drifts_too_far(learner: Learner, reading: Reading, period: Period) -> Bool {
+  Prediction(learner, reading, period.is_cold_start).drifts_too_far(period)
+}
+
+spec fn is_coast_safe(plan: Plan, learner: Learner, reading: Reading) -> Bool {
+  plan.outlook is :on_track and not drifts_too_far(learner, reading, plan.period)
 }
 
 // A period is driven from its start until its stop, even if a later plan puts the start off. Then
 // it coasts while that's safe, and if it ever isn't, it's driven until it ends.
-spec fn follows(plan: Plan, expected: Prediction, before: [Run], after: [Run]) -> Bool {
-  now = expected.reading.at
+spec fn follows(
+  plan: Plan,
+  learner: Learner,
+  reading: Reading,
+  before: [Run],
+  after: [Run],
+) -> Bool {
+  now = reading.at
   driving = Run { period: plan.period, phase: :driving }
   coasting = Run { ..driving, phase: :coasting }
   recovering = Run { ..driving, phase: :recovering }
   is_due = before.has(driving)
     or (plan.start <= now and not before.has(coasting) and not before.has(recovering))
-  is_safe = is_coast_safe(plan, expected)
+  is_safe = is_coast_safe(plan, learner, reading)
 
   after.has(driving) == (is_due and now < plan.stop)
     and after.has(coasting) == ((is_due and plan.stop <= now) or (before.has(coasting) and is_safe))

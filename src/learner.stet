@@ -2,9 +2,10 @@
 // have a driven rate and a margin of their own.
 
 import json { Json }
+import ./forecast { DriftRate }
 import ./history { History, InfluenceStep, Sample }
 import ./margin as margins
-import ./planner { Conditions, Plan }
+import ./planner { Conditions, Plan, Planner }
 import ./quantities { Influence, Rate, Reading, Span, is_rate_of, rate_of }
 import ./schedule { Period, Schedule }
 import ./settings { Settings }
@@ -145,26 +146,41 @@ pub fn Learner.plan(self, schedule: Schedule, reading: Reading) -> List<Plan> {
   // A stop is only due if the level can be left from now.
   claim every plan in result {
     if plan.stop <= reading.at {
-      not conditions_for(self, reading).drifts_too_far(reading.level, plan.period)
+      conditions = planner_for(self, reading).conditions(plan.period.is_cold_start)
+      not conditions.drifts_too_far(reading.level, plan.period)
     }
   }
 
-  conditions_for(self, reading).plan_all(reading.level, schedule.remaining(reading.at))
+  planner_for(self, reading).plan_all(reading.level, schedule.remaining(reading.at))
 }
 
 // This isn't a method, so that the package's users don't see it.
-pub fn conditions_for(learner: Learner, reading: Reading) -> Conditions {
+pub fn planner_for(learner: Learner, reading: Reading) -> Planner {
   drive_rate = learner.driven_rate(reading.influence)
-
-  // A plan doesn't count on coasting to gain anything, or to do better than the drive would.
-  drift_rate = -min(min(learner.coasting_rate(reading.influence), drive_rate), 0)
-  Conditions {
+  cold_rate = learner.cold_rate_up_to(drive_rate, reading.influence)
+  coasting_rate = learner.coasting_rate(reading.influence)
+  ordinary = Conditions {
     now: reading.at,
     settings: learner.settings,
-    margin: learner.margin,
+    start_margin: learner.margin,
+    stop_margin: learner.margin,
     drive_rate,
-    drift_rate,
+    drift_rate: drift_rate(coasting_rate, drive_rate),
   }
+
+  cold = Conditions {
+    ..ordinary,
+    start_margin: learner.cold_margin,
+    drive_rate: cold_rate,
+    drift_rate: drift_rate(coasting_rate, cold_rate),
+  }
+
+  Planner { ordinary, cold }
+}
+
+// A plan doesn't count on coasting to gain anything, or to do better than the drive would.
+fn drift_rate(coasting_rate: Rate, drive_rate: Rate) -> DriftRate {
+  -min(min(coasting_rate, drive_rate), 0)
 }
 
 pub fn Learner.learn(edit self, episode: Episode) -> Lesson {

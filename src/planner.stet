@@ -24,28 +24,49 @@ pub data Plan { period: Period, start: Moment, stop: Moment, outlook: Outlook }
 pub data Conditions {
   now: Moment,
   settings: Settings,
-  margin: Span,
+  start_margin: Span,
+  stop_margin: Span,
   drive_rate: Rate,
   drift_rate: DriftRate,
 }
 
+// Each period is planned under one of these.
+pub data Planner { ordinary: Conditions, cold: Conditions }
+
+pub fn Planner.conditions(self, is_cold: Bool) -> Conditions {
+  if is_cold { @cold } else { @ordinary }
+}
+
 // Plans periods that are in order of time, and haven't ended.
-pub fn Conditions.plan_all(self, level: Level, periods: [Period]) -> List<Plan> {
+pub fn Planner.plan_all(self, level: Level, periods: [Period]) -> List<Plan> {
   claim @are_plans_for(result, level, periods)
 
-  var plans = List<Plan>()
+  var plans = List<Plan>(), is_still_cold = false
   for i, period in periods {
     invariant @are_plans_for(plans, level, periods[..i])
+    invariant is_still_cold == stays_cold(plans)
 
-    plans.push(@plan(level, period, plans.last()))
+    is_cold = period.is_cold_start or is_still_cold
+    plan = @conditions(is_cold).plan(level, period, plans.last())
+    is_still_cold = is_cold and plan.outlook is :out_of_reach | :wont_hold(_)
+    plans.push(plan)
   }
 
   plans
 }
 
-pub spec fn Conditions.are_plans_for(self, plans: [Plan], level: Level, periods: [Period]) -> Bool {
-  plans.size == periods.size
-    and every i in 0..plans.size { plans[i] == @plan(level, periods[i], plans.get(i - 1)) }
+pub spec fn Planner.are_plans_for(self, plans: [Plan], level: Level, periods: [Period]) -> Bool {
+  plans.size == periods.size and every i in 0..plans.size {
+    is_cold = periods[i].is_cold_start or stays_cold(plans[..i])
+    plans[i] == @conditions(is_cold).plan(level, periods[i], plans.get(i - 1))
+  }
+}
+
+// Whether the last of these plans is cold, and won't have warmed the building for the next.
+pub spec fn stays_cold(plans: [Plan]) -> Bool {
+  last = plans.last() else return false
+  last.outlook is :out_of_reach | :wont_hold(_)
+    and (last.period.is_cold_start or stays_cold(plans[..plans.size - 1]))
 }
 
 pub fn Conditions.plan(self, level: Level, period: Period, previous: Plan?) -> Plan {
@@ -54,7 +75,7 @@ pub fn Conditions.plan(self, level: Level, period: Period, previous: Plan?) -> P
   claim @coasts_safely(result, level)
 
   // Within its limits, the start is the last one that's predicted to leave the whole margin.
-  spec aim = period.from - @margin
+  spec aim = period.from - @start_margin
   spec earliest = max(period.from - @settings.max_lead, @now)
 
   claim result.start >= earliest
@@ -151,7 +172,7 @@ pub fn Conditions.earliest_start(self, period: Period) -> Moment {
 
 fn Conditions.start(self, expected: Forecast, period: Period) -> Moment {
   earliest = @earliest_start(period)
-  max(expected.latest_start(period.from - @margin) else earliest, earliest)
+  max(expected.latest_start(period.from - @start_margin) else earliest, earliest)
 }
 
 fn Conditions.is_in_time(
@@ -184,7 +205,7 @@ fn Conditions.coast_time(self, level: Level, period: Period) -> Span {
   room = period.allowed_drift - max(measured_drift, @settings.tolerance)
   if room <= 0 or @drive_rate <= 0 { return 0s }
   if @drift_rate == 0 { return @settings.max_coast }
-  micros = i128(room.units) * micros_per_hour / @drift_rate.units - @margin.micros()
+  micros = i128(room.units) * micros_per_hour / @drift_rate.units - @stop_margin.micros()
   Int(micros.clamp(0, @settings.max_coast.micros())) * 1us
 }
 
@@ -212,7 +233,7 @@ pub spec fn Conditions.coasts_safely(self, plan: Plan, level: Level) -> Bool {
 // The level would stay within the allowed drift even if it coasted for the margin as well. That's
 // so from the edge of the tolerance, and once the period has begun, from the measured level too.
 spec fn Conditions.can_coast_for(self, time: Duration, level: Level, period: Period) -> Bool {
-  drift = @drift_rate.units * (time.micros() + @margin.micros())
+  drift = @drift_rate.units * (time.micros() + @stop_margin.micros())
   spare = period.allowed_drift.units * 3_600_000_000 - drift
   spare >= @settings.tolerance.units * 3_600_000_000
     and (@now <= period.from
@@ -238,8 +259,13 @@ pub spec fn Conditions.has_slipped(self, level: Level, period: Period, time: Mom
   @forecast_from_level(level, period).has_slipped(limit, max(period.from, @now), time)
 }
 
-// The same period, apart from a target that may be further in the drive's direction.
+// The same period, apart from a mark that may have been added.
+pub spec fn is_as_cold(colder: Period, period: Period) -> Bool {
+  colder == period or colder == Period { ..period, is_cold_start: true }
+}
+
+// The same again, except that its target may also be further in the drive's direction.
 pub spec fn is_as_demanding(settings: Settings, harder: Period, period: Period) -> Bool {
-  harder == Period { ..period, target: harder.target }
+  is_as_cold(harder, Period { ..period, target: harder.target })
     and settings.distance(period.target, harder.target) >= 0
 }

@@ -10,19 +10,33 @@ import ./settings { Settings }
 
 pub data Prediction {
   settings: Settings,
-  margin: Span,
+  start_margin: Span,
+  stop_margin: Span,
   reading: Reading,
   driven_rate: Rate,
   coasting_rate: Rate,
 }
 
-pub fn Prediction.new(learner: Learner, reading: Reading) -> Prediction {
+pub fn Prediction.new(learner: Learner, reading: Reading, is_cold: Bool) -> Prediction {
   Prediction {
     settings: learner.settings,
-    margin: learner.margin,
+    start_margin: if is_cold { learner.cold_margin } else { learner.margin },
+    stop_margin: learner.margin,
     reading,
-    driven_rate: learner.driven_rate(reading.influence),
+    driven_rate: if is_cold {
+      learner.cold_rate(reading.influence)
+    } else {
+      learner.driven_rate(reading.influence)
+    },
     coasting_rate: learner.coasting_rate(reading.influence),
+  }
+}
+
+// A plan is cold if its period is marked, or if no plan since a marked one has warmed the building.
+pub spec fn is_planned_cold(plans: [Plan], index: Int) -> Bool {
+  index < plans.size and any first in 0..=index {
+    plans[first].period.is_cold_start
+      and every i in first..index { plans[i].outlook is :out_of_reach | :wont_hold(_) }
   }
 }
 
@@ -152,7 +166,7 @@ pub spec fn Prediction.explains_miss(self, plan: Plan, previous: Plan?) -> Bool 
 // A start is the last that leaves the whole margin. If none does, it's as early as it may be.
 pub spec fn Prediction.explains_start(self, plan: Plan, previous: Plan?) -> Bool {
   period = plan.period
-  aim = period.from - @margin
+  aim = period.from - @start_margin
   (plan.start == max(period.from - @settings.max_lead, @reading.at)
       or (@driven_rate > 0 and @is_ready(period, previous, plan.start, aim)))
     and every later: Moment {
@@ -167,7 +181,8 @@ pub spec fn Prediction.can_stop_at(self, period: Period, stop: Moment) -> Bool {
   from = if period.from < @reading.at { min(held, height(@settings, @reading.level)) } else { held }
   lowest = height(@settings, period.target) - scaled(period.allowed_drift)
   from > lowest
-    and from - @loss_rate() * (period.until.micros() - stop.micros() + @margin.micros()) >= lowest
+    and from - @loss_rate() * (period.until.micros() - stop.micros() + @stop_margin.micros())
+      >= lowest
 }
 
 // Whether the level would be beyond the allowed drift when a period ends, if it were left from now.

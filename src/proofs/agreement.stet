@@ -1,15 +1,16 @@
 // Why the planner's forecasts agree with what prediction.stet says of the level.
 
-import ../learner { Learner, conditions_for }
-import ../planner { Conditions, Plan }
-import ../prediction { Prediction, goal }
+import ../learner { Learner, planner_for }
+import ../planner { Conditions, Plan, stays_cold }
+import ../prediction { Prediction, goal, is_planned_cold }
 import ../quantities { Reading }
 import ../schedule { Period, Schedule }
 
 spec fn agree(conditions: Conditions, expected: Prediction) -> Bool {
   conditions.now == expected.reading.at
     and conditions.settings == expected.settings
-    and conditions.margin == expected.margin
+    and conditions.start_margin == expected.start_margin
+    and conditions.stop_margin == expected.stop_margin
     and conditions.drive_rate == expected.driven_rate
     and conditions.drift_rate.units == expected.loss_rate()
 }
@@ -68,9 +69,21 @@ proof fn stop_agrees(
   claim expected.explains_stop(conditions.plan(expected.reading.level, period, previous))
 }
 
+proof fn cold_plans_agree(plans: [Plan], index: Size) {
+  require index < plans.size
+
+  claim is_planned_cold(plans, index)
+    == (plans[index].period.is_cold_start or stays_cold(plans[..index]))
+
+  decreases index
+
+  if index > 0 { cold_plans_agree(plans, index - 1) }
+}
+
 pub proof fn plans_agree(learner: Learner, schedule: Schedule, reading: Reading, index: Size) {
   spec plans = learner.plan(schedule, reading)
-  spec expected = Prediction(learner, reading)
+  spec is_cold = is_planned_cold(plans, index)
+  spec expected = Prediction(learner, reading, is_cold)
 
   require index < plans.size
 
@@ -83,7 +96,8 @@ pub proof fn plans_agree(learner: Learner, schedule: Schedule, reading: Reading,
   claim expected.explains_start(plan, previous)
   claim expected.explains_stop(plan)
 
-  conditions = conditions_for(learner, reading)
+  cold_plans_agree(plans, index)
+  conditions = planner_for(learner, reading).conditions(is_cold)
   prove plan == conditions.plan(reading.level, plan.period, previous)
   plan_agrees(conditions, expected, plan.period, previous)
   stop_agrees(conditions, expected, plan.period, previous)
@@ -91,16 +105,19 @@ pub proof fn plans_agree(learner: Learner, schedule: Schedule, reading: Reading,
 
 proof fn readiness_is_possible(
   expected: Prediction,
+  best: Prediction,
   period: Period,
   previous: Plan?,
   start: Moment,
   due: Moment,
 ) {
   require start >= expected.reading.at
-  require if previous is some(held) { expected.is_possible(held) }
+  require best.settings == expected.settings, best.reading == expected.reading
+  require best.driven_rate >= expected.driven_rate
+  require if previous is some(held) { best.is_possible(held) }
 
   claim if expected.is_ready(period, previous, start, due) {
-    due >= start and expected.best_height(due) >= goal(expected.settings, period)
+    due >= start and best.best_height(due) >= goal(expected.settings, period)
   }
 }
 
@@ -110,19 +127,27 @@ pub proof fn plans_are_possible(
   schedule: Schedule,
   reading: Reading,
   index: Size,
+  are_all_cold: Bool,
 ) {
   spec plans = learner.plan(schedule, reading)
-  spec expected = Prediction(learner, reading)
+  spec best = Prediction(learner, reading, are_all_cold)
 
   require index < plans.size
+  require if are_all_cold {
+    every i in 0..=index { is_planned_cold(plans, i) }
+  }
 
-  claim expected.is_possible(plans[index])
+  claim best.is_possible(plans[index])
 
   decreases index
 
-  if index > 0 { plans_are_possible(learner, schedule, reading, index - 1) }
+  if index > 0 {
+    plans_are_possible(learner, schedule, reading, index - 1, are_all_cold)
+  }
+
   plans_agree(learner, schedule, reading, index)
   plan = plans[index]
   due = if plan.outlook is :late(ready_at) { ready_at } else { plan.period.from }
-  readiness_is_possible(expected, plan.period, plans.get(index - 1), plan.start, due)
+  expected = Prediction(learner, reading, is_planned_cold(plans, index))
+  readiness_is_possible(expected, best, plan.period, plans.get(index - 1), plan.start, due)
 }

@@ -20,8 +20,8 @@ pub spec fn Forecast.is_no_better_than(self, other: Forecast) -> Bool {
     and @shortfall_at_rest >= other.shortfall_at_rest
     and @known_from >= other.known_from
     and @known_until == other.known_until
-    and @drive_rate == other.drive_rate
-    and @drift_rate == other.drift_rate
+    and @drive_rate <= other.drive_rate
+    and @drift_rate >= other.drift_rate
 }
 
 pub proof fn better_is_ready_too(worse: Forecast, better: Forecast) {
@@ -32,4 +32,16 @@ pub proof fn better_is_ready_too(worse: Forecast, better: Forecast) {
       if worse.is_ready(start, due) { better.is_ready(start, due) }
     }
   }
+}
+
+pub proof fn worse_has_slipped_too(
+  worse: Forecast,
+  better: Forecast,
+  limit: Shortfall,
+  start: Moment,
+  time: Moment,
+) {
+  require worse.is_no_better_than(better), start <= time
+
+  claim if better.has_slipped(limit, start, time) { worse.has_slipped(limit, start, time) }
 }
