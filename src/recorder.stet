@@ -12,6 +12,9 @@ pub type Recorder {
   // The periods that have been driven since the last reading.
   pub readonly driven: List<Period>,
 
+  // The periods whose drives are being timed as cold ones, whether or not they're marked.
+  cold: List<Period> = [],
+
   // How far past its setting the thermostat may hold the level, during the coast that's under way.
   overshoot: Quantity = 0,
 
@@ -23,7 +26,7 @@ pub fn Recorder.new() -> Recorder { Recorder { open: [], driven: [] } }
 
 // Takes a reading and the periods that are driven from now on, and returns the episodes that ended.
 // `driven` is in order of time. `awaited` is the periods that were still to come at the reading
-// before.
+// before. A cold drive is returned as one for a marked period.
 pub fn Recorder.record(
   edit self,
   settings: Settings,
@@ -50,7 +53,7 @@ pub fn Recorder.record(
     if episode.activity is :driven(period) {
       extended = Episode { ..episode, last: reading }
       if settings.has_reached(reading.level, period) or not driven.has(period) {
-        result.has(extended)
+        result.has((old self).marked_if_cold(extended))
       } else {
         @open.has(extended)
       }
@@ -64,13 +67,18 @@ pub fn Recorder.record(
         and not is_adrift(settings, reading.level, @driven, @overshoot) {
       ended.push(episode)  // The drift was halted at some time since the reading before.
     } else if @is_over(settings, extended, driven) {
-      ended.push(extended)
+      ended.push(@marked_if_cold(extended))
     } else {
       open.push(extended)
     }
   }
 
-  var activities = @new_drives(settings, reading, driven, awaited)
+  // A drive that begins with a cold one, or during it, is part of the same warm-up.
+  begun = @new_drives(settings, reading, driven, awaited)
+  var cold = @cold.filter(period => not has_drive_ended(settings, reading.level, period, driven))
+  if not cold.is_empty() or begun.any(period => period.is_cold_start) { cold.extend(begun) }
+
+  var activities = begun.map(period => Activity.driven(period))
   var overshoot = @overshoot, allowed_drift = @allowed_drift
   if @driven.first_where(period => not driven.has(period)) is some(stopped)
       and not open.any(episode => episode.activity is :coasting) {
@@ -83,7 +91,7 @@ pub fn Recorder.record(
     open.push(Episode { activity, first: reading, last: reading, was_overridden: false })
   }
 
-  self = Recorder { open, driven, overshoot, allowed_drift }
+  self = Recorder { open, driven, cold, overshoot, allowed_drift }
   ended
 }
 
@@ -96,21 +104,29 @@ fn Recorder.new_drives(
   reading: Reading,
   driven: [Period],
   awaited: [Period],
-) -> List<Activity> {
+) -> List<Period> {
   claim every period in driven {
     if not @driven.has(period) and is_worth_timing(settings, reading, period, awaited) {
-      result.has(:driven(period))
+      result.has(period)
     }
   }
 
-  var activities = List<Activity>()
+  var begun = List<Period>()
   for period in driven {
     // A period that had begun before it was first seen says nothing about the margin.
     if @driven.has(period) or (period.from <= reading.at and not awaited.has(period)) { continue }
-    if not settings.has_reached(reading.level, period) { activities.push(:driven(period)) }
+    if not settings.has_reached(reading.level, period) { begun.push(period) }
   }
 
-  activities
+  begun
+}
+
+fn Recorder.marked_if_cold(self, episode: Episode) -> Episode {
+  if episode.activity is :driven(period) and @cold.has(period) {
+    Episode { ..episode, activity: :driven(Period { ..period, is_cold_start: true }) }
+  } else {
+    episode
+  }
 }
 
 // A thermostat that has left the level past one target may hold it as far past the next. It may
@@ -124,11 +140,15 @@ fn Recorder.measure_overshoot(self, settings: Settings, level: Level) -> Quantit
 fn Recorder.is_over(self, settings: Settings, episode: Episode, driven: [Period]) -> Bool {
   Episode { activity, first, last, .. } = episode
   match activity {
-    :driven(period) => settings.has_reached(last.level, period) or not driven.has(period)
+    :driven(period) => has_drive_ended(settings, last.level, period, driven)
     :coasting => not is_adrift(settings, last.level, driven, @overshoot)
       or last.at - first.at >= coast_window(settings)
       or has_drifted_enough(settings, episode, @allowed_drift)
   }
+}
+
+fn has_drive_ended(settings: Settings, level: Level, period: Period, driven: [Period]) -> Bool {
+  settings.has_reached(level, period) or not driven.has(period)
 }
 
 // Whether the level is free to drift, with neither the drive nor its resting level to hold it.

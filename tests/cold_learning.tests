@@ -1,13 +1,9 @@
 // Cold drives teach a rate and a margin of their own.
 
-import headstart { Direction, Episode, Experience, Learner, Quantity, Rate, Settings }
+import headstart { Direction, Episode, Experience, Learner, Quantity, Settings }
 import json
 import /src/helpers { heavy_office, office }
-import ./mirror { Mirror }
-
-fn cold(learner: Learner) -> (Rate, Duration) { (learner.cold_rate(5), learner.cold_margin) }
-
-fn ordinary(learner: Learner) -> (Rate, Duration) { (learner.driven_rate(5), learner.margin) }
+import ./mirror { Mirror, cold, ordinary }
 
 test "a cold drive teaches only the cold rate and the cold margin" {
   mirror = Mirror { direction: each(Direction.all) }

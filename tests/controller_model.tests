@@ -65,7 +65,13 @@ fn Model.observe(edit self, schedule: Schedule, now: Reading, is_overridden: Boo
 }
 
 fn Model.would_end_too_low(self, now: Reading, due: Period) -> Bool {
-  rate = min(@learner.coasting_rate(now.influence), @learner.driven_rate(now.influence))
+  driven_rate = if due.is_cold_start {
+    @learner.cold_rate(now.influence)
+  } else {
+    @learner.driven_rate(now.influence)
+  }
+
+  rate = min(@learner.coasting_rate(now.influence), driven_rate)
   lowest = @height(due.target) - due.allowed_drift
   spare = @height(now.level) - lowest
   spare < 0
@@ -90,11 +96,13 @@ fn Model.count_drive(edit self, drive: Episode) {
 
 fn Model.episodes_just_ended(self) -> List<Episode> {
   var episodes = List<Episode>(), coasting_until = 0
+  var cold_until = 0  // This is the first entry at which none of the cold drives so far goes on.
   since = (@diary.find_last_where(entry => entry.is_interrupted) else -1) + 1
   for start in since..@diary.size {
     entries = @diary[start..]
     first = entries[0]
     before = if start == 0 { List<Period>() } else { @diary[start - 1].driven }
+    var timed = List<(Period, Int)>()
     for toward in first.driven {
       was_foreseen = @diary[..start + 1].last_items(2).any(entry => {
         entry.reading.at < toward.from and entry.schedule.periods.has(toward)
@@ -102,10 +110,16 @@ fn Model.episodes_just_ended(self) -> List<Episode> {
 
       if before.has(toward) or not was_foreseen { continue }
       end = entries.find_where(entry => @has_arrived(entry, toward) or not entry.driven.has(toward))
-      if entries.size > 1 and end == entries.size - 1 {
-        last = entries[entries.size - 1].reading
+      if end != 0 { timed.push((toward, end else entries.size)) }
+    }
+
+    is_cold = start < cold_until or timed.any(((toward, _)) => toward.is_cold_start)
+    for (toward, end) in timed {
+      if is_cold { cold_until = max(cold_until, start + end) }
+      if end == entries.size - 1 {
+        last = entries[end].reading
         episodes.push(Episode {
-          activity: :driven(toward),
+          activity: :driven(Period { ..toward, is_cold_start: is_cold }),
           first: first.reading,
           last,
           was_overridden: false,
@@ -206,12 +220,23 @@ test "a controller advises and learns as the model does" (seed: u32, direction: 
     guessed_drift_rate: 1,
     tolerance: Quantity(dice.below(2)),
     max_margin: 3h,
+    max_cold_margin: 6h,
     min_episode: pick(edit dice, [0s, 15m, 1h]),
   })
 
   var controller = Controller(learner), model = Model { learner }
   var periods = crowded_periods(edit dice, sign), time = 0s, degrees = 15
+  has_marks = each(false, true)
+  if has_marks {
+    periods = Schedule(periods).with_cold_starts(pick(edit dice, [20m, 4h])).periods
+  }
+
   for _ in 0..120 {
+    if has_marks and dice.below(10) == 0 {
+      edit edited = periods[dice.below(periods.size)]
+      edited.is_cold_start = not edited.is_cold_start
+    }
+
     if dice.below(10) == 0 {
       edit edited = periods[dice.below(periods.size)]
       edited.allowed_drift = Quantity(dice.below(4))

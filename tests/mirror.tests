@@ -1,7 +1,7 @@
 // Lets a case that's written for a heater run in either direction. Going down negates every level.
 
 import headstart {
-  Advice, Controller, Direction, Episode, Learner, Level, Period, Reading, Schedule, Settings,
+  Advice, Controller, Direction, Episode, Learner, Level, Period, Rate, Reading, Schedule, Settings,
 }
 import /src/helpers { marked, office, reading, today, workday }
 
@@ -57,3 +57,8 @@ pub fn Mirror.show(
   schedule = Schedule(periods.map(period => @period(period)))
   controller.observe(schedule, @reading(time, level), is_overridden: false)
 }
+
+// What has been learned of each kind of drive, which is the same in either direction.
+pub fn cold(learner: Learner) -> (Rate, Duration) { (learner.cold_rate(5), learner.cold_margin) }
+
+pub fn ordinary(learner: Learner) -> (Rate, Duration) { (learner.driven_rate(5), learner.margin) }

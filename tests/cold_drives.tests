@@ -1,0 +1,87 @@
+// Which of a controller's drives are cold.
+
+import headstart { Controller, Direction, Level, Period, Rate, Schedule }
+import /src/helpers { heavy_office, marked, period, today }
+import ./mirror { Mirror, cold, ordinary }
+
+const split: List<Period> = [marked(period(8h, 9h, 21, 1)), period(9h, 17h, 21, 1)]
+
+test "a drive that begins during a cold one is cold" {
+  mirror = Mirror { direction: each(Direction.all) }
+  var controller = Controller(mirror.learner(heavy_office))
+  steps: List<(Duration, Level, Rate, Duration)> = [
+    (5h + 1m, 15, 2, 5m),
+    (7h + 1m, 17, 2, 5m),
+    (9h + 1m, 19, 1, 68m + 30s),
+    (10h + 1m, 21, 1, 163m + 45s),
+  ]
+
+  for (time, level, rate, margin) in steps {
+    expect mirror.show(edit controller, time, level, split).target == mirror.level(21)
+    expect cold(controller.learner) == (rate, margin) and ordinary(controller.learner) == (2, 5m)
+  }
+}
+
+test "a drive that begins with a cold one is cold, whichever period comes first" {
+  mirror = Mirror { direction: each(Direction.all) }
+  periods = each(split, [period(8h, 9h, 21, 1), marked(period(9h, 17h, 21, 1))])
+  var controller = Controller(mirror.learner(heavy_office))
+  _ = mirror.show(edit controller, 7h, 15, periods)
+  _ = mirror.show(edit controller, 13h, 21, periods)
+  expect cold(controller.learner) == (1, 3h) and ordinary(controller.learner) == (2, 5m)
+}
+
+test "a cold drive for an ordinary period makes the next cold too" {
+  mirror = Mirror { direction: each(Direction.all) }
+  periods = [marked(period(8h, 9h, 21)), period(9h, 12h, 21), period(12h, 17h, 22)]
+  var controller = Controller(mirror.learner(heavy_office))
+  steps: List<(Duration, Level)> = [
+    (6h, 15),
+    (7h, 16),
+    (9h, 18),
+    (11h + 30m, 20.5),
+    (12h, 21),
+    (13h, 22),
+  ]
+  for (time, level) in steps { _ = mirror.show(edit controller, time, level, periods) }
+  expect cold(controller.learner) == (1, 3h) and ordinary(controller.learner) == (2, 5m)
+}
+
+test "a drive that begins just as the cold one ends is ordinary" {
+  mirror = Mirror { direction: each(Direction.all) }
+  periods = [marked(period(8h, 9h, 21)), period(9h, 17h, 22)]
+  var controller = Controller(mirror.learner(heavy_office))
+  steps: List<(Duration, Level)> = [(5h + 1m, 15), (9h + 1m, 21), (9h + 21m, 22)]
+  for (time, level) in steps { _ = mirror.show(edit controller, time, level, periods) }
+  expect cold(controller.learner) == (1.5, 68m + 30s)
+  expect ordinary(controller.learner) == (3, 28m + 30s)
+}
+
+test "a drive that began before the cold one stays ordinary" {
+  mirror = Mirror { direction: each(Direction.all) }
+  periods = [marked(period(8h, 9h, 17)), period(9h, 17h, 21)]
+  var controller = Controller(mirror.learner(heavy_office))
+  steps: List<(Duration, Level)> = [(6h + 30m, 15), (8h, 16.5), (8h + 30m, 17), (12h + 30m, 21)]
+  for (time, level) in steps { _ = mirror.show(edit controller, time, level, periods) }
+  expect ordinary(controller.learner) == (1, 1h)
+}
+
+test "a cold drive that was overridden teaches nothing, and makes no other cold" {
+  mirror = Mirror { direction: each(Direction.all) }
+  var controller = Controller(mirror.learner(heavy_office))
+  _ = mirror.show(edit controller, 5h + 1m, 15, split)
+  schedule = Schedule(split.map(booked => mirror.period(booked)))
+  _ = controller.observe(schedule, mirror.reading(5h + 30m, 15), is_overridden: true)
+  _ = mirror.show(edit controller, 7h, 15, split)
+  _ = mirror.show(edit controller, 9h, 21, split)
+  expect cold(controller.learner) == (3, 5m) and ordinary(controller.learner) == (3, 5m)
+}
+
+test "changing a mark ends one drive, and begins one of the other kind" {
+  mirror = Mirror { direction: each(Direction.all) }
+  var controller = Controller(mirror.learner(heavy_office))
+  _ = mirror.show(edit controller, 5h + 30m, 15, [marked(today)])
+  _ = mirror.show(edit controller, 6h + 30m, 16, [today])
+  _ = mirror.show(edit controller, 7h + 30m, 21, [today])
+  expect cold(controller.learner) == (1, 5m) and ordinary(controller.learner) == (5, 5m)
+}
