@@ -3,7 +3,7 @@
 // A plan moves as soon as the drive changes the level, so a program that obeyed each new plan would
 // switch on and off around every start and stop. A Controller sticks to what it has begun.
 
-import ./learner { Learner, planner_for }
+import ./learner { Learner, agree_on_ordinary_drives, planner_for }
 import ./planner { Plan }
 import ./prediction { Prediction }
 import ./quantities { Level, Reading }
@@ -94,16 +94,22 @@ pub fn Controller.observe(
     }
   }
 
-  // However many drives end together, the margin shrinks slowly, and not at all if one was due.
+  // However many drives end together, each margin shrinks slowly, and not at all if one was due.
   spec margin_before = (old @learner).margin
+  spec cold_before = (old @learner).cold_margin
 
   claim @learner.margin >= margin_before - margin_before / 20
+  claim @learner.cold_margin >= cold_before - cold_before / 20
   claim every episode in (old @recorder).open {
     if episode.activity is :driven(period)
         and period.from <= reading.at
         and @learner.settings.has_reached(reading.level, period) {
-      @learner.margin >= margin_before
+      @learner.margin >= margin_before and @learner.cold_margin >= cold_before
     }
+  }
+
+  claim if not (old @recorder).has_ordinary_drive() {
+    agree_on_ordinary_drives(@learner, old @learner)
   }
 
   // The drive is only ever on for a period that's within the maximum lead, and hasn't ended.
@@ -159,6 +165,7 @@ pub fn Controller.observe(
   }
 
   plans = @learner.plan(schedule, reading)
+  prove every plan in plans { plan.period.from - plan.start <= @learner.settings.max_lead }
   @runs = next_runs(@runs, plans, @learner, reading)
   @last_time = reading.at
 

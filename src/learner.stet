@@ -311,6 +311,13 @@ fn Learner.margin_after(
   }
 }
 
+// They have the same ordinary margin, and the same ordinary driven rate under any influence.
+pub spec fn agree_on_ordinary_drives(one: Learner, other: Learner) -> Bool {
+  one.settings == other.settings
+    and one.margin == other.margin
+    and identical(one.drives, other.drives)
+}
+
 // A rate is the guess until one is remembered, and then never better than the best of those. It's
 // exactly one of them, unless two were measured at least a step apart.
 spec fn is_backed_by(history: History, rate: Rate, guess: Rate, step: InfluenceStep) -> Bool {

@@ -60,6 +60,13 @@ pub fn Recorder.record(
     }
   }
 
+  // A drive is never handed over as ordinary if it was being timed as cold.
+  claim every episode in result {
+    if episode.activity is :driven(period) and not period.is_cold_start {
+      (old self).has_ordinary_drive()
+    }
+  }
+
   var ended = List<Episode>(), open = List<Episode>()
   for episode in @open {
     extended = Episode { ..episode, last: reading }
@@ -176,6 +183,12 @@ fn has_drifted_enough(settings: Settings, coast: Episode, allowed_drift: Distanc
 
 pub spec fn Recorder.has_episode_from(self, first: Reading) -> Bool {
   any episode in @open { episode.first == first }
+}
+
+pub spec fn Recorder.has_ordinary_drive(self) -> Bool {
+  any episode in @open {
+    episode.activity is :driven(period) and not period.is_cold_start and not @cold.has(period)
+  }
 }
 
 pub spec fn Recorder.has_drive_from(self, first: Reading, period: Period) -> Bool {

@@ -1,7 +1,7 @@
 // Passes a controller's episodes to its learner. One warm-up is timed for each period that it
 // serves, and mustn't count as that many.
 
-import ./learner { Episode, Learner, learn_margin_only }
+import ./learner { Episode, Learner, agree_on_ordinary_drives, learn_margin_only }
 import ./quantities { Level }
 
 // A drive, together with those that overlap it and go no further.
@@ -22,11 +22,24 @@ pub fn Teacher.teach(edit self, edit learner: Learner, episodes: [Episode]) {
   claim learner.margin >= before - before / 20
   claim if episodes.any(is_due_drive) { learner.margin >= before }
 
+  // The cold margin is as slow to shrink, and cold drives leave the ordinary one alone.
+  spec cold_before = old learner.cold_margin
+
+  claim learner.cold_margin >= cold_before - cold_before / 20
+  claim if episodes.any(is_due_drive) { learner.cold_margin >= cold_before }
+  claim if not episodes.any(is_ordinary_drive) { agree_on_ordinary_drives(learner, old learner) }
+
   var may_be_early = not episodes.any(is_due_drive)
   for episode in episodes {
     invariant learner.settings == old learner.settings
     invariant learner.margin >= before - before / 20
     invariant if may_be_early or episodes.any(is_due_drive) { learner.margin >= before }
+    invariant learner.cold_margin >= cold_before - cold_before / 20
+    invariant if may_be_early or episodes.any(is_due_drive) { learner.cold_margin >= cold_before }
+    invariant if not episodes.any(is_ordinary_drive) {
+      agree_on_ordinary_drives(learner, old learner)
+    }
+
     invariant not (may_be_early and episodes.any(is_due_drive))
 
     if episode.activity is :driven(_) and not is_due_drive(episode) {
@@ -57,4 +70,8 @@ fn Teacher.teach_one(edit self, edit learner: Learner, episode: Episode) {
 
 fn is_due_drive(episode: Episode) -> Bool {
   episode.activity is :driven(period) and period.from <= episode.last.at
+}
+
+spec fn is_ordinary_drive(episode: Episode) -> Bool {
+  episode.activity is :driven(period) and not period.is_cold_start
 }

@@ -3,7 +3,7 @@
 import ../learner { Learner, planner_for }
 import ../planner { Conditions, Plan, stays_cold }
 import ../prediction { Prediction, goal, is_planned_cold }
-import ../quantities { Reading }
+import ../quantities { Rate, Reading }
 import ../schedule { Period, Schedule }
 
 spec fn agree(conditions: Conditions, expected: Prediction) -> Bool {
@@ -103,6 +103,16 @@ pub proof fn plans_agree(learner: Learner, schedule: Schedule, reading: Reading,
   stop_agrees(conditions, expected, plan.period, previous)
 }
 
+// No drive gains more between two times than the fastest does.
+proof fn best_gains_most(best: Prediction, rate: Rate, begin: Moment, due: Moment) {
+  require rate <= best.driven_rate
+
+  claim if begin <= due {
+    best.best_height(due)
+      >= best.best_height(begin) + max(rate.units * (due.micros() - begin.micros()), 0)
+  }
+}
+
 proof fn readiness_is_possible(
   expected: Prediction,
   best: Prediction,
@@ -118,6 +128,14 @@ proof fn readiness_is_possible(
 
   claim if expected.is_ready(period, previous, start, due) {
     due >= start and best.best_height(due) >= goal(expected.settings, period)
+  }
+
+  best_gains_most(best, expected.driven_rate, expected.reading.at, start)
+  best_gains_most(best, expected.driven_rate, start, due)
+  if previous is some(held) {
+    held_from = if held.outlook is :late(ready_at) { ready_at } else { held.period.from }
+    best_gains_most(best, expected.driven_rate, held_from, max(start, held_from))
+    best_gains_most(best, expected.driven_rate, max(start, held_from), due)
   }
 }
 
