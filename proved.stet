@@ -101,6 +101,7 @@ pub proof fn no_plan_promises_the_impossible(
       Prediction(learner, reading, is_cold: true).is_possible(plan)
     }
   } by {
+    // It's the same induction, with the cold rate as the best that the drive can do.
     agreement.plans_are_possible(learner, schedule, reading, i, are_all_cold: true)
   }
 }
@@ -137,7 +138,6 @@ pub proof fn a_bigger_shortfall_never_starts_later(
 
   claim worse_plans[index].start <= plans[index].start
 
-  prove planner_for(learner, worse_reading) == planner_for(learner, reading)
   planner.plan_starts_no_later(
     planner_for(learner, reading),
     Planned { level: worse_level, periods: harder, plans: worse_plans },

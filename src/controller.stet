@@ -165,7 +165,10 @@ pub fn Controller.observe(
   }
 
   plans = @learner.plan(schedule, reading)
+
+  // A run only begins at its plan's start, so it keeps to the same lead.
   prove every plan in plans { plan.period.from - plan.start <= @learner.settings.max_lead }
+
   @runs = next_runs(@runs, plans, @learner, reading)
   @last_time = reading.at
 

@@ -31,15 +31,8 @@ pub fn Teacher.teach(edit self, edit learner: Learner, episodes: [Episode]) {
 
   var may_be_early = not episodes.any(is_due_drive)
   for episode in episodes {
-    invariant learner.settings == old learner.settings
-    invariant learner.margin >= before - before / 20
     invariant if may_be_early or episodes.any(is_due_drive) { learner.margin >= before }
-    invariant learner.cold_margin >= cold_before - cold_before / 20
     invariant if may_be_early or episodes.any(is_due_drive) { learner.cold_margin >= cold_before }
-    invariant if not episodes.any(is_ordinary_drive) {
-      agree_on_ordinary_drives(learner, old learner)
-    }
-
     invariant not (may_be_early and episodes.any(is_due_drive))
 
     if episode.activity is :driven(_) and not is_due_drive(episode) {

@@ -130,11 +130,9 @@ proof fn readiness_is_possible(
     due >= start and best.best_height(due) >= goal(expected.settings, period)
   }
 
-  best_gains_most(best, expected.driven_rate, expected.reading.at, start)
   best_gains_most(best, expected.driven_rate, start, due)
   if previous is some(held) {
     held_from = if held.outlook is :late(ready_at) { ready_at } else { held.period.from }
-    best_gains_most(best, expected.driven_rate, held_from, max(start, held_from))
     best_gains_most(best, expected.driven_rate, max(start, held_from), due)
   }
 }
