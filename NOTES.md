@@ -1,7 +1,7 @@
 # Notes
 
 ## Open questions
-None.
+- What should happen when a start's last whole step is earlier than the maximum lead allows? The ticket moves every start to its step, but rule 2 forbids that one, and rule 13 forbids the next. For now it starts at the maximum lead, between steps. With a lead of 3 hours and a step of 2, a start of 05:01 for 08:00 becomes 05:00, and not 04:00.
 
 ## Rules that must always hold
 Each of these covers cold starts too, with the cold rate and the cold margin.
@@ -18,6 +18,8 @@ Each of these covers cold starts too, with the cold rate and the cold margin.
 10. A coast that ends within the tolerance of rest never changes the learned rates.
 11. Marking a period as a cold start never gives any period a later start, from the same reading and experience.
 12. A cold drive never changes the ordinary rates or the ordinary margin.
+13. A start step never gives any period a later start than it has without one, from the same reading and experience.
+14. A start step never changes a plan's stop or its outlook, from the same reading and experience.
 
 ## Other rules
 - "The same conditions" are the same time, outside influence, settings and experience, with the shortfall made bigger by a worse reading, a more demanding target or both. If a worse reading comes with a *less* demanding target, the start can be later, since the level has less far to drift before it comes to rest.
@@ -25,6 +27,7 @@ Each of these covers cold starts too, with the cold rate and the cold margin.
 - A late arrival adds its lateness and half of the margin. An early one takes off a twentieth of its earliness, and never more than a twentieth of the margin.
 - A period includes its `from`, and not its `until`. A start or a stop that's already due is given as the reading's time.
 - The margin is the time by which the target is reached early. While the level is drifting, it covers less than that much delay in a start that's overdue.
+- With a start step, a start is worked out as it is without one, and then moved back to the last whole step. It goes back no further than the reading's time or the maximum lead, even if that leaves it between steps.
 - A start that has lost some of its margin to the maximum lead is still on track, as long as it's predicted to arrive.
 - At a period's `from`, the target itself is due. After that, it isn't missed while the level is within its allowed drift or the tolerance, whichever is larger.
 - A target that isn't missed won't hold if the driven rate is negative, and the last time at which the level is predicted to be within that distance is before the period's `until`. The level drifts until the period begins. From then, or from the reading if that's later, it loses ground at the driven rate, and stops at the resting level.
