@@ -74,15 +74,18 @@ pub fn Conditions.plan(self, level: Level, period: Period, previous: Plan?) -> P
   claim if period.from < period.until and @now < period.until { @keeps_limits(result) }
   claim @coasts_safely(result, level)
 
-  // Within its limits, the start is the last one that's predicted to leave the whole margin.
+  // Within its limits, the start is the last step that's predicted to leave the whole margin.
   spec aim = period.from - @start_margin
   spec earliest = max(period.from - @settings.max_lead, @now)
 
   claim result.start >= earliest
+  claim result.start == earliest or @is_on_step(result.start)
   claim result.start == earliest
     or (@drive_rate > 0 and @is_ready(level, period, previous, result.start, aim))
   claim every other: Moment {
-    if @drive_rate > 0 and @is_ready(level, period, previous, other, aim) { other <= result.start }
+    if @drive_rate > 0 and @is_on_step(other) and @is_ready(level, period, previous, other, aim) {
+      other <= result.start
+    }
   }
 
   // A miss is reported just when one is predicted, and then the drive gets all the time it can.
@@ -135,7 +138,14 @@ pub fn Conditions.plan(self, level: Level, period: Period, previous: Plan?) -> P
   }
 
   coast = if outlook is :on_track { @coast_time(level, period) } else { 0s }
-  Plan { period, start, stop: max(period.until - coast, max(period.from, @now)), outlook }
+  stop = max(period.until - coast, max(period.from, @now))
+
+  // The step comes last, so that nothing else depends on it.
+  stepped_start = @moved_to_step(start, period)
+  proof forecast.sooner_is_ready_too(measured, stepped_start, start)
+  proof forecast.sooner_is_ready_too(carried, stepped_start, start)
+
+  Plan { period, start: stepped_start, stop, outlook }
 }
 
 pub fn Conditions.forecast_from_level(self, level: Level, period: Period) -> Forecast {
@@ -173,6 +183,12 @@ pub fn Conditions.earliest_start(self, period: Period) -> Moment {
 fn Conditions.start(self, expected: Forecast, period: Period) -> Moment {
   earliest = @earliest_start(period)
   max(expected.latest_start(period.from - @start_margin) else earliest, earliest)
+}
+
+// The maximum lead outranks the step, so a start that it holds back may fall between two steps.
+fn Conditions.moved_to_step(self, start: Moment, period: Period) -> Moment {
+  if @settings.start_step == 0s { return start }
+  max(start.round_down(@settings.start_step), @earliest_start(period))
 }
 
 fn Conditions.is_in_time(
@@ -223,6 +239,11 @@ pub spec fn Conditions.keeps_limits(self, plan: Plan) -> Bool {
   period.from - plan.start <= @settings.max_lead
     and period.until - plan.stop <= @settings.max_coast
     and @now <= plan.start <= max(period.from, @now) <= plan.stop <= period.until
+}
+
+// With no step, a start can be at any time.
+pub spec fn Conditions.is_on_step(self, time: Moment) -> Bool {
+  @settings.start_step == 0s or time.round_down(@settings.start_step) == time
 }
 
 pub spec fn Conditions.coasts_safely(self, plan: Plan, level: Level) -> Bool {

@@ -163,14 +163,23 @@ pub spec fn Prediction.explains_miss(self, plan: Plan, previous: Plan?) -> Bool 
   }
 }
 
-// A start is the last that leaves the whole margin. If none does, it's as early as it may be.
+// Whether a time is a whole number of steps from the start of 1970. With no step, any time will do.
+pub spec fn is_whole_step(settings: Settings, time: Moment) -> Bool {
+  settings.start_step == 0s or time.micros().floor_mod(settings.start_step.micros()) == 0
+}
+
+// A start is the last step that leaves the whole margin. If none does, it's as early as it may be.
 pub spec fn Prediction.explains_start(self, plan: Plan, previous: Plan?) -> Bool {
   period = plan.period
   aim = period.from - @start_margin
   (plan.start == max(period.from - @settings.max_lead, @reading.at)
-      or (@driven_rate > 0 and @is_ready(period, previous, plan.start, aim)))
+      or (@driven_rate > 0
+        and is_whole_step(@settings, plan.start)
+        and @is_ready(period, previous, plan.start, aim)))
     and every later: Moment {
-      if @driven_rate > 0 and later > plan.start { not @is_ready(period, previous, later, aim) }
+      if @driven_rate > 0 and later > plan.start and is_whole_step(@settings, later) {
+        not @is_ready(period, previous, later, aim)
+      }
     }
 }
 

@@ -45,6 +45,11 @@ pub data Settings {
   // The most that the cold margin may be, since long warm-ups vary by hours. If this is less than
   // `max_margin`, as it is by default, then `max_margin` applies.
   max_cold_margin: Span = 0s,
+
+  // Each start is moved back to the last whole step, as far as the reading's time and `max_lead`
+  // allow. Give 15 minutes if you read and switch on the quarter hour, or zero for no step. Steps
+  // are counted from midnight UTC on 1 January 1970, and not by local time.
+  start_step: Span = 0s,
 } where min_margin <= max_margin
 
 // How far it is from one level to another, where the way that the drive pushes is positive.

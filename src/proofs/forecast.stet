@@ -15,6 +15,14 @@ proof fn enough_time(lead: Int, needed: Int, amount: Int, rate: Int) {
   claim (lead >= needed) == (amount <= rate * lead)
 }
 
+pub proof fn sooner_is_ready_too(expected: Forecast, sooner: Moment, start: Moment) {
+  require sooner <= start
+
+  claim every due: Moment {
+    if expected.is_ready(start, due) { expected.is_ready(sooner, due) }
+  }
+}
+
 pub spec fn Forecast.is_no_better_than(self, other: Forecast) -> Bool {
   @shortfall >= other.shortfall
     and @shortfall_at_rest >= other.shortfall_at_rest
