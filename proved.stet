@@ -1,9 +1,10 @@
 // The rules about plans and rates, stated for the calls that users make. Nothing imports this file.
 
-import ./src/learner { Episode, Learner, Lesson, planner_for }
+import ./src/learner { Episode, Experience, Learner, Lesson, planner_for }
 import ./src/planner { Planned }
 import ./src/prediction { Prediction, floor, goal, height, is_planned_cold, scaled }
 import ./src/proofs/agreement
+import ./src/proofs/start_step
 import ./src/quantities { Influence, Level, Reading }
 import ./src/schedule { Period, Schedule }
 import ./src/settings { Settings }
@@ -171,6 +172,36 @@ pub proof fn a_mark_never_gives_a_later_start(
     Planned { level: reading.level, periods, plans },
     index,
   )
+}
+
+// This covers every learner, since each is the same as one that's resumed from its experience.
+pub proof fn a_step_only_brings_starts_forward(
+  settings: Settings,
+  experience: Experience,
+  schedule: Schedule,
+  reading: Reading,
+) {
+  spec learner = Learner.resume(Settings { ..settings, start_step: 0s }, experience)
+  spec stepped_learner = Learner.resume(settings, experience)
+  spec plans = learner.plan(schedule, reading)
+  spec stepped_plans = stepped_learner.plan(schedule, reading)
+
+  claim stepped_plans.size == plans.size
+  claim every i, plan in plans {
+    stepped = stepped_plans[i]
+    stepped.period == plan.period
+      and stepped.start <= plan.start
+      and stepped.stop == plan.stop
+      and stepped.outlook == plan.outlook
+  } by {
+    start_step.first_plans_only_start_sooner(
+      planner_for(stepped_learner, reading),
+      planner_for(learner, reading),
+      stepped_plans,
+      Planned { level: reading.level, periods: schedule.remaining(reading.at), plans },
+      i + 1,
+    )
+  }
 }
 
 pub proof fn a_cold_drive_changes_nothing_ordinary(
