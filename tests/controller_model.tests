@@ -222,6 +222,7 @@ test "a controller advises and learns as the model does" (seed: u32, direction: 
     max_margin: 3h,
     max_cold_margin: 6h,
     min_episode: pick(edit dice, [0s, 15m, 1h]),
+    start_step: if each(false, true) { pick(edit dice, [tick, 50m, 7h]) } else { 0s },
   })
 
   var controller = Controller(learner), model = Model { learner }

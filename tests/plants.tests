@@ -1,6 +1,7 @@
 // Runs the package, as a user would, against simulated plants whose physics it doesn't share.
 
-import headstart { Controller, Learner, Period, Quantity, Reading, Schedule, Settings }
+import headstart { Controller, Learner, Period, Quantity, Reading, Schedule, Settings, Span }
+import /src/helpers
 
 table Plant | target: Quantity | allowed_drift: Quantity | resting_level: Quantity
     | longest: Duration {
@@ -72,4 +73,47 @@ test "after three days, a plant is ready on time, stops early and stays within i
     expect switches.size == 2 and switches[1] < period.until
     expect worst_shortfall <= F64(plant.allowed_drift)
   }
+}
+
+// On how many of a hundred days a room was late, and on how many it was warned that it would be. It
+// has ten days to learn first.
+fn half_hourly_misses(start_step: Span) -> (Int, Int) {
+  plant = Plant.room
+  var controller = Controller(Learner(Settings {
+    ..plant.settings(),
+    max_lead: 8h,
+    tolerance: 0.2,
+    min_margin: 5m,
+    start_step,
+  }))
+
+  var level = F64(plant.resting_level), late_days = 0, warned_days = 0
+  for day in -10..100 {
+    influence = day.floor_mod(11) * 7 % 11
+    period = helpers.workday(day)
+    schedule = Schedule([period])
+    var was_late = false, was_warned = false
+    for half_hour in 0..48 {
+      measured = Quantity.from_float(level, :half_even) else panic("the level is small")
+      now = helpers.reading(24h * day + 30m * half_hour, measured, Quantity(influence))
+      advice = controller.observe(schedule, now, is_overridden: false)
+      if now.at == period.from and plant.shortfall(level) > 0.2 { was_late = true }
+      if advice.plans.any(plan => plan.outlook is not :on_track) { was_warned = true }
+      for _ in 0..30 {
+        level = plant.step(level, F64(influence), advice.target is not none)
+      }
+    }
+
+    if day < 0 { continue }
+    if was_late { late_days += 1 }
+    if was_warned { warned_days += 1 }
+  }
+
+  (late_days, warned_days)
+}
+
+test "a step ends the misses and false warnings of a room that's read every half hour" {
+  (late_days, warned_days) = half_hourly_misses(start_step: 0s)
+  expect 0 < late_days < warned_days
+  expect half_hourly_misses(start_step: 30m) == (0, 0)
 }

@@ -15,8 +15,11 @@ test "a period that's ever called on track is ready in time, and keeps within it
   sign = if direction is :up { 1 } else { -1 }
   (gain, loss, tolerance) = (1 + dice.below(4), 1 + dice.below(4), dice.below(3))
 
-  // The readings are as far apart as README.md allows for this margin, or closer.
-  margin = tick * (gain + loss) / gain + tick * dice.below(3)
+  // The readings are as far apart as README.md allows for this margin, or closer. If there's one on
+  // every step, no start is overdue, so it needs no margin at all.
+  start_step = each(0s, tick, tick * 3)
+  least_margin = if start_step == 0s { tick * (gain + loss) / gain } else { 0s }
+  margin = least_margin + tick * dice.below(3)
 
   // The guesses are right, and nothing is learned. The level rests at zero.
   var controller = Controller(Learner(Settings {
@@ -30,6 +33,7 @@ test "a period that's ever called on track is ready in time, and keeps within it
     min_margin: margin,
     max_margin: margin,
     min_episode: 1000h,
+    start_step,
   }))
 
   var periods = List<Period>(), end = 0s
@@ -82,4 +86,14 @@ test "a start that falls between readings costs the drift too, so the margin may
   expect overdue.target == 17 and overdue.plans[0].outlook == :late(at(180m))
   _ = controller.observe(schedule, reading(180m, 17), is_overridden: false)
   expect controller.learner.margin == 25m
+}
+
+test "a start that the maximum lead holds between two steps still waits for a reading" {
+  var controller = Controller(Learner(Settings { ..room, max_lead: 3h + 20m, start_step: 2h }))
+  schedule = Schedule([period(8h, 17h, 21)])
+  waiting = controller.observe(schedule, reading(4h, 15), is_overridden: false)
+  expect waiting.target is none and waiting.plans[0].start == at(4h + 40m)
+
+  overdue = controller.observe(schedule, reading(6h, 15), is_overridden: false)
+  expect overdue.target == 21 and overdue.plans[0].outlook == :late(at(9h))
 }
