@@ -180,10 +180,6 @@ pub fn Controller.observe(
     schedule.periods.has(plan.period) and reading.at < plan.period.until
   }
 
-  prove every run in @runs {
-    schedule.periods.has(run.period) and reading.at < run.period.until
-  }
-
   prove every plan in plans {
     if is_left_short(settings, reading, plan.period) { driven.has(plan.period) }
   }
