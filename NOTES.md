@@ -27,7 +27,6 @@ Each of these covers cold starts too, with the cold rate and the cold margin.
 - A late arrival adds its lateness and half of the margin. An early one takes off a twentieth of its earliness, and never more than a twentieth of the margin.
 - A period includes its `from`, and not its `until`. A start or a stop that's already due is given as the reading's time.
 - The margin is the time by which the target is reached early. While the level is drifting, it covers less than that much delay in a start that's overdue.
-- With a start step, a start is worked out as it is without one, and then moved back to the last whole step. It goes back no further than the reading's time or the maximum lead, even if that leaves it between steps.
 - A start that has lost some of its margin to the maximum lead is still on track, as long as it's predicted to arrive.
 - At a period's `from`, the target itself is due. After that, it isn't missed while the level is within its allowed drift or the tolerance, whichever is larger.
 - A target that isn't missed won't hold if the driven rate is negative, and the last time at which the level is predicted to be within that distance is before the period's `until`. The level drifts until the period begins. From then, or from the reading if that's later, it loses ground at the driven rate, and stops at the resting level.
