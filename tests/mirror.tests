@@ -53,9 +53,10 @@ pub fn Mirror.show(
   time: Duration,
   level: Level,
   periods: [Period] = [today],
+  is_overridden: Bool = false,
 ) -> Advice {
   schedule = Schedule(periods.map(period => @period(period)))
-  controller.observe(schedule, @reading(time, level), is_overridden: false)
+  controller.observe(schedule, @reading(time, level), is_overridden)
 }
 
 // What has been learned of each kind of drive, which is the same in either direction.

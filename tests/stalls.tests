@@ -1,0 +1,91 @@
+// A drive that stalled is forgotten once the drive has been seen to work again.
+
+import headstart { Controller, Direction, Experience, Learner, Level, Period, Quantity, Settings }
+import json
+import /src/helpers { at, heavy_office, period }
+import ./mirror { Mirror }
+
+fn home(day: Int) -> List<Period> {
+  midnight = 24h * day
+  [period(midnight + 7h, midnight + 9h, 21, 1), period(midnight + 17h, midnight + 23h, 21, 1)]
+}
+
+const two_days = home(0) + home(1)
+
+// A window is open until 09:00, so the morning only reaches this level. The evening is in time.
+fn after_bad_morning(mirror: Mirror, level: Level, is_overridden: Bool = false) -> Controller {
+  var controller = Controller(mirror.learner(heavy_office))
+  steps: List<(Duration, Level)> = [
+    (4h + 1m, 15),
+    (9h + 1m, level),
+    (9h + 2m, level),
+    (12h + 2m, 21),
+  ]
+  for (time, seen) in steps { _ = mirror.show(edit controller, time, seen, two_days) }
+  _ = mirror.show(edit controller, 17h, 21, two_days, is_overridden)
+  controller
+}
+
+test "a morning that gained nothing is forgotten when the evening ends at its target" {
+  mirror = Mirror { direction: each(Direction.all) }
+  var controller = after_bad_morning(mirror, 15)
+  expect controller.learner.driven_rate(5) == 0
+  _ = mirror.show(edit controller, 23h, 21, two_days)
+  expect controller.learner.driven_rate(5) == 2
+  plans = mirror.show(edit controller, 24h, 20, two_days).plans
+  expect plans.map(plan => (plan.start, plan.outlook))
+    == [(at(24h + 3h + 46m), :on_track), (at(24h + 13h + 26m), :on_track)]
+}
+
+test "a slow morning has only stalled if the whole way would take over four leads" {
+  mirror = Mirror { direction: each(Direction.all) }
+  (level, rate): (Level, Quantity) = each((15.9, 1.7), (15.9375, 0.1875), (16, 0.2))
+  var controller = after_bad_morning(mirror, level)
+  _ = mirror.show(edit controller, 23h, 21, two_days)
+  expect controller.learner.driven_rate(5) == rate
+}
+
+test "nothing is forgotten if the evening ends further short than the tolerance" {
+  mirror = Mirror { direction: each(Direction.all) }
+  (level, rate): (Level, Quantity) = each((20.7, 0), (20.8, 2))
+  var controller = after_bad_morning(mirror, 15)
+  _ = mirror.show(edit controller, 23h, level, two_days)
+  expect controller.learner.driven_rate(5) == rate
+}
+
+test "an overridden evening forgets nothing, and the next morning does, even after a restart" {
+  mirror = Mirror { direction: each(Direction.all) }
+  (level, slow, rate): (Level, Quantity, Quantity) = each((15, 0, 2), (15.9, 0.18, 1.7))
+  var controller = after_bad_morning(mirror, level, is_overridden: true)
+  _ = mirror.show(edit controller, 23h, 21, two_days)
+  expect controller.learner.driven_rate(5) == slow
+
+  saved = json.decode<Experience>(json.encode(controller.learner.experience()))
+  var resumed = Controller(Learner.resume(controller.learner.settings, saved))
+  _ = mirror.show(edit resumed, 24h + 7h, 21, two_days)
+  expect resumed.learner.driven_rate(5) == slow
+  _ = mirror.show(edit resumed, 24h + 9h, 21, two_days)
+  expect resumed.learner.driven_rate(5) == rate
+}
+
+test "a home recovers from ten days in which its heating gained nothing" {
+  mirror = Mirror { direction: each(Direction.all) }
+  var controller = Controller(mirror.learner(Settings { ..heavy_office, max_lead: 12h }))
+  var sixtieths = 15 * 60  // This is the level, which moves by whole sixtieths in a minute.
+  for day in 0..19 {
+    periods = home(day) + home(day + 1)
+    var was_warned = false, was_late = false
+    for minute in 0..24 * 60 {
+      (time, level) = (24h * day + 1m * minute, Quantity(sixtieths).div(60, :half_even))
+      advice = mirror.show(edit controller, time, level, periods)
+      if advice.plans.any(plan => plan.outlook is not :on_track) { was_warned = true }
+      if level < 20.8 and periods.any(due => due.from == at(time)) { was_late = true }
+      if day < 10 { continue }
+      sixtieths = (sixtieths + if advice.target is none { -1 } else { 2 }).clamp(15 * 60, 21 * 60)
+    }
+
+    if 1 <= day < 10 { expect was_warned }
+    if day == 10 { expect controller.learner.driven_rate(5) == 2 }
+    if day >= 12 { expect not was_warned and not was_late }
+  }
+}
