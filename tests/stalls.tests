@@ -2,6 +2,7 @@
 
 import headstart { Controller, Direction, Experience, Learner, Level, Period, Quantity, Settings }
 import json
+import random
 import /src/helpers { at, heavy_office, period }
 import ./mirror { Mirror }
 
@@ -87,5 +88,47 @@ test "a home recovers from ten days in which its heating gained nothing" {
     if 1 <= day < 10 { expect was_warned }
     if day == 10 { expect controller.learner.driven_rate(5) == 2 }
     if day >= 12 { expect not was_warned and not was_late }
+  }
+}
+
+const tick = 10m
+
+test "whatever the schedule and the lead, the warnings end soon after a breakdown is mended" (
+  seed: u32,
+  direction: Direction,
+) {
+  var dice = random.new(seed)
+  mirror = Mirror { direction }
+  var controller = Controller(mirror.learner(Settings {
+    ..heavy_office,
+    max_lead: 1h * (5 + dice.below(20)),
+    min_margin: 30m,
+    min_episode: 1h,
+  }))
+
+  var daily = List<Period>(), end = 0s
+  for _ in 0..1 + dice.below(3) {
+    from = end + 1h * (1 + dice.below(4))
+    end = from + 1h * (1 + dice.below(4))
+    daily.push(Period { ..period(from, end, 21, 1), is_cold_start: dice.below(3) == 0 })
+  }
+
+  // Someone has control both when it breaks and when it's mended, so no drive is half of each.
+  broken = 24 * 6 + dice.below(24 * 6 * 2)
+  mended = broken + dice.below(24 * 6 * 6)
+  var sixths = 15 * 6  // This is the level, which moves by whole sixths in a tick.
+  for step in 0..mended + 24 * 6 * 4 {
+    midnight = 24h * (step / (24 * 6))
+    periods = [midnight, midnight + 24h].flat_map(day => {
+      daily.map(due => Period { ..due, from: due.from + day, until: due.until + day })
+    })
+
+    level = Quantity(sixths).div(6, :half_even)
+    is_overridden = step == broken or step == mended
+    advice = mirror.show(edit controller, tick * step, level, periods, is_overridden)
+    if step >= mended + 24 * 6 * 3 { expect advice.plans.all(plan => plan.outlook is :on_track) }
+
+    is_warming = advice.target is not none and not (broken <= step < mended)
+    sixths = (sixths + if is_warming { 2 } else { -1 }).clamp(15 * 6, 21 * 6)
   }
 }
