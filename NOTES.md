@@ -20,6 +20,7 @@ Each of these covers cold starts too, with the cold rate and the cold margin.
 12. A cold drive never changes the ordinary rates or the ordinary margin.
 13. A start step never gives any period a later start than it has without one, from the same reading and experience.
 14. A start step never changes a plan's stop or its outlook, from the same reading and experience.
+15. A controller forgets only stalled drives, except to make room, and never because of a period that I overrode while it was driving.
 
 ## Other rules
 - "The same conditions" are the same time, outside influence, settings and experience, with the shortfall made bigger by a worse reading, a more demanding target or both. If a worse reading comes with a *less* demanding target, the start can be later, since the level has less far to drift before it comes to rest.
@@ -49,6 +50,12 @@ Each of these covers cold starts too, with the cold rate and the cold margin.
 - A controller measures a coast for up to `max_coast`, or `max_lead` if that's zero. If `min_episode` is longer, it measures for that long, so that it can still learn.
 - It also finishes measuring at the first reading at which the coast has both lasted `min_episode` and lost more than the allowed drift since it began. That's the allowed drift of the period whose drive had just stopped, or of the earliest if there were several. This doesn't apply if that's no more than the tolerance, or `max_coast` is zero.
 - A controller measures one coast at a time, and only while the level is free to drift. For that, the level has to be past the resting level and every driven target by more than the tolerance, and by more than it was past the old target when the coast began. So a changeover to the same target begins no coast, but a coast is measured while a lower target is advised.
+
+### Stalled drives
+- A drive ends short if it's further from its target than the tolerance. The whole way is from its first reading to the target itself, and taking exactly four maximum leads isn't a stall. That's judged once, by the settings of the time, for a drive that I record too.
+- A controller stops driving for a period at its stop or its end, or when it's edited or removed. The level at that reading has to be within the tolerance of the target. It learns from that reading first, and then forgets. It forgets nothing at a reading that's overridden, or at which the clock has gone back.
+- An override counts against a period from the reading at which it's started, that one included, until it ends or is edited or removed. A coast doesn't clear that, and nor does a clock that's set back.
+- Forgetting changes no margin and no coast. It goes by the period's mark alone, even if its drive was timed as a cold one.
 
 ### Cold starts
 - Changing a period's mark edits it, so a controller gives up timing its drive and treats it as a new period.

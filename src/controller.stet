@@ -3,7 +3,7 @@
 // A plan moves as soon as the drive changes the level, so a program that obeyed each new plan would
 // switch on and off around every start and stop. A Controller sticks to what it has begun.
 
-import ./learner { Learner, agree_on_ordinary_drives, planner_for }
+import ./learner { Learner, agree_on_ordinary_drives, forget_stalled, planner_for }
 import ./planner { Plan }
 import ./prediction { Prediction }
 import ./quantities { Level, Reading }
@@ -27,7 +27,8 @@ pub type Controller {
   recorder: Recorder,
   teacher: Teacher,
   runs: List<Run>,
-  awaited: List<Period>,  // These were still to come at the last reading.
+  awaited: List<Period>,     // These were still to come at the last reading.
+  overridden: List<Period>,  // Someone has had control since these were started.
   last_time: Moment?,
 }
   claim every run in @runs {
@@ -51,6 +52,7 @@ pub fn Controller.new(take learner: Learner) -> Controller {
     teacher: Teacher(),
     runs: [],
     awaited: [],
+    overridden: [],
     last_time: none,
   }
 }
@@ -219,11 +221,28 @@ pub fn Controller.observe(
   if is_overridden or was_set_back {
     @recorder.interrupt(driven)
   } else {
+    stopped = @recorder.driven.filter(period => not driven.has(period))
     @teacher.teach(edit @learner, @recorder.record(settings, reading, driven, @awaited))
+    for period in stopped {
+      if is_met(settings, reading, period) and not @overridden.has(period) {
+        forget_stalled(edit @learner, period.is_cold_start)
+      }
+    }
   }
 
+  if is_overridden {
+    for run in @runs { @overridden.push_unique(run.period) }
+  }
+
+  @overridden.retain(period => plans.any(plan => plan.period == period))
   @awaited = schedule.periods.filter(period => reading.at < period.from)
   Advice { target: most_demanding(settings, driven), plans }
+}
+
+// A stalled drive can keep the drive on for good, so that no other is ever timed to outvote it. A
+// period that's met is then the only sign that the drive works again.
+fn is_met(settings: Settings, reading: Reading, period: Period) -> Bool {
+  period.from <= reading.at and settings.has_reached(reading.level, period)
 }
 
 fn next_runs(runs: [Run], plans: [Plan], learner: Learner, reading: Reading) -> List<Run> {

@@ -13,8 +13,25 @@ const capacity = 30
 
 const lowest_rate: Rate = -1_000_000_000_000
 
-// A rate is positive toward the target, so a lower one is always the more cautious.
-pub data Sample { influence: Influence, rate: Rate }
+pub data Sample {
+  influence: Influence,
+
+  // This is positive toward the target, so a lower one is always the more cautious.
+  rate: Rate,
+
+  // Whether a drive stalled. If this is left out, as it is in older saved experience, then it did
+  // just if it gained nothing.
+  stalled: Bool? = none,
+}
+
+pub fn Sample.has_stalled(self) -> Bool { @stalled else (@rate <= 0) }
+
+// It's left out wherever it can be, so that the same experience is always saved in the same way.
+pub fn Sample.with_stalled(self, has_stalled: Bool) -> Sample {
+  claim result.has_stalled() == has_stalled
+
+  Sample { ..self, stalled: if has_stalled == (@rate <= 0) { none } else { has_stalled } }
+}
 
 pub type InfluenceStep = Influence where it > 0
 
@@ -32,6 +49,12 @@ pub fn History.add(edit self, sample: Sample) {
 
   if @samples.size == capacity { _ = @samples.remove(0) }
   @samples.push(sample)
+}
+
+pub fn History.forget_stalled(edit self) {
+  claim @samples == (old @samples).filter(sample => not sample.has_stalled())
+
+  @samples.retain(sample => not sample.has_stalled())
 }
 
 // The rate to expect under an influence, or none if nothing has been measured.

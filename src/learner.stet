@@ -253,7 +253,8 @@ pub fn Learner.learn(edit self, episode: Episode) -> Lesson {
       if @settings.has_reached(first.level, period) { return :began_at_target }
       @count_arrival(last, period)
       if not is_long_enough { return :margin_only }
-      if period.is_cold_start { @cold_drives.add(sample) } else { @drives.add(sample) }
+      drive = sample.with_stalled(has_stalled(@settings, first, last, period))
+      if period.is_cold_start { @cold_drives.add(drive) } else { @drives.add(drive) }
     }
     :coasting => {
       if @settings.is_at_rest(first.level) or @settings.is_at_rest(last.level) {
@@ -274,6 +275,19 @@ pub fn learn_margin_only(edit learner: Learner, drive: Episode) {
   _ = taught.learn(drive)
   learner.margin = taught.margin
   learner.cold_margin = taught.cold_margin
+}
+
+// For a controller that has seen the drive work. The package's users don't see this either.
+pub fn forget_stalled(edit learner: Learner, is_cold: Bool) {
+  if is_cold { learner.cold_drives.forget_stalled() } else { learner.drives.forget_stalled() }
+}
+
+// Whether a drive ended short, at a rate that wouldn't cover the whole way in four maximum leads.
+fn has_stalled(settings: Settings, first: Reading, last: Reading, period: Period) -> Bool {
+  whole_way = i128(settings.distance(first.level, period.target).units)
+  gain = i128(settings.distance(first.level, last.level).units)
+  not settings.has_reached(last.level, period)
+    and whole_way * (last.at - first.at).micros() > gain * 4 * settings.max_lead.micros()
 }
 
 fn measure(settings: Settings, first: Reading, last: Reading) -> Sample? {

@@ -8,6 +8,7 @@ import headstart {
 import random
 import /src/helpers { period, reading }
 import /src/learner { learn_margin_only }
+import ./memory { Memory }
 
 // `driven` is the periods that were driven from this reading until the next.
 data Entry { reading: Reading, schedule: Schedule, driven: List<Period>, is_interrupted: Bool }
@@ -18,6 +19,7 @@ data Model {
   started: List<Period> = [],
   stopped: List<Period> = [],
   restarted: List<Period> = [],
+  overridden: List<Period> = [],
   warm_up: List<Episode> = [],  // The last drive that taught a rate, and those that repeated it.
 }
 
@@ -60,8 +62,29 @@ fn Model.observe(edit self, schedule: Schedule, now: Reading, is_overridden: Boo
     if counted.has(episode) { @count_drive(episode) }
   }
 
+  for met in @periods_just_met() {
+    if not @overridden.has(met) { @forget_stalled(met.is_cold_start) }
+  }
+
+  if is_overridden { @overridden.extend(@started) }
+  @overridden.retain(begun => schedule.periods.has(begun) and now.at < begun.until)
   if was_set_back { @warm_up.clear() }
   Advice { target, plans }
+}
+
+fn Model.periods_just_met(self) -> List<Period> {
+  [before, entry] = @diary.last_items(2) else return []
+  if entry.is_interrupted { return [] }
+  before.driven.filter(held => {
+    not entry.driven.has(held) and held.from <= entry.reading.at and @has_arrived(entry, held)
+  })
+}
+
+fn Model.forget_stalled(edit self, is_cold: Bool) {
+  var known = Memory(@learner)
+  edit drives = if is_cold { known.cold_drives } else { known.drives }
+  drives.samples.retain(drive => not drive.has_stalled())
+  @learner = known.learner(@learner.settings)
 }
 
 fn Model.would_end_too_low(self, now: Reading, due: Period) -> Bool {

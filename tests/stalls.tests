@@ -3,7 +3,8 @@
 import headstart { Controller, Direction, Experience, Learner, Level, Period, Quantity, Settings }
 import json
 import random
-import /src/helpers { at, heavy_office, period }
+import /src/helpers { at, heavy_office, marked, period, today }
+import ./memory { Memory }
 import ./mirror { Mirror }
 
 fn home(day: Int) -> List<Period> {
@@ -89,6 +90,67 @@ test "a home recovers from ten days in which its heating gained nothing" {
     if day == 10 { expect controller.learner.driven_rate(5) == 2 }
     if day >= 12 { expect not was_warned and not was_late }
   }
+}
+
+// Yesterday's drive gained nothing, whether it's taken as cold or ordinary.
+fn stalled_controller(mirror: Mirror) -> Controller {
+  var learner = mirror.learner(heavy_office)
+  for is_cold in [true, false] { _ = learner.learn(mirror.drive((5h, 15), (7h, 15), is_cold)) }
+  Controller(learner)
+}
+
+test "a marked period forgets only cold drives, and any other only ordinary ones" {
+  mirror = Mirror { direction: each(Direction.all) }
+  (due, counts) = each((today, (0, 1)), (marked(today), (1, 0)))
+  var controller = stalled_controller(mirror)
+  for time in [12h, 17h] { _ = mirror.show(edit controller, time, 21, [due]) }
+  known = Memory(controller.learner)
+  expect (known.drives.samples.size, known.cold_drives.samples.size) == counts
+}
+
+test "a period that's canceled at its target only forgets if it has begun" {
+  mirror = Mirror { direction: each(Direction.all) }
+  (time, rate): (Duration, Quantity) = each((8h - 1us, 0), (8h, 2))
+  var controller = stalled_controller(mirror)
+  _ = mirror.show(edit controller, 7h, 21)
+  _ = mirror.show(edit controller, time, 21, [])
+  expect controller.learner.driven_rate(5) == rate
+}
+
+test "an override counts against a period from its start on, even if the clock is set back" {
+  mirror = Mirror { direction: each(Direction.all) }
+  times = [-2h, 0h, 12h, -1h, 13h, 17h]
+  overridden_time = each(times)
+  var controller = stalled_controller(mirror)
+  for time in times {
+    _ = mirror.show(edit controller, time, 21, [today], time == overridden_time)
+  }
+
+  expect controller.learner.driven_rate(5) == if overridden_time < 0h { 2 } else { 0 }
+}
+
+test "of older saved experience, just the drives that gained nothing are forgotten" {
+  mirror = Mirror { direction: each(Direction.all) }
+  samples = `{"samples":[{"influence":5,"rate":-1},{"influence":5,"rate":0.000001},`
+    + `{"influence":5,"rate":0}]}`
+  saved =
+    json.decode<Experience>(`{"drives":` + samples + `,"coasts":` + samples + `,"margin_micros":0}`)
+
+  var controller = Controller(Learner.resume(mirror.learner(heavy_office).settings, saved))
+  for time in [12h, 17h] { _ = mirror.show(edit controller, time, 21) }
+  known = Memory(controller.learner)
+  expect known.drives.samples.map(drive => drive.rate) == [0.000001]
+  expect known.coasts.samples.size == 3
+}
+
+test "a drive that arrives hasn't stalled, even if its rate is rounded down to nothing" {
+  mirror = Mirror { direction: each(Direction.all) }
+  var learner = mirror.learner(heavy_office)
+  _ = learner.learn(mirror.drive((5h, 20.799999), (7h, 20.8), is_cold: false))
+  saved = json.decode<Experience>(json.encode(learner.experience()))
+  var controller = Controller(Learner.resume(learner.settings, saved))
+  for time in [12h, 17h] { _ = mirror.show(edit controller, time, 21) }
+  expect controller.learner.driven_rate(5) == 0
 }
 
 const tick = 10m
