@@ -1,8 +1,9 @@
 // A drive arrives at some time between two readings, and is then held at its target. The time that
 // it's held for says nothing about its rate.
 
-import headstart { Controller, Direction, Learner, Level, Settings }
-import /src/helpers { at, heavy_office, period, workday }
+import headstart { Controller, Direction, Learner, Level, Period, Quantity, Schedule, Settings }
+import random
+import /src/helpers { at, heavy_office, period, reading, workday }
 import ./mirror { Mirror, ordinary }
 
 test "a top-up between two readings doesn't halve the rate" {
@@ -49,4 +50,46 @@ test "an episode that's recorded by hand is taken at its word" {
   var learner = mirror.learner(heavy_office)
   _ = learner.learn(mirror.drive((5h + 1m, 15), (9h + 1m, 21), is_cold: false))
   expect ordinary(learner) == (1.5, 1h)
+}
+
+test "a room that warms at just the guessed rate never teaches another, however it's read" (
+  seed: u32,
+  direction: Direction,
+) {
+  var dice = random.new(seed)
+  mirror = Mirror { direction }
+  gain = 10_000 * (1 + dice.below(9))  // The level is in millionths, and this is a minute's worth.
+  rate = Quantity.units(60 * gain)
+  var controller = Controller(mirror.learner(Settings {
+    ..heavy_office,
+    guessed_drive_rate: rate,
+    max_lead: 1h * dice.below(9),
+    min_episode: [0s, 15m, 1h][dice.below(3)],
+    start_step: [0s, 15m][dice.below(2)],
+  }))
+
+  var periods = List<Period>(), end = 4h
+  for _ in 0..16 {
+    from = end + 15m * [0, 0, 2, 30][dice.below(4)]
+    end = from + 15m * (1 + dice.below(16))
+    booked = period(from, end, Quantity(17 + dice.below(6)), Quantity(dice.below(3)))
+    periods.push(Period { ..booked, is_cold_start: dice.below(4) == 0 })
+  }
+
+  // The thermostat settles at its target, or within the tolerance of it.
+  error = 100_000 * (dice.below(5) - 2)
+  longest_gap = [5, 30, 120, 600][dice.below(4)]
+  var time = 0s, level = 15_000_000
+  while time < end {
+    schedule = Schedule(periods.filter(_ => dice.below(50) > 0).map(due => mirror.period(due)))
+    now = reading(time, mirror.level(Quantity.units(level)), Quantity(dice.below(10)))
+    target = controller.observe(schedule, now, is_overridden: false).target
+    expect controller.learner.driven_rate(now.influence) == rate
+    expect controller.learner.cold_rate(now.influence) == rate
+
+    minutes = dice.below(longest_gap + 1)
+    setting = if target is some(wanted) { mirror.level(wanted).units + error } else { 15_000_000 }
+    level = max(level - 15_000 * minutes, min(level + gain * minutes, setting))
+    time += 1m * minutes
+  }
 }
