@@ -21,6 +21,7 @@ Each of these covers cold starts too, with the cold rate and the cold margin.
 13. A start step never gives any period a later start than it has without one, from the same reading and experience.
 14. A start step never changes a plan's stop or its outlook, from the same reading and experience.
 15. A controller forgets only stalled drives, except to make room, and never because of a period that I overrode while it was driving.
+16. In a room that always warms at just the rate I guessed, a controller never learns a slower one, rounding aside, however far apart the readings are.
 
 ## Other rules
 - "The same conditions" are the same time, outside influence, settings and experience, with the shortfall made bigger by a worse reading, a more demanding target or both. If a worse reading comes with a *less* demanding target, the start can be later, since the level has less far to drift before it comes to rest.
@@ -36,7 +37,7 @@ Each of these covers cold starts too, with the cold rate and the cold margin.
 - A drive that's predicted to make no headway gets the whole lead, and no early stop.
 - A plan never counts on coasting to move the level toward its target, or to lose less than a drive that loses ground.
 - One episode under a different influence is enough to set a rate's slope.
-- Every late arrival enlarges the margin, even one that was predicted, or whose start was already overdue. A drive that's given up short of its target is late, unless that was before it was due.
+- Every late arrival enlarges the margin, even one that was predicted, or whose start was already overdue. An arrival is timed at the first reading that shows it, so one between readings can count as late. A drive that's given up short of its target is late, unless that was before it was due.
 - A coast has come to rest if it begins or ends within the tolerance of the resting level, the edge included, or on the far side of it.
 - Every other reason for refusing an episode comes before `min_episode`. So a drive in which no time passed, or too little for its rate to be within a trillion an hour, is too brief and doesn't count as an arrival.
 - A short drive is answered as `:margin_only` even if the margin didn't move, as when it was given up before it was due.
@@ -46,6 +47,7 @@ Each of these covers cold starts too, with the cold rate and the cold margin.
 - If a controller drives for several periods at once, its target is the most demanding.
 - When several of a controller's drives end at the same reading, each one that's due counts. If none is, only the one that began first counts, for both the rate and the margin.
 - A controller learns one rate from a warm-up. A drive counts only for the margin if it overlaps the last one that taught a rate, or another such drive, and its target is no more demanding than the one that taught.
+- If the reading before a controller's arrival was at the same time as the drive's first, it counts as the first. A drive that's under `min_episode` teaches no rate, however fast. One that counts only for the margin leaves the rest of its warm-up free to teach.
 - A controller learns nothing from a drive for a period that had begun when it was first seen, from a recovery after a coast, or from an episode during which the clock went back. Episodes that are under way aren't saved.
 - A controller measures a coast for up to `max_coast`, or `max_lead` if that's zero. If `min_episode` is longer, it measures for that long, so that it can still learn.
 - It also finishes measuring at the first reading at which the coast has both lasted `min_episode` and lost more than the allowed drift since it began. That's the allowed drift of the period whose drive had just stopped, or of the earliest if there were several. This doesn't apply if that's no more than the tolerance, or `max_coast` is zero.

@@ -29,14 +29,14 @@ pub type Controller {
   runs: List<Run>,
   awaited: List<Period>,     // These were still to come at the last reading.
   overridden: List<Period>,  // Someone has had control since these were started.
-  last_time: Moment?,
+  last_reading: Reading?,
 }
   claim every run in @runs {
-    @last_time is some(time) and run.period.from - time <= @learner.settings.max_lead
+    @last_reading is some(last) and run.period.from - last.at <= @learner.settings.max_lead
   }
   // Only a period that has begun can coast.
   claim every run in @runs {
-    run.phase is :driving or (@last_time is some(time) and run.period.from <= time)
+    run.phase is :driving or (@last_reading is some(last) and run.period.from <= last.at)
   }
   claim has_one_phase_each(@runs)
   claim every period in @recorder.driven {
@@ -53,7 +53,7 @@ pub fn Controller.new(take learner: Learner) -> Controller {
     runs: [],
     awaited: [],
     overridden: [],
-    last_time: none,
+    last_reading: none,
   }
 }
 
@@ -71,7 +71,8 @@ pub fn Controller.observe(
 
   // An override teaches nothing and leaves no episode open, as does a clock that was set back. Only
   // an open episode can teach, and none reaches back to a time when it wasn't open.
-  spec is_interrupted = is_overridden or ((old @last_time) is some(time) and reading.at < time)
+  spec is_interrupted =
+    is_overridden or ((old @last_reading) is some(last) and reading.at < last.at)
 
   claim if is_interrupted {
     @recorder.open.is_empty() and identical(@learner, old @learner)
@@ -157,10 +158,11 @@ pub fn Controller.observe(
     any plan in result.plans { plan.period == run.period }
   }
 
-  claim @last_time == reading.at
+  claim @last_reading == reading
 
   // If the clock was set back, what was begun may no longer be due, and can't be timed.
-  was_set_back = @last_time is some(time) and reading.at < time
+  previous = @last_reading else reading
+  was_set_back = reading.at < previous.at
   if was_set_back {
     @runs.clear()
     @teacher = Teacher()
@@ -172,7 +174,7 @@ pub fn Controller.observe(
   prove every plan in plans { plan.period.from - plan.start <= @learner.settings.max_lead }
 
   @runs = next_runs(@runs, plans, @learner, reading)
-  @last_time = reading.at
+  @last_reading = reading
 
   settings = @learner.settings
   driven = driven_periods(@runs)
@@ -222,7 +224,7 @@ pub fn Controller.observe(
     @recorder.interrupt(driven)
   } else {
     stopped = @recorder.driven.filter(period => not driven.has(period))
-    @teacher.teach(edit @learner, @recorder.record(settings, reading, driven, @awaited))
+    @teacher.teach(edit @learner, @recorder.record(settings, reading, driven, @awaited), previous)
     for period in stopped {
       if is_met(settings, reading, period) and not @overridden.has(period) {
         forget_stalled(edit @learner, period.is_cold_start)
@@ -319,7 +321,7 @@ spec fn Controller.serves(self, target: Level?, period: Period) -> Bool {
 
 // What has been begun, which is nothing if the clock has been set back.
 spec fn Controller.runs_at(self, now: Moment) -> [Run] {
-  if @last_time is some(time) and now < time { [] } else { @runs }
+  if @last_reading is some(last) and now < last.at { [] } else { @runs }
 }
 
 spec fn has_one_phase_each(runs: [Run]) -> Bool {

@@ -101,6 +101,7 @@ test "a drive that begins while another period is driven is learned" {
   var controller = Controller(Learner(room))
   expect controller.see(4h, 18, periods) == 18
   expect controller.see(6h + 20m, 18, periods) == 21
+  _ = controller.see(7h + 20m, 19.5, periods)
   _ = controller.see(8h + 20m, 21, periods)
   expect controller.learner.driven_rate(5) == 1.5 and controller.learner.margin == 35m
 }
@@ -215,6 +216,7 @@ test "after the clock is set back, a drive at the same hour is a new warm-up" {
   _ = controller.see(7h, 21)
   _ = controller.see(0h, 15)
   _ = controller.see(6h, 15)
+  _ = controller.see(8h, 18)
   _ = controller.see(10h, 21)
   expect controller.learner.driven_rate(5) == 1.5
 }

@@ -253,8 +253,7 @@ pub fn Learner.learn(edit self, episode: Episode) -> Lesson {
       if @settings.has_reached(first.level, period) { return :began_at_target }
       @count_arrival(last, period)
       if not is_long_enough { return :margin_only }
-      drive = sample.with_stalled(has_stalled(@settings, first, last, period))
-      if period.is_cold_start { @cold_drives.add(drive) } else { @drives.add(drive) }
+      @remember_drive(sample.with_stalled(has_stalled(@settings, first, last, period)), period)
     }
     :coasting => {
       if @settings.is_at_rest(first.level) or @settings.is_at_rest(last.level) {
@@ -269,7 +268,21 @@ pub fn Learner.learn(edit self, episode: Episode) -> Lesson {
   :learned
 }
 
-// For a drive whose rate has been learned already. The package's users don't see this either.
+fn Learner.remember_drive(edit self, sample: Sample, period: Period) {
+  if period.is_cold_start { @cold_drives.add(sample) } else { @drives.add(sample) }
+}
+
+// A controller teaches through the next three functions, which the package's users don't see.
+
+// Learns the rate of a drive that a controller timed, and says whether it showed one. `before` is
+// the reading before its last.
+pub fn learn_rate_only(edit learner: Learner, drive: Episode, before: Reading) -> Bool {
+  :driven(period) = drive.activity else return false
+  sample = learner.measure_timed(drive.first, before, drive.last, period) else return false
+  learner.remember_drive(sample, period)
+  true
+}
+
 pub fn learn_margin_only(edit learner: Learner, drive: Episode) {
   var taught = copy learner
   _ = taught.learn(drive)
@@ -277,9 +290,36 @@ pub fn learn_margin_only(edit learner: Learner, drive: Episode) {
   learner.cold_margin = taught.cold_margin
 }
 
-// For a controller that has seen the drive work. The package's users don't see this either.
 pub fn forget_stalled(edit learner: Learner, is_cold: Bool) {
   if is_cold { learner.cold_drives.forget_stalled() } else { learner.drives.forget_stalled() }
+}
+
+fn Learner.measure_timed(
+  self,
+  first: Reading,
+  before: Reading,
+  last: Reading,
+  period: Period,
+) -> Sample? {
+  if last.at - first.at < @settings.min_episode { return none }
+  whole =
+    (try measure(@settings, first, last)).with_stalled(has_stalled(@settings, first, last, period))
+  if not @settings.has_reached(last.level, period) { return whole }
+
+  // It arrived at some time after the reading before, and may have been held at its target since.
+  // So the whole drive only shows that the rate is at least this.
+  if before.at - first.at >= @settings.min_episode
+      and measure(@settings, first, before) is some(on_the_way) {
+    return if on_the_way.rate > whole.rate { on_the_way } else { whole }
+  }
+
+  expected = if period.is_cold_start {
+    @cold_rate(whole.influence)
+  } else {
+    @driven_rate(whole.influence)
+  }
+
+  if whole.rate > expected { whole } else { none }
 }
 
 // Whether a drive ended short, at a rate that wouldn't cover the whole way in four maximum leads.

@@ -1,8 +1,8 @@
 // Passes a controller's episodes to its learner. One warm-up is timed for each period that it
 // serves, and mustn't count as that many.
 
-import ./learner { Episode, Learner, agree_on_ordinary_drives, learn_margin_only }
-import ./quantities { Level }
+import ./learner { Episode, Learner, agree_on_ordinary_drives, learn_margin_only, learn_rate_only }
+import ./quantities { Level, Reading }
 
 // A drive, together with those that overlap it and go no further.
 type WarmUp { target: Level, until: Moment }
@@ -13,8 +13,8 @@ pub type Teacher { taught: WarmUp? }
 pub fn Teacher.new() -> Teacher { Teacher { taught: none } }
 
 // Drives that end at the same reading are one arrival. It counts for each period that's due, and if
-// none is, only for the first drive.
-pub fn Teacher.teach(edit self, edit learner: Learner, episodes: [Episode]) {
+// none is, only for the first drive. `previous` is the reading before that one.
+pub fn Teacher.teach(edit self, edit learner: Learner, episodes: [Episode], previous: Reading) {
   spec before = old learner.margin
 
   claim learner.settings == old learner.settings
@@ -40,23 +40,24 @@ pub fn Teacher.teach(edit self, edit learner: Learner, episodes: [Episode]) {
       may_be_early = false
     }
 
-    @teach_one(edit learner, episode)
+    @teach_one(edit learner, episode, previous)
   }
 }
 
-fn Teacher.teach_one(edit self, edit learner: Learner, episode: Episode) {
+fn Teacher.teach_one(edit self, edit learner: Learner, episode: Episode, previous: Reading) {
   :driven(period) = episode.activity else {
     _ = learner.learn(episode)
     return
   }
+
+  learn_margin_only(edit learner, episode)
 
   // A drive that goes further does teach, since the last part of the way may be the slowest.
   if edit @taught is some(warm_up)
       and episode.first.at < warm_up.until
       and learner.settings.distance(warm_up.target, period.target) <= 0 {
     warm_up.until = episode.last.at
-    learn_margin_only(edit learner, episode)
-  } else if learner.learn(episode) is :learned {
+  } else if learn_rate_only(edit learner, episode, previous) {
     @taught = WarmUp { target: period.target, until: episode.last.at }
   }
 }

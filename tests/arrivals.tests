@@ -12,6 +12,7 @@ test "a start that falls between readings still teaches, though its period has b
 
   start = each(8h, 8h + 10m)
   expect controller.observe(schedule, reading(start, 15), is_overridden: false).target == 21
+  _ = controller.observe(schedule, reading(start + 1h, 17), is_overridden: false)
   _ = controller.observe(schedule, reading(start + 3h, 21), is_overridden: false)
   expect controller.learner.margin == 1h and controller.learner.driven_rate(5) == 2
 }
@@ -70,7 +71,7 @@ test "a slow morning that misses three bookings doesn't outvote two good ones" {
     bookings =
       Schedule([8h, 9h, 10h].map(from => period(midnight + from, midnight + from + 1h, 21)))
     levels: List<(Duration, Level)> = if day < 2 {
-      [(4h + 50m, 15), (7h + 50m, 21)]
+      [(4h + 50m, 15), (5h + 50m, 17), (7h + 50m, 21)]
     } else {
       [(5h, 15), (8h, 16.5), (9h, 17), (10h, 17.5), (11h, 18)]
     }

@@ -27,6 +27,7 @@ test "a drive that begins with a cold one is cold, whichever period comes first"
   periods = each(split, [period(8h, 9h, 21, 1), marked(period(9h, 17h, 21, 1))])
   var controller = Controller(mirror.learner(heavy_office))
   _ = mirror.show(edit controller, 7h, 15, periods)
+  _ = mirror.show(edit controller, 8h, 16, periods)
   _ = mirror.show(edit controller, 13h, 21, periods)
   expect cold(controller.learner) == (1, 3h) and ordinary(controller.learner) == (2, 5m)
 }
@@ -51,7 +52,7 @@ test "a drive that begins just as the cold one ends is ordinary" {
   mirror = Mirror { direction: each(Direction.all) }
   periods = [marked(period(8h, 9h, 21)), period(9h, 17h, 22)]
   var controller = Controller(mirror.learner(heavy_office))
-  steps: List<(Duration, Level)> = [(5h + 1m, 15), (9h + 1m, 21), (9h + 21m, 22)]
+  steps: List<(Duration, Level)> = [(5h + 1m, 15), (7h + 1m, 18), (9h + 1m, 21), (9h + 21m, 22)]
   for (time, level) in steps { _ = mirror.show(edit controller, time, level, periods) }
   expect cold(controller.learner) == (1.5, 68m + 30s)
   expect ordinary(controller.learner) == (3, 28m + 30s)

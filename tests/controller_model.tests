@@ -8,7 +8,7 @@ import headstart {
 import random
 import /src/helpers { period, reading }
 import /src/learner { learn_margin_only }
-import ./memory { Memory }
+import ./memory { Memory, Sample }
 
 // `driven` is the periods that were driven from this reading until the next.
 data Entry { reading: Reading, schedule: Schedule, driven: List<Period>, is_interrupted: Bool }
@@ -88,13 +88,7 @@ fn Model.forget_stalled(edit self, is_cold: Bool) {
 }
 
 fn Model.would_end_too_low(self, now: Reading, due: Period) -> Bool {
-  driven_rate = if due.is_cold_start {
-    @learner.cold_rate(now.influence)
-  } else {
-    @learner.driven_rate(now.influence)
-  }
-
-  rate = min(@learner.coasting_rate(now.influence), driven_rate)
+  rate = min(@learner.coasting_rate(now.influence), @expected_rate(due, now.influence))
   lowest = @height(due.target) - due.allowed_drift
   spare = @height(now.level) - lowest
   spare < 0
@@ -103,18 +97,56 @@ fn Model.would_end_too_low(self, now: Reading, due: Period) -> Bool {
 }
 
 fn Model.count_drive(edit self, drive: Episode) {
+  :driven(toward) = drive.activity else panic("it's a drive")
   overlaps = @warm_up.any(earlier => drive.first.at < earlier.last.at)
   goes_no_further = @warm_up.any(earlier => {
-    (drive.activity, earlier.activity) is (:driven(toward), :driven(other))
-      and @height(toward.target) <= @height(other.target)
+    earlier.activity is :driven(other) and @height(toward.target) <= @height(other.target)
   })
 
+  learn_margin_only(edit @learner, drive)
   if overlaps and goes_no_further {
-    learn_margin_only(edit @learner, drive)
     @warm_up.push(drive)
-  } else if @learner.learn(drive) is :learned {
+  } else if @rate_shown(drive, toward) is some(sample) {
+    var known = Memory(@learner)
+    edit drives = if toward.is_cold_start { known.cold_drives } else { known.drives }
+    drives.samples = drives.samples.last_items(29) + [sample]
+    @learner = known.learner(@learner.settings)
     @warm_up = [drive]
   }
+}
+
+// What a drive that has just ended shows, if anything.
+fn Model.rate_shown(self, drive: Episode, toward: Period) -> Sample? {
+  Episode { first, last, .. } = drive
+  Settings { min_episode, max_lead, .. } = @learner.settings
+  [before, entry] = @diary.last_items(2) else panic("a drive has two readings")
+  if last.at == first.at or last.at < first.at + min_episode { return none }
+  whole = @sample(first, last)
+  if not @has_arrived(entry, toward) {
+    gain = @height(last.level) - @height(first.level)
+    way = @height(toward.target) - @height(first.level)
+    has_stalled = gain <= 0 or (last.at - first.at) * way.units / gain.units > max_lead * 4
+    return if has_stalled and gain > 0 { Sample { ..whole, stalled: true } } else { whole }
+  }
+
+  if before.reading.at > first.at and before.reading.at >= first.at + min_episode {
+    shortened = @sample(first, before.reading)
+    return if shortened.rate > whole.rate { shortened } else { whole }
+  }
+
+  if whole.rate > @expected_rate(toward, whole.influence) { whole } else { none }
+}
+
+fn Model.sample(self, first: Reading, last: Reading) -> Sample {
+  gain = @height(last.level) - @height(first.level)
+  Sample {
+    influence: Quantity.units((first.influence + last.influence).units / 2),
+    rate: Quantity.units((gain.units * 60).floor_div((last.at - first.at) / 1m)),
+  }
+}
+
+fn Model.expected_rate(self, due: Period, influence: Quantity) -> Quantity {
+  if due.is_cold_start { @learner.cold_rate(influence) } else { @learner.driven_rate(influence) }
 }
 
 fn Model.episodes_just_ended(self) -> List<Episode> {

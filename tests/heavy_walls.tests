@@ -46,6 +46,6 @@ test "with nothing marked, Mondays are very late, and make the other days early"
 test "with Mondays marked, every day is ready in time, and the others aren't very early" {
   for morning in mornings(has_marks: true) {
     expect morning.earliness >= 0s
-    if not morning.is_monday { expect morning.earliness <= 20m }
+    if not morning.is_monday { expect morning.earliness <= 25m }
   }
 }

@@ -77,13 +77,14 @@ test "after three days, a plant is ready on time, stops early and stays within i
 
 // On how many of a hundred days a room was late, and on how many it was warned that it would be. It
 // has ten days to learn first.
-fn half_hourly_misses(start_step: Span) -> (Int, Int) {
+fn half_hourly_misses(start_step: Span, max_margin: Span) -> (Int, Int) {
   plant = Plant.room
   var controller = Controller(Learner(Settings {
     ..plant.settings(),
     max_lead: 8h,
     tolerance: 0.2,
     min_margin: 5m,
+    max_margin,
     start_step,
   }))
 
@@ -112,8 +113,12 @@ fn half_hourly_misses(start_step: Span) -> (Int, Int) {
   (late_days, warned_days)
 }
 
-test "a step ends the misses and false warnings of a room that's read every half hour" {
-  (late_days, warned_days) = half_hourly_misses(start_step: 0s)
-  expect 0 < late_days < warned_days
-  expect half_hourly_misses(start_step: 30m) == (0, 0)
+test "a step ends the misses and warnings of a room that's read every half hour" {
+  (late_days, warned_days) = half_hourly_misses(start_step: 0s, max_margin: 15m)
+  expect late_days > 0 and warned_days == late_days
+  expect half_hourly_misses(start_step: 30m, max_margin: 15m) == (0, 0)
+}
+
+test "so does a margin that has room to cover the wait for a reading" {
+  expect half_hourly_misses(start_step: each(0s, 30m), max_margin: 1h) == (0, 0)
 }

@@ -3,7 +3,8 @@
 
 import headstart { Controller, Direction, Learner, Level, Period, Quantity, Schedule, Settings }
 import random
-import /src/helpers { at, heavy_office, period, reading, workday }
+import /src/helpers { at, heavy_office, marked, period, reading, today, workday }
+import ./memory { Memory }
 import ./mirror { Mirror, ordinary }
 
 test "a top-up between two readings doesn't halve the rate" {
@@ -43,6 +44,23 @@ test "with no reading in between, only a rate that's faster than expected is lea
   mirror = Mirror { direction: each(Direction.all) }
   expect ordinary(after(mirror, [(7h + 1m, 21)])) == (3, 5m)
   expect ordinary(after(mirror, [(9h + 1m, 21)])) == (2, 1h)
+}
+
+test "a reading that's under the shortest episode into a drive is as good as none" {
+  mirror = Mirror { direction: each(Direction.all) }
+  expect ordinary(after(mirror, [(5h + 16m, 16), (9h + 1m, 21)])) == (4, 1h)
+  expect ordinary(after(mirror, [(5h + 16m - 1us, 16), (9h + 1m, 21)])) == (2, 1h)
+  expect ordinary(after(mirror, [(5h + 16m - 1us, 16), (7h + 1m, 21)])) == (3, 5m)
+}
+
+test "a cold drive only has to be faster than the cold rate" {
+  mirror = Mirror { direction: each(Direction.all) }
+  var learner = mirror.learner(heavy_office)
+  _ = learner.learn(mirror.slow_drive())
+  var controller = Controller(learner)
+  _ = mirror.show(edit controller, 4h, 15, [marked(today)])
+  _ = mirror.show(edit controller, 8h, 21, [marked(today)])
+  expect Memory(controller.learner).cold_drives.samples.map(drive => drive.rate) == [1, 1.5]
 }
 
 test "an episode that's recorded by hand is taken at its word" {

@@ -123,6 +123,7 @@ test "a drive from a step is learned and saved like any other" {
   Office { mirror, learner } = Office(each(Direction.all), 30m)
   var controller = Controller(learner), stepless = mirror.learner(heavy_office)
   _ = mirror.show(edit controller, 5h, 15)
+  _ = mirror.show(edit controller, 7h, 18)
   _ = mirror.show(edit controller, 9h, 21)
   expect ordinary(controller.learner) == (1.5, 1h)
 
