@@ -1,7 +1,10 @@
 // One odd episode among many doesn't set a rate, whichever way the influence is counted.
 
-import headstart { Direction, Episode, Influence, Learner, Level, Plan, Rate, Reading, Schedule }
-import /src/helpers { at, heavy_office, reading, today, workday }
+import headstart {
+  Direction, Episode, Influence, Learner, Level, Plan, Quantity, Rate, Reading, Schedule,
+}
+import random
+import /src/helpers { at, heavy_office, marked, reading, today, workday }
 import ./mirror { Mirror }
 
 // `sign` is -1 to negate every influence.
@@ -69,4 +72,56 @@ test "one slow coast among thirty doesn't bring the stop forward" {
   office.coast(29, 20, 5)
   office.coast(1, 20.9, 6)
   expect office.plan(6).stop == at(16h + 17m)
+}
+
+type Degrees = Int where -3 <= it <= 3
+type HalfHours = Int where 1 <= it <= 24
+type Others = Int where 9 <= it <= 29
+
+test "one odd drive never changes a rate that nine or more agree on" (
+  seed: u32,
+  others: Others,
+  odd_length: HalfHours,
+  odd_influence: Degrees,
+  asked: i8,
+) {
+  var dice = random.new(seed), office = Office(:up, 1)
+  (spread, position) = (1 + dice.below(3), dice.below(others + 1))
+  for i in 0..=others {
+    if i == position {
+      office.drive(1, 30m * odd_length, Quantity(odd_influence))
+    } else {
+      office.drive(1, 3h, Quantity(dice.below(spread)))
+    }
+  }
+
+  expect office.rate(Quantity(asked)) == 2
+}
+
+data Past { kind: Kind, length: HalfHours, first: Degrees, last: Degrees }
+type Kind = ordinary | cold | coast
+
+// The three rates under an influence, after some episodes.
+fn rates(pasts: [Past], asked: i8, sign: Int) -> (Rate, Rate, Rate) {
+  var learner = Learner(heavy_office)
+  for past in pasts {
+    _ = learner.learn(Episode {
+      activity: match past.kind {
+        :ordinary => :driven(today)
+        :cold => :driven(marked(today))
+        :coast => :coasting
+      },
+      // An odd number of millionths has to be rounded when it's halved.
+      first: reading(0h, 18, Quantity.units(sign * past.first * 1_000_001)),
+      last: reading(30m * past.length, 20, Quantity(sign * past.last)),
+      was_overridden: false,
+    })
+  }
+
+  influence = Quantity(sign * asked)
+  (learner.driven_rate(influence), learner.cold_rate(influence), learner.coasting_rate(influence))
+}
+
+test "negating every influence never changes a learned rate" (pasts: List<Past>, asked: i8) {
+  expect rates(pasts, asked, sign: -1) == rates(pasts, asked, sign: 1)
 }
