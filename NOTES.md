@@ -22,6 +22,7 @@ Each of these covers cold starts too, with the cold rate and the cold margin.
 14. A start step never changes a plan's stop or its outlook, from the same reading and experience.
 15. A controller forgets only stalled drives, except to make room, and never because of a period that I overrode while it was driving.
 16. In a room that always warms at just the rate I guessed, a controller never learns a slower one, rounding aside, however far apart the readings are.
+17. Negating every influence never changes a learned rate.
 
 ## Other rules
 - "The same conditions" are the same time, outside influence, settings and experience, with the shortfall made bigger by a worse reading, a more demanding target or both. If a worse reading comes with a *less* demanding target, the start can be later, since the level has less far to drift before it comes to rest.
@@ -36,7 +37,7 @@ Each of these covers cold starts too, with the cold rate and the cold margin.
 - A period's plan counts on the target of the period just before it, less that one's allowed drift or the tolerance, whichever is larger. It does so from when that one is predicted to be reached, and even if that one has no early stop, which can warn of a miss that won't happen.
 - A drive that's predicted to make no headway gets the whole lead, and no early stop.
 - A plan never counts on coasting to move the level toward its target, or to lose less than a drive that loses ground.
-- One episode under a different influence is enough to set a rate's slope.
+- Stalled drives count toward the ten episodes from which the highest and lowest rates are left out. One that's left out is still remembered and saved.
 - Every late arrival enlarges the margin, even one that was predicted, or whose start was already overdue. An arrival is timed at the first reading that shows it, so one between readings can count as late. A drive that's given up short of its target is late, unless that was before it was due.
 - A coast has come to rest if it begins or ends within the tolerance of the resting level, the edge included, or on the far side of it.
 - Every other reason for refusing an episode comes before `min_episode`. So a drive in which no time passed, or too little for its rate to be within a trillion an hour, is too brief and doesn't count as an arrival.

@@ -21,7 +21,7 @@ test "the office is ready from its second day, and the cold snap's misses are an
      11  -14  02:00  10:18  17:00  00:00  60 min
      12   -3  02:02  07:00  17:00    -    57 min
      13    5  03:12  07:02  16:53    -    54 min
-     14   10  04:14  07:08  16:21    -    51 min
+     14   10  04:10  07:03  16:28    -    51 min
 
     """
 }

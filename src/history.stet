@@ -2,7 +2,7 @@
 //
 // It fits a straight line by the Theil-Sen method, which takes medians where least squares takes
 // means. So one odd episode, such as a morning with a window open, hardly moves the line, as long
-// as the others span enough influences to show a slope.
+// as there are ten in all, or the others span enough influences to show a slope.
 
 import json { Json }
 import ./quantities { Influence, Quantity, Rate }
@@ -10,6 +10,9 @@ import ./quantities { Influence, Quantity, Rate }
 // About a month of daily episodes, which is enough to find a trend, and few enough to follow the
 // seasons or a new boiler.
 const capacity = 30
+
+// From this many samples on, the highest and lowest rates are left out of the fit.
+const enough_to_trim = 10
 
 const lowest_rate: Rate = -1_000_000_000_000
 
@@ -42,6 +45,8 @@ pub History is Json
 // The rate changes by `rise` when the influence grows by `run`, both in a Quantity's units.
 type Slope { rise: Int, run: Int } where -(1 << 61) <= rise <= 1 << 61 and 1 <= run <= 1 << 61
 
+const flat = Slope { rise: 0, run: 1 }
+
 pub fn History.new() -> History { History { samples: [] } }
 
 pub fn History.add(edit self, sample: Sample) {
@@ -62,27 +67,42 @@ pub fn History.predict(self, influence: Influence, step: InfluenceStep) -> Rate?
   claim (result is none) == @samples.is_empty()
 
   // Following a trend too far toward good news would make the user late, so it stops at the best
-  // rate that was really seen. A trend toward bad news is followed all the way.
+  // rate that was fitted. A trend toward bad news is followed all the way.
   claim if result is some(rate) { @samples.any(sample => rate <= sample.rate) }
 
   // Influences that are less than a step apart show no trend, so the rate is one that was seen.
-  claim if result is some(rate) and @is_within(step) { @samples.any(sample => rate == sample.rate) }
+  claim if result is some(rate) and are_within(@samples, step) {
+    @samples.any(sample => rate == sample.rate)
+  }
 
-  best = try @samples.max_by(sample => sample.rate)
-  slope = @slope(step)
-  estimates = @samples.map(sample => slope.carry(sample, influence)).sorted()
+  fitted = @without_extremes()
+  best = try fitted.max_by(sample => sample.rate)
+  slope = median_slope(fitted, step)
+  estimates = fitted.map(sample => slope.carry(sample, influence)).sorted()
   median = estimates[(estimates.size - 1) / 2]
   Quantity.units(Int(median.clamp(lowest_rate.units, best.rate.units)))
 }
 
+// The samples to fit. An odd one that's alone under its influence is part of every slope, so the
+// median wouldn't keep it out.
+fn History.without_extremes(self) -> List<Sample> {
+  var rest = copy @samples
+  if rest.size < enough_to_trim { return rest }
+
+  // Each search finds the oldest in a tie.
+  _ = rest.remove(rest.find_max_by(sample => sample.rate) else panic("there are several"))
+  _ = rest.remove(rest.find_min_by(sample => sample.rate) else panic("there are several"))
+  rest
+}
+
 // The median slope between two samples. Those that are less than a step apart aren't compared,
 // since the slope between them is mostly noise.
-fn History.slope(self, step: InfluenceStep) -> Slope {
-  claim if @is_within(step) { result == Slope { rise: 0, run: 1 } }
+fn median_slope(samples: [Sample], step: InfluenceStep) -> Slope {
+  claim if are_within(samples, step) { result == flat }
 
   var slopes = List<Slope>()
-  for low in @samples {
-    for high in @samples {
+  for low in samples {
+    for high in samples {
       run = high.influence - low.influence
       if run >= step {
         slopes.push(Slope { rise: (high.rate - low.rate).units, run: run.units })
@@ -90,9 +110,12 @@ fn History.slope(self, step: InfluenceStep) -> Slope {
     }
   }
 
-  if slopes.is_empty() { return Slope { rise: 0, run: 1 } }
+  if slopes.is_empty() { return flat }
   slopes.sort_with((a, b) => i128(a.rise) * b.run < i128(b.rise) * a.run)
-  slopes[slopes.size / 2]
+
+  // Of two in the middle, the flatter is the same one whichever way the influence is counted.
+  (lower, higher) = (slopes[(slopes.size - 1) / 2], slopes[slopes.size / 2])
+  if lower.rise > 0 { lower } else if higher.rise < 0 { higher } else { flat }
 }
 
 // What a sample's rate would have been under another influence, in a Quantity's units.
@@ -100,8 +123,8 @@ fn Slope.carry(self, sample: Sample, influence: Influence) -> i128 {
   sample.rate.units + (i128(@rise) * (influence - sample.influence).units).floor_div(@run)
 }
 
-pub spec fn History.is_within(self, step: InfluenceStep) -> Bool {
-  every low in @samples {
-    every high in @samples { high.influence - low.influence < step }
+pub spec fn are_within(samples: [Sample], step: InfluenceStep) -> Bool {
+  every low in samples {
+    every high in samples { high.influence - low.influence < step }
   }
 }

@@ -37,6 +37,13 @@ test "one odd episode doesn't move the line" {
   expect history([(0, 2), (2, 2.2), odd, (4, 2.4), (6, 2.6), (8, 2.8)]).predict(-5, 1) == 1.5
 }
 
+test "of two middle slopes the flatter is taken, or none if they point opposite ways" {
+  sign = each(1, -1)
+  expect history([(0, 4), (Quantity(sign), 5), (Quantity(sign), 7)]).predict(Quantity(-sign), 1)
+    == 3
+  expect history([(0, 4), (Quantity(sign), 3), (Quantity(sign), 7)]).predict(each(-9, 9), 1) == 4
+}
+
 test "old samples are forgotten" {
   var boiler = History()
   for _ in 0..100 { boiler.add(Sample { influence: 5, rate: 1 }) }
@@ -45,13 +52,19 @@ test "old samples are forgotten" {
 }
 
 test "samples on any line give that line" (base: i8, slope: i8, others: List<i8>, asked: i8) {
-  influences: List<i8> = copy others.first_items(20) + [-128, 127]
+  // Among ten or more, one sample at each end of the line is left out.
+  ends: List<i8> = if others.size < 8 { [-128, 127] } else { [-128, -128, 127, 127] }
+  influences: List<i8> = copy others.first_items(20) + ends
   var line = History()
   for x in influences {
     line.add(Sample { influence: Quantity(x), rate: Quantity(Int(slope) * x + base) })
   }
 
   expect line.predict(Quantity(asked), 1) == Quantity(Int(slope) * asked + base)
+}
+
+test "among ten, a trend toward good news stops at the second best" {
+  expect history(List.filled_by(10, i => (Quantity(i), Quantity(i)))).predict(20, 1) == 8
 }
 
 test "the steepest line doesn't overflow at the ends of the range" {

@@ -3,7 +3,7 @@
 
 import json { Json }
 import ./forecast { DriftRate }
-import ./history { History, InfluenceStep, Sample }
+import ./history { History, InfluenceStep, Sample, are_within }
 import ./margin as margins
 import ./planner { Conditions, Plan, Planner }
 import ./quantities { Influence, Rate, Reading, Span, is_rate_of, rate_of }
@@ -377,7 +377,7 @@ pub spec fn agree_on_ordinary_drives(one: Learner, other: Learner) -> Bool {
 spec fn is_backed_by(history: History, rate: Rate, guess: Rate, step: InfluenceStep) -> Bool {
   if history.samples.is_empty() {
     rate == guess
-  } else if history.is_within(step) {
+  } else if are_within(history.samples, step) {
     any sample in history.samples { rate == sample.rate }
   } else {
     any sample in history.samples { rate <= sample.rate }

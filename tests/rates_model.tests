@@ -11,9 +11,22 @@ data Point { influence: Int, rate: Int }
 
 data Slope { rise: Int, run: Int }
 
-// Of two slopes in the middle it takes the higher, and of two estimates the lower.
+// It leaves out the oldest of the highest, and the oldest of the lowest among the rest.
+fn fitted(points: [Point]) -> List<Point> {
+  var kept = copy points
+  if points.size < 10 { return kept }
+  for sign in [1, -1] {
+    extreme = kept.find_where(point => kept.all(other => sign * other.rate <= sign * point.rate))
+    _ = kept.remove(extreme else panic("one is the furthest"))
+  }
+
+  kept
+}
+
+// Of two slopes in the middle it takes the flatter, or none if they point opposite ways. Of two
+// estimates it takes the lower.
 fn model_rate(all_points: [Point], influence: Int, step: Int) -> Quantity? {
-  points = all_points.last_items(30)
+  points = fitted(all_points.last_items(30))
   best = try points.map(point => point.rate).max()
   var slopes = List<Slope>()
   for from in points {
@@ -24,10 +37,17 @@ fn model_rate(all_points: [Point], influence: Int, step: Int) -> Quantity? {
     }
   }
 
-  median = slopes.first_where(slope => {
+  middle = slopes.filter(slope => {
     below = slopes.count(other => other.rise * slope.run < slope.rise * other.run)
     above = slopes.count(other => other.rise * slope.run > slope.rise * other.run)
-    2 * below <= slopes.size and 2 * above < slopes.size
+    2 * below <= slopes.size and 2 * above <= slopes.size
+  })
+
+  median = middle.first_where(slope => {
+    middle.all(other => {
+      slope.rise.sign() == other.rise.sign()
+        and slope.rise.abs() * other.run <= other.rise.abs() * slope.run
+    })
   })
 
   Slope { rise, run } = (median else Slope { rise: 0, run: 1 })
