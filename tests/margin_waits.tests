@@ -1,6 +1,7 @@
 // A controller's early arrivals shrink each margin no more than once in twelve hours.
 
 import headstart { Controller, Direction, Level, Period }
+import random
 import /src/helpers { heavy_office, period }
 import ./mirror { Mirror }
 
@@ -32,5 +33,34 @@ test "a second early arrival only shrinks the margin once twelve hours have pass
   for (time, level, margin) in steps {
     _ = mirror.show(edit controller, time, level, lessons)
     expect controller.learner.margin == margin
+  }
+}
+
+test "however many bookings there are, no twelve hours take over a twentieth off a margin" (
+  seed: u32,
+  direction: Direction,
+) {
+  var dice = random.new(seed)
+  mirror = Mirror { direction }
+  var bookings = List<Period>(), end = 8h
+  for _ in 0..30 {
+    from = end + 30m * dice.below(5)
+    end = from + 30m * (1 + dice.below(4))
+    bookings.push(Period { ..period(from, end, 21, 1), is_cold_start: dice.below(3) == 0 })
+  }
+
+  var controller = after_late_drive(mirror), level: Level = 15
+  var margins = List<(Duration, Duration)>()
+  for step in 0..end / 15m {
+    is_overridden = dice.below(50) == 0
+    target = mirror.show(edit controller, 15m * step, level, bookings, is_overridden).target
+    level = if target is none { max(level - 0.5, 15) } else { min(level + 1, 21) }
+
+    (ordinary, cold) = (controller.learner.margin, controller.learner.cold_margin)
+    for (earlier, earlier_cold) in margins.last_items(12h / 15m) {
+      expect ordinary >= earlier - earlier / 20 and cold >= earlier_cold - earlier_cold / 20
+    }
+
+    margins.push((ordinary, cold))
   }
 }
