@@ -10,7 +10,7 @@ Each of these covers cold starts too, with the cold rate and the cold margin.
 2. Nothing starts earlier than my maximum lead allows.
 3. If my target is predicted to be missed, I'm told in advance, and the start is as early as it can be.
 4. An episode that I interrupted by hand never changes the learned rates or the safety margin.
-5. Arriving late enlarges the safety margin quickly, and arriving early shrinks it slowly, however short the drive was.
+5. Arriving late enlarges the safety margin quickly, and arriving early shrinks it slowly, however short the drive was. A controller shrinks it no more than once in 12 hours, unless its clock is set back.
 6. An early stop is never predicted to let the level drift further than I allowed.
 7. An episode that's shorter than my `min_episode` never changes the learned rates, or displaces one that's remembered.
 8. A controller never lets a period coast when that's predicted to take the level further than I allowed.
@@ -28,6 +28,7 @@ Each of these covers cold starts too, with the cold rate and the cold margin.
 - "The same conditions" are the same time, outside influence, settings and experience, with the shortfall made bigger by a worse reading, a more demanding target or both. If a worse reading comes with a *less* demanding target, the start can be later, since the level has less far to drift before it comes to rest.
 - Each period says how far from its target the level may have drifted by its end, and a coast is safe if it stays within that. By default that's nothing, so there's no early stop.
 - A late arrival adds its lateness and half of the margin. An early one takes off a twentieth of its earliness, and never more than a twentieth of the margin.
+- A controller's wait to shrink a margin again runs from the reading at which it really shrank. An override or a late arrival doesn't clear it, and a drive that arrives during it still teaches its rate.
 - A period includes its `from`, and not its `until`. A start or a stop that's already due is given as the reading's time.
 - The margin is the time by which the target is reached early. While the level is drifting, it covers less than that much delay in a start that's overdue.
 - A start that has lost some of its margin to the maximum lead is still on track, as long as it's predicted to arrive.

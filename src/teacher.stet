@@ -3,14 +3,25 @@
 
 import ./learner { Episode, Learner, agree_on_ordinary_drives, learn_margin_only, learn_rate_only }
 import ./quantities { Level, Reading }
+import ./schedule { Period }
 
 // A drive, together with those that overlap it and go no further.
 type WarmUp { target: Level, until: Moment }
 
-// `taught` is the last warm-up that taught a rate.
-pub type Teacher { taught: WarmUp? }
+// A day of short bookings has many easy arrivals, which would wear away the morning's margin.
+const wait_to_shrink = 12h
 
-pub fn Teacher.new() -> Teacher { Teacher { taught: none } }
+pub type Teacher {
+  taught: WarmUp?,  // This is the last warm-up that taught a rate.
+
+  // When an early arrival last shrank each margin.
+  shrunk_at: Moment?,
+  cold_shrunk_at: Moment?,
+}
+
+pub fn Teacher.new() -> Teacher {
+  Teacher { taught: none, shrunk_at: none, cold_shrunk_at: none }
+}
 
 // Drives that end at the same reading are one arrival. It counts for each period that's due, and if
 // none is, only for the first drive. `previous` is the reading before that one.
@@ -50,7 +61,7 @@ fn Teacher.teach_one(edit self, edit learner: Learner, episode: Episode, previou
     return
   }
 
-  learn_margin_only(edit learner, episode)
+  @teach_margin(edit learner, episode, period)
 
   // A drive that goes further does teach, since the last part of the way may be the slowest.
   if edit @taught is some(warm_up)
@@ -60,6 +71,21 @@ fn Teacher.teach_one(edit self, edit learner: Learner, episode: Episode, previou
   } else if learn_rate_only(edit learner, episode, previous) {
     @taught = WarmUp { target: period.target, until: episode.last.at }
   }
+}
+
+fn Teacher.teach_margin(edit self, edit learner: Learner, drive: Episode, period: Period) {
+  now = drive.last.at
+  shrunk_at = if period.is_cold_start { @cold_shrunk_at } else { @shrunk_at }
+  if not is_due_drive(drive) and is_waiting(shrunk_at, now) { return }
+
+  (margin, cold_margin) = (learner.margin, learner.cold_margin)
+  learn_margin_only(edit learner, drive)
+  if learner.margin < margin { @shrunk_at = now }
+  if learner.cold_margin < cold_margin { @cold_shrunk_at = now }
+}
+
+fn is_waiting(shrunk_at: Moment?, now: Moment) -> Bool {
+  shrunk_at is some(time) and now - time < wait_to_shrink
 }
 
 fn is_due_drive(episode: Episode) -> Bool {

@@ -7,7 +7,6 @@ import headstart {
 }
 import random
 import /src/helpers { period, reading }
-import /src/learner { learn_margin_only }
 import ./memory { Memory, Sample }
 
 // `driven` is the periods that were driven from this reading until the next.
@@ -21,6 +20,7 @@ data Model {
   restarted: List<Period> = [],
   overridden: List<Period> = [],
   warm_up: List<Episode> = [],  // The last drive that taught a rate, and those that repeated it.
+  shrinkings: List<(Moment, Bool)> = [],  // When a margin shrank, and whether it was the cold one.
 }
 
 fn Model.observe(edit self, schedule: Schedule, now: Reading, is_overridden: Bool) -> Advice {
@@ -68,7 +68,11 @@ fn Model.observe(edit self, schedule: Schedule, now: Reading, is_overridden: Boo
 
   if is_overridden { @overridden.extend(@started) }
   @overridden.retain(begun => schedule.periods.has(begun) and now.at < begun.until)
-  if was_set_back { @warm_up.clear() }
+  if was_set_back {
+    @warm_up.clear()
+    @shrinkings.clear()
+  }
+
   Advice { target, plans }
 }
 
@@ -103,7 +107,7 @@ fn Model.count_drive(edit self, drive: Episode) {
     earlier.activity is :driven(other) and @height(toward.target) <= @height(other.target)
   })
 
-  learn_margin_only(edit @learner, drive)
+  @count_arrival(drive, toward.is_cold_start)
   if overlaps and goes_no_further {
     @warm_up.push(drive)
   } else if @rate_shown(drive, toward) is some(sample) {
@@ -113,6 +117,22 @@ fn Model.count_drive(edit self, drive: Episode) {
     @learner = known.learner(@learner.settings)
     @warm_up = [drive]
   }
+}
+
+fn Model.count_arrival(edit self, drive: Episode, is_cold: Bool) {
+  var known = Memory(@learner), taught = copy @learner
+  _ = taught.learn(drive)
+  if taught.margin < @learner.margin or taught.cold_margin < @learner.cold_margin {
+    if @shrinkings.any(((time, was_cold)) => was_cold == is_cold and drive.last.at < time + 12h) {
+      return
+    }
+
+    @shrinkings.push((drive.last.at, is_cold))
+  }
+
+  known.margin_micros = taught.margin.micros()
+  known.cold_margin_micros = taught.cold_margin.micros()
+  @learner = known.learner(@learner.settings)
 }
 
 // What a drive that has just ended shows, if anything.

@@ -1,8 +1,8 @@
 // A controller's early arrivals shrink each margin no more than once in twelve hours.
 
-import headstart { Controller, Direction, Level, Period }
+import headstart { Controller, Direction, Level, Period, Settings }
 import random
-import /src/helpers { heavy_office, period }
+import /src/helpers { at, heavy_office, marked, period }
 import ./mirror { Mirror }
 
 const lessons: List<Period> = [
@@ -32,6 +32,54 @@ test "a second early arrival only shrinks the margin once twelve hours have pass
 
   for (time, level, margin) in steps {
     _ = mirror.show(edit controller, time, level, lessons)
+    expect controller.learner.margin == margin
+  }
+}
+
+// A drive for the period that arrives half an hour early.
+fn arrive_early(mirror: Mirror, edit controller: Controller, due: Period) {
+  from = due.from - at(0s)
+  _ = mirror.show(edit controller, from - 1h, 15, [due])
+  _ = mirror.show(edit controller, from - 30m, 21, [due])
+}
+
+test "the cold margin has its own wait" {
+  mirror = Mirror { direction: each(Direction.all) }
+  var controller = after_late_drive(mirror)
+  arrive_early(mirror, edit controller, period(8h, 9h, 21))
+  arrive_early(mirror, edit controller, period(10h, 11h, 21))
+  expect controller.learner.margin == 58m + 30s and controller.learner.cold_margin == 1h
+  arrive_early(mirror, edit controller, marked(period(12h, 13h, 21)))
+  expect controller.learner.cold_margin == 58m + 30s
+  arrive_early(mirror, edit controller, period(20h, 21h, 21))
+  arrive_early(mirror, edit controller, marked(period(22h, 23h, 21)))
+  expect controller.learner.margin == 57m and controller.learner.cold_margin == 58m + 30s
+}
+
+test "a new controller, or a clock that's set back, clears the wait" {
+  mirror = Mirror { direction: each(Direction.all) }
+  var controller = after_late_drive(mirror)
+  arrive_early(mirror, edit controller, period(8h, 9h, 21))
+  if each(true, false) {
+    controller = Controller(controller.learner)
+  } else {
+    _ = mirror.show(edit controller, 7h + 29m, 21, [])
+  }
+
+  arrive_early(mirror, edit controller, period(10h, 11h, 21))
+  expect controller.learner.margin == 57m
+}
+
+test "an arrival that shrinks nothing begins no wait, and a late one counts during a wait" {
+  mirror = Mirror { direction: each(Direction.all) }
+
+  // No drive is long enough to teach a rate, which would put the next start off.
+  var controller = Controller(mirror.learner(Settings { ..heavy_office, min_episode: 2h }))
+  arrive_early(mirror, edit controller, period(6h, 7h, 21))
+  for (from, margin) in [(8h, 16m + 37s + 500ms), (12h, 34m + 56s + 250ms)] {
+    _ = mirror.show(edit controller, from - 1h, 15, [period(from, from + 1h, 21)])
+    _ = mirror.show(edit controller, from + 10m, 21, [period(from, from + 1h, 21)])
+    arrive_early(mirror, edit controller, period(from + 2h, from + 3h, 21))
     expect controller.learner.margin == margin
   }
 }
