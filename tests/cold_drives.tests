@@ -1,6 +1,6 @@
 // Which of a controller's drives are cold.
 
-import headstart { Controller, Direction, Level, Period, Rate, Schedule }
+import headstart { Controller, Direction, Level, Period, Rate, Schedule, Settings }
 import /src/helpers { heavy_office, marked, period, today }
 import ./mirror { Mirror, cold, ordinary }
 
@@ -85,4 +85,23 @@ test "changing a mark ends one drive, and begins one of the other kind" {
   _ = mirror.show(edit controller, 6h + 30m, 16, [today])
   _ = mirror.show(edit controller, 7h + 30m, 21, [today])
   expect cold(controller.learner) == (1, 5m) and ordinary(controller.learner) == (5, 5m)
+}
+
+// An earlier cold drive gained a degree an hour, and was just in time.
+fn after_cold_drive(mirror: Mirror, settings: Settings = heavy_office) -> Controller {
+  var learner = mirror.learner(settings)
+  _ = learner.learn(mirror.drive((2h, 15), (8h, 21), is_cold: true))
+  Controller(learner)
+}
+
+test "a brief override doesn't let a cold warm-up spoil the ordinary rate and margin" {
+  mirror = Mirror { direction: each(Direction.all) }
+  (is_overridden, cold_margin) = each((true, 137m + 30s), (false, 156m + 15s))
+  periods = [marked(period(8h, 9h, 18, 1)), period(9h, 17h, 21, 1)]
+  var controller = after_cold_drive(mirror)
+  _ = mirror.show(edit controller, 5h + 10m, 15, periods)
+  _ = mirror.show(edit controller, 5h + 40m, 15.5, periods, is_overridden)
+  steps: List<(Duration, Level)> = [(7h + 10m, 17), (8h + 10m, 18), (11h + 10m, 21)]
+  for (time, level) in steps { _ = mirror.show(edit controller, time, level, periods) }
+  expect ordinary(controller.learner) == (2, 5m) and cold(controller.learner) == (1, cold_margin)
 }
