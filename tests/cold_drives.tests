@@ -1,7 +1,9 @@
 // Which of a controller's drives are cold.
 
-import headstart { Controller, Direction, Level, Period, Rate, Schedule, Settings }
-import /src/helpers { heavy_office, marked, period, today }
+import headstart { Controller, Direction, Level, Period, Quantity, Rate, Schedule, Settings }
+import random
+import /src/helpers { heavy_office, marked, office, period, reading, today }
+import ./memory { Memory }
 import ./mirror { Mirror, cold, ordinary }
 
 const split: List<Period> = [marked(period(8h, 9h, 21, 1)), period(9h, 17h, 21, 1)]
@@ -88,8 +90,8 @@ test "changing a mark ends one drive, and begins one of the other kind" {
 }
 
 // An earlier cold drive gained a degree an hour, and was just in time.
-fn after_cold_drive(mirror: Mirror, settings: Settings = heavy_office) -> Controller {
-  var learner = mirror.learner(settings)
+fn after_cold_drive(mirror: Mirror) -> Controller {
+  var learner = mirror.learner(heavy_office)
   _ = learner.learn(mirror.drive((2h, 15), (8h, 21), is_cold: true))
   Controller(learner)
 }
@@ -104,4 +106,33 @@ test "a brief override doesn't let a cold warm-up spoil the ordinary rate and ma
   steps: List<(Duration, Level)> = [(7h + 10m, 17), (8h + 10m, 18), (11h + 10m, 21)]
   for (time, level) in steps { _ = mirror.show(edit controller, time, level, periods) }
   expect ordinary(controller.learner) == (2, 5m) and cold(controller.learner) == (1, cold_margin)
+}
+
+test "overrides never change which drives are cold" (seed: u32, direction: Direction) {
+  var dice = random.new(seed)
+  mirror = Mirror { direction }
+  var bookings = List<Period>(), end = 4h, target: Level = 16
+  for _ in 0..12 {
+    from = end
+    end += 20m * (1 + dice.below(6))
+    target += Quantity(dice.below(3))
+    bookings.push(Period { ..period(from, end, target), is_cold_start: dice.below(3) == 0 })
+  }
+
+  // The margins are fixed and the guess is right, so both controllers give the same advice.
+  settings = Settings { ..office, guessed_drive_rate: 1.2, min_margin: 1h, min_episode: 0s }
+  var left_alone = Controller(mirror.learner(settings)), disturbed = copy left_alone
+  schedule = Schedule(bookings.map(booked => mirror.period(booked)))
+  var level: Level = 15
+  for step in 0..=end / 10m {
+    // Each drive can be told by its influence.
+    now = reading(10m * step, mirror.level(level), Quantity(dice.below(1_000_000_000)))
+    advice = left_alone.observe(schedule, now, is_overridden: false)
+    expect disturbed.observe(schedule, now, is_overridden: dice.below(8) == 0) == advice
+    if advice.target is some(wanted) and level < mirror.level(wanted) { level += 0.2 }
+  }
+
+  (one, other) = (Memory(left_alone.learner), Memory(disturbed.learner))
+  expect not one.cold_drives.samples.any(drive => other.drives.samples.has(drive))
+  expect not one.drives.samples.any(drive => other.cold_drives.samples.has(drive))
 }
