@@ -65,7 +65,7 @@ Each of these covers cold starts too, with the cold rate and the cold margin.
 - Changing a period's mark edits it, so a controller gives up timing its drive and treats it as a new period.
 - Marking a schedule marks each period that begins at least the shortest break after the one before it ends. The first is judged only if I say when the last one before it ended. No mark is ever taken off.
 - A cold drive counts, and is answered, by the same rules as any other. That includes a controller's rules on drives that end together or share a warm-up, which take no notice of which are cold.
-- A controller's drive for an ordinary period is cold if, at the reading at which it begins, it starts or goes on timing a cold drive. That one may be for an ordinary period too. It doesn't count if it ends at that reading, or isn't being timed, as after an override. A drive that began earlier stays ordinary.
+- A controller's drive for an ordinary period is cold if, at the reading at which it begins, a cold drive begins or goes on. That one may be for an ordinary period too, and an override makes no difference. It doesn't count if it ends at that reading, if its period had begun when it was first seen, or if the clock has gone back since it began or as it did. A drive that began earlier stays ordinary.
 - The cold margin begins at `min_margin` and moves by the same amounts as the ordinary one. It shrinks no further than the ordinary margin and rises with it, but doesn't follow it back down.
 - An ordinary period is planned as cold if the plan just before it is cold, and is out of reach or won't hold. A period that has ended has no plan, so it makes no other cold.
 - A cold plan uses the cold rate wherever an ordinary one uses the driven rate, and so does a controller in judging that period's coast. Its start leaves the cold margin, and its stop the ordinary one.

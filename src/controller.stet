@@ -220,8 +220,12 @@ pub fn Controller.observe(
     }
   }
 
-  if is_overridden or was_set_back {
-    @recorder.interrupt(driven)
+  if was_set_back {
+    @recorder.restart(driven)
+  } else if is_overridden {
+    // The recorder still has to see which drives begin and end, to know which are cold.
+    _ = @recorder.record(settings, reading, driven, @awaited)
+    @recorder.interrupt()
   } else {
     stopped = @recorder.driven.filter(period => not driven.has(period))
     @teacher.teach(edit @learner, @recorder.record(settings, reading, driven, @awaited), previous)

@@ -12,7 +12,8 @@ pub type Recorder {
   // The periods that have been driven since the last reading.
   pub readonly driven: List<Period>,
 
-  // The periods whose drives are being timed as cold ones, whether or not they're marked.
+  // The periods whose drives are cold ones, whether or not they're marked. An override ends a
+  // drive's episode, but the building is still cold until that drive is over.
   cold: List<Period> = [],
 
   // How far past its setting the thermostat may hold the level, during the coast that's under way.
@@ -103,7 +104,10 @@ pub fn Recorder.record(
 }
 
 // Drops the episodes that are under way. A drive or a coast that carries on isn't picked up again.
-pub fn Recorder.interrupt(edit self, driven: [Period]) { self = Recorder { open: [], driven } }
+pub fn Recorder.interrupt(edit self) { @open.clear() }
+
+// The same, but it also forgets which drives are cold.
+pub fn Recorder.restart(edit self, driven: [Period]) { self = Recorder { open: [], driven } }
 
 fn Recorder.new_drives(
   self,

@@ -69,7 +69,7 @@ test "a drive that began before the cold one stays ordinary" {
   expect ordinary(controller.learner) == (1, 1h)
 }
 
-test "a cold drive that was overridden teaches nothing, and makes no other cold" {
+test "a cold drive that was overridden teaches nothing, and still makes the next cold" {
   mirror = Mirror { direction: each(Direction.all) }
   var controller = Controller(mirror.learner(heavy_office))
   _ = mirror.show(edit controller, 5h + 1m, 15, split)
@@ -77,7 +77,8 @@ test "a cold drive that was overridden teaches nothing, and makes no other cold"
   _ = controller.observe(schedule, mirror.reading(5h + 30m, 15), is_overridden: true)
   _ = mirror.show(edit controller, 7h, 15, split)
   _ = mirror.show(edit controller, 9h, 21, split)
-  expect cold(controller.learner) == (3, 5m) and ordinary(controller.learner) == (3, 5m)
+  expect Memory(controller.learner).cold_drives.samples.map(drive => drive.rate) == [3]
+  expect cold(controller.learner) == (2, 5m) and ordinary(controller.learner) == (2, 5m)
 }
 
 test "changing a mark ends one drive, and begins one of the other kind" {

@@ -10,7 +10,13 @@ import /src/helpers { period, reading }
 import ./memory { Memory, Sample }
 
 // `driven` is the periods that were driven from this reading until the next.
-data Entry { reading: Reading, schedule: Schedule, driven: List<Period>, is_interrupted: Bool }
+data Entry {
+  reading: Reading,
+  schedule: Schedule,
+  driven: List<Period>,
+  was_set_back: Bool,
+  is_interrupted: Bool,
+}
 
 data Model {
   learner: Learner,
@@ -50,6 +56,7 @@ fn Model.observe(edit self, schedule: Schedule, now: Reading, is_overridden: Boo
     reading: now,
     schedule,
     driven,
+    was_set_back,
     is_interrupted: is_overridden or was_set_back,
   })
 
@@ -172,7 +179,8 @@ fn Model.expected_rate(self, due: Period, influence: Quantity) -> Quantity {
 fn Model.episodes_just_ended(self) -> List<Episode> {
   var episodes = List<Episode>(), coasting_until = 0
   var cold_until = 0  // This is the first entry at which none of the cold drives so far goes on.
-  since = (@diary.find_last_where(entry => entry.is_interrupted) else -1) + 1
+  since = (@diary.find_last_where(entry => entry.was_set_back) else -1) + 1
+  last_interruption = @diary.find_last_where(entry => entry.is_interrupted) else -1
   for start in since..@diary.size {
     entries = @diary[start..]
     first = entries[0]
@@ -191,7 +199,7 @@ fn Model.episodes_just_ended(self) -> List<Episode> {
     is_cold = start < cold_until or timed.any(((toward, _)) => toward.is_cold_start)
     for (toward, end) in timed {
       if is_cold { cold_until = max(cold_until, start + end) }
-      if end == entries.size - 1 {
+      if end == entries.size - 1 and start > last_interruption {
         last = entries[end].reading
         episodes.push(Episode {
           activity: :driven(Period { ..toward, is_cold_start: is_cold }),
@@ -202,6 +210,7 @@ fn Model.episodes_just_ended(self) -> List<Episode> {
       }
     }
 
+    if start <= last_interruption { continue }
     if start < coasting_until or before.all(held => first.driven.has(held)) { continue }
     top = before.map(held => @height(held.target)).max() else panic("a drive has stopped")
     overshoot = max(@height(first.reading.level) - top, @learner.settings.tolerance)
