@@ -3,14 +3,17 @@
 // A plan moves as soon as the drive changes the level, so a program that obeyed each new plan would
 // switch on and off around every start and stop. A Controller sticks to what it has begun.
 
-import ./learner { Learner, agree_on_ordinary_drives, forget_stalled, planner_for }
+import ./history { kept }
+import ./learner {
+  Learner, agree_on_ordinary_drives, drives_of, forget_stalled, has_kind, planner_for,
+}
 import ./planner { Plan }
 import ./prediction { Prediction }
 import ./quantities { Level, Reading }
 import ./recorder { Recorder, is_worth_timing }
 import ./schedule { Period, Schedule }
 import ./settings { Settings }
-import ./teacher { Teacher }
+import ./teacher { Teacher, keeps_waits }
 
 // `target` is the level to drive toward and hold now, or none to coast. `plans` are made afresh
 // from the reading, and their outlooks warn of targets that will be missed or can't be held.
@@ -78,9 +81,31 @@ pub fn Controller.observe(
     @recorder.open.is_empty() and identical(@learner, old @learner)
   }
 
-  claim if (old @recorder).open.is_empty() { identical(@learner, old @learner) }
+  claim if (old @recorder).open.is_empty() and every is_cold: Bool {
+    not (old self).meets_period(@recorder.driven, reading, is_cold)
+  } {
+    identical(@learner, old @learner)
+  }
+
   claim every episode in @recorder.open {
     episode.first == reading or (old @recorder).has_episode_from(episode.first)
+  }
+
+  // Stalled drives are forgotten just when a period of their kind is met with no override. No other
+  // drive is, except to make room for those that were being timed.
+  claim every is_cold: Bool {
+    forgets = not is_interrupted and (old self).meets_period(@recorder.driven, reading, is_cold)
+    after = drives_of(@learner, is_cold)
+    (not forgets or after.all(drive => not drive.has_stalled()))
+      and every drive in kept(drives_of(old @learner, is_cold), (old @recorder).open.size) {
+        after.has(drive) or (forgets and drive.has_stalled())
+      }
+  }
+
+  claim every plan in result.plans {
+    @overridden.has(plan.period)
+      == ((old @overridden).has(plan.period)
+        or (is_overridden and any run in @runs { run.period == plan.period }))
   }
 
   // Without an interruption, each drive for a period that was known in advance is recorded.
@@ -111,8 +136,15 @@ pub fn Controller.observe(
     }
   }
 
+  // Once a margin has shrunk, it waits, unless the clock is set back.
+  claim if (old @last_reading) is some(last) and last.at <= reading.at {
+    keeps_waits(old @teacher, old @learner, @teacher, @learner, reading.at)
+  }
+
   claim if not (old @recorder).has_ordinary_drive() {
-    agree_on_ordinary_drives(@learner, old @learner)
+    @learner.margin == margin_before
+      and ((old self).meets_period(@recorder.driven, reading, is_cold: false)
+        or agree_on_ordinary_drives(@learner, old @learner))
   }
 
   // The drive is only ever on for a period that's within the maximum lead, and hasn't ended.
@@ -227,28 +259,51 @@ pub fn Controller.observe(
     _ = @recorder.record(settings, reading, driven, @awaited)
     @recorder.interrupt()
   } else {
-    stopped = @recorder.driven.filter(period => not driven.has(period))
-    @teacher.teach(edit @learner, @recorder.record(settings, reading, driven, @awaited), previous)
-    for period in stopped {
-      if is_met(settings, reading, period) and not @overridden.has(period) {
-        forget_stalled(edit @learner, period.is_cold_start)
+    // A stalled drive can keep the drive on for good, so that no other is ever timed to outvote it.
+    // A period that's met is then the only sign that the drive works again.
+    met = @recorder.driven.filter(period => {
+      not driven.has(period) and not @overridden.has(period) and is_met(settings, reading, period)
+    })
+
+    prove every is_cold: Bool {
+      has_kind(met, is_cold) == (old self).meets_period(driven, reading, is_cold)
+    }
+
+    episodes = @recorder.record(settings, reading, driven, @awaited)
+    @teacher.teach(edit @learner, episodes, previous)
+    prove every is_cold: Bool {
+      every drive in kept(drives_of(old @learner, is_cold), (old @recorder).open.size) {
+        drives_of(@learner, is_cold).has(drive)
       }
     }
+
+    forget_stalled(edit @learner, met)
   }
 
-  if is_overridden {
-    for run in @runs { @overridden.push_unique(run.period) }
-  }
-
-  @overridden.retain(period => plans.any(plan => plan.period == period))
+  @overridden = overridden_periods(@overridden, plans, @runs, is_overridden)
   @awaited = schedule.periods.filter(period => reading.at < period.from)
   Advice { target: most_demanding(settings, driven), plans }
 }
 
-// A stalled drive can keep the drive on for good, so that no other is ever timed to outvote it. A
-// period that's met is then the only sign that the drive works again.
 fn is_met(settings: Settings, reading: Reading, period: Period) -> Bool {
   period.from <= reading.at and settings.has_reached(reading.level, period)
+}
+
+fn overridden_periods(
+  before: [Period],
+  plans: [Plan],
+  runs: [Run],
+  is_overridden: Bool,
+) -> List<Period> {
+  claim every plan in plans {
+    result.has(plan.period)
+      == (before.has(plan.period)
+        or (is_overridden and any run in runs { run.period == plan.period }))
+  }
+
+  plans.map(plan => plan.period).filter(period => {
+    before.has(period) or (is_overridden and runs.any(run => run.period == period))
+  })
 }
 
 fn next_runs(runs: [Run], plans: [Plan], learner: Learner, reading: Reading) -> List<Run> {
@@ -326,6 +381,18 @@ spec fn Controller.serves(self, target: Level?, period: Period) -> Bool {
 // What has been begun, which is nothing if the clock has been set back.
 spec fn Controller.runs_at(self, now: Moment) -> [Run] {
   if @last_reading is some(last) and now < last.at { [] } else { @runs }
+}
+
+// Whether it stops driving for a period of this kind that has begun and hasn't been overridden,
+// with the level at its target.
+spec fn Controller.meets_period(self, driven: [Period], reading: Reading, is_cold: Bool) -> Bool {
+  any period in @recorder.driven {
+    period.is_cold_start == is_cold
+      and not driven.has(period)
+      and not @overridden.has(period)
+      and period.from <= reading.at
+      and @learner.settings.has_reached(reading.level, period)
+  }
 }
 
 spec fn has_one_phase_each(runs: [Run]) -> Bool {

@@ -70,6 +70,11 @@ pub fn History.predict(self, influence: Influence, step: InfluenceStep) -> Rate?
   // rate that was fitted. A trend toward bad news is followed all the way.
   claim if result is some(rate) { @samples.any(sample => rate <= sample.rate) }
 
+  // Among ten or more, no one sample can make it any better than that.
+  claim if result is some(rate) and @samples.size >= 10 {
+    @samples.count(sample => rate <= sample.rate) >= 2
+  }
+
   // Influences that are less than a step apart show no trend, so the rate is one that was seen.
   claim if result is some(rate) and are_within(@samples, step) {
     @samples.any(sample => rate == sample.rate)
@@ -121,6 +126,18 @@ fn median_slope(samples: [Sample], step: InfluenceStep) -> Slope {
 // What a sample's rate would have been under another influence, in a Quantity's units.
 fn Slope.carry(self, sample: Sample, influence: Influence) -> i128 {
   sample.rate.units + (i128(@rise) * (influence - sample.influence).units).floor_div(@run)
+}
+
+// The samples that there's still room for, after some more are added.
+pub spec fn kept(samples: [Sample], added: Int) -> [Sample] {
+  samples[(samples.size + added - 30).clamp(0, samples.size)..]
+}
+
+// Some samples were added, and only as many were dropped as that took.
+pub spec fn is_extended(before: [Sample], after: [Sample], added: Int) -> Bool {
+  dropped = max(before.size + added - 30, 0)
+  after.size == before.size + added - dropped
+    and every i in dropped..before.size { after[i - dropped] == before[i] }
 }
 
 pub spec fn are_within(samples: [Sample], step: InfluenceStep) -> Bool {

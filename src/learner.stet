@@ -244,6 +244,16 @@ pub fn Learner.learn(edit self, episode: Episode) -> Lesson {
     }
   }
 
+  // A drive that arrived never counts as stalled, and one that gained nothing always does.
+  claim if result is :learned and episode.activity is :driven(period) {
+    drives_of(self, is_cold).last() is some(drive)
+      and if @settings.has_reached(episode.last.level, period) {
+        not drive.has_stalled()
+      } else {
+        drive.has_stalled() or @settings.distance(episode.first.level, episode.last.level) > 0
+      }
+  }
+
   Episode { activity, first, last, was_overridden } = episode
   if was_overridden { return :overridden }
   sample = measure(@settings, first, last) else return :too_brief
@@ -277,6 +287,19 @@ fn Learner.remember_drive(edit self, sample: Sample, period: Period) {
 // Learns the rate of a drive that a controller timed, and says whether it showed one. `before` is
 // the reading before its last.
 pub fn learn_rate_only(edit learner: Learner, drive: Episode, before: Reading) -> Bool {
+  claim if not result { identical(learner, old learner) }
+  claim if drive.last.at - drive.first.at < learner.settings.min_episode { not result }
+
+  // If the level kept up the expected rate for as long as it was seen short of its target, then no
+  // slower one is learned, however long it was held there afterward.
+  claim every pace: Rate {
+    if result
+        and drive.activity is :driven(period)
+        and keeps_pace(old learner, drive.first, before, drive.last, period, pace) {
+      drives_of(learner, period.is_cold_start).last() is some(sample) and sample.rate >= pace
+    }
+  }
+
   :driven(period) = drive.activity else return false
   sample = learner.measure_timed(drive.first, before, drive.last, period) else return false
   learner.remember_drive(sample, period)
@@ -290,8 +313,26 @@ pub fn learn_margin_only(edit learner: Learner, drive: Episode) {
   learner.cold_margin = taught.cold_margin
 }
 
-pub fn forget_stalled(edit learner: Learner, is_cold: Bool) {
-  if is_cold { learner.cold_drives.forget_stalled() } else { learner.drives.forget_stalled() }
+// Forgets the stalled drives of each period's kind.
+pub fn forget_stalled(edit learner: Learner, periods: [Period]) {
+  claim identical(learner, Learner {
+    ..old learner,
+    drives: learner.drives,
+    cold_drives: learner.cold_drives,
+  })
+
+  claim every is_cold: Bool {
+    before = drives_of(old learner, is_cold)
+    drives_of(learner, is_cold)
+      == if has_kind(periods, is_cold) {
+        before.filter(drive => not drive.has_stalled())
+      } else {
+        before
+      }
+  }
+
+  if periods.any(period => not period.is_cold_start) { learner.drives.forget_stalled() }
+  if periods.any(period => period.is_cold_start) { learner.cold_drives.forget_stalled() }
 }
 
 fn Learner.measure_timed(
@@ -363,6 +404,36 @@ fn Learner.margin_after(
   } else {
     margin  // It was given up before it was due, so it was neither late nor early.
   }
+}
+
+pub spec fn has_kind(periods: [Period], is_cold: Bool) -> Bool {
+  any period in periods { period.is_cold_start == is_cold }
+}
+
+pub spec fn drives_of(learner: Learner, is_cold: Bool) -> [Sample] {
+  if is_cold { learner.cold_drives.samples } else { learner.drives.samples }
+}
+
+// At least this rate is expected, and the drive averaged it up to its last reading that was short.
+spec fn keeps_pace(
+  learner: Learner,
+  first: Reading,
+  before: Reading,
+  last: Reading,
+  period: Period,
+  pace: Rate,
+) -> Bool {
+  influence = (first.influence + last.influence).div(2, :half_even)
+  expected = if period.is_cold_start {
+    learner.cold_rate(influence)
+  } else {
+    learner.driven_rate(influence)
+  }
+
+  short = if learner.settings.has_reached(last.level, period) { before } else { last }
+  pace <= expected
+    and pace.units * (short.at - first.at).micros()
+      <= learner.settings.distance(first.level, short.level).units * 3_600_000_000
 }
 
 // They have the same ordinary margin, and the same ordinary driven rate under any influence.

@@ -41,6 +41,9 @@ pub fn Recorder.record(
     episode.first == reading or (old self).has_episode_from(episode.first)
   }
 
+  claim result.size <= (old @open).size
+  claim every episode in result { episode.activity is :coasting or episode.last == reading }
+
   // Each drive for a period that was known in advance is recorded, whatever else is being driven.
   claim @driven == driven
   claim every period in driven {

@@ -1,7 +1,10 @@
 // Passes a controller's episodes to its learner. One warm-up is timed for each period that it
 // serves, and mustn't count as that many.
 
-import ./learner { Episode, Learner, agree_on_ordinary_drives, learn_margin_only, learn_rate_only }
+import ./history { is_extended, kept }
+import ./learner {
+  Episode, Learner, agree_on_ordinary_drives, drives_of, learn_margin_only, learn_rate_only,
+}
 import ./quantities { Level, Reading }
 import ./schedule { Period }
 
@@ -40,10 +43,39 @@ pub fn Teacher.teach(edit self, edit learner: Learner, episodes: [Episode], prev
   claim if episodes.any(is_due_drive) { learner.cold_margin >= cold_before }
   claim if not episodes.any(is_ordinary_drive) { agree_on_ordinary_drives(learner, old learner) }
 
+  claim every is_cold: Bool {
+    every drive in kept(drives_of(old learner, is_cold), episodes.size) {
+      drives_of(learner, is_cold).has(drive)
+    }
+  }
+
+  claim every now: Moment {
+    if are_drives_ending_at(episodes, now) {
+      keeps_waits(old self, old learner, self, learner, now)
+    }
+  }
+
+  spec var added = 0
+  spec var cold_added = 0
   var may_be_early = not episodes.any(is_due_drive)
-  for episode in episodes {
+  for i, episode in episodes {
+    invariant 0 <= added <= i and 0 <= cold_added <= i
+    invariant is_extended(drives_of(old learner, false), drives_of(learner, false), added)
+    invariant is_extended(drives_of(old learner, true), drives_of(learner, true), cold_added)
+    invariant every now: Moment {
+      if are_drives_ending_at(episodes, now) {
+        keeps_waits(old self, old learner, self, learner, now)
+      }
+    }
+
+    invariant learner.margin >= before - before / 20
+    invariant learner.cold_margin >= cold_before - cold_before / 20
     invariant if may_be_early or episodes.any(is_due_drive) { learner.margin >= before }
     invariant if may_be_early or episodes.any(is_due_drive) { learner.cold_margin >= cold_before }
+    invariant if may_be_early {
+      learner.margin == before and learner.cold_margin == cold_before
+    }
+
     invariant not (may_be_early and episodes.any(is_due_drive))
 
     if episode.activity is :driven(_) and not is_due_drive(episode) {
@@ -51,11 +83,31 @@ pub fn Teacher.teach(edit self, edit learner: Learner, episodes: [Episode], prev
       may_be_early = false
     }
 
+    spec untaught = learner
     @teach_one(edit learner, episode, previous)
+    spec added += if drives_of(learner, false) == drives_of(untaught, false) { 0 } else { 1 }
+    spec cold_added += if drives_of(learner, true) == drives_of(untaught, true) { 0 } else { 1 }
   }
 }
 
 fn Teacher.teach_one(edit self, edit learner: Learner, episode: Episode, previous: Reading) {
+  spec before = old learner
+
+  claim learner.settings == before.settings
+  claim learner.margin >= before.margin - before.margin / 20
+  claim learner.cold_margin >= before.cold_margin - before.cold_margin / 20
+  claim if episode.activity is :coasting { learner.cold_margin == before.cold_margin }
+  claim if is_due_drive(episode) {
+    learner.margin >= before.margin and learner.cold_margin >= before.cold_margin
+  }
+
+  claim if not is_ordinary_drive(episode) { agree_on_ordinary_drives(learner, before) }
+  claim keeps_waits(old self, before, self, learner, episode.last.at)
+  claim every is_cold: Bool {
+    drives_of(learner, is_cold) == drives_of(before, is_cold)
+      or is_extended(drives_of(before, is_cold), drives_of(learner, is_cold), 1)
+  }
+
   :driven(period) = episode.activity else {
     _ = learner.learn(episode)
     return
@@ -90,6 +142,35 @@ fn is_waiting(shrunk_at: Moment?, now: Moment) -> Bool {
 
 fn is_due_drive(episode: Episode) -> Bool {
   episode.activity is :driven(period) and period.from <= episode.last.at
+}
+
+pub spec fn are_drives_ending_at(episodes: [Episode], now: Moment) -> Bool {
+  every episode in episodes { episode.activity is :coasting or episode.last.at == now }
+}
+
+// A margin only shrinks if it hasn't in the last twelve hours, and then its wait begins.
+pub spec fn keeps_waits(
+  before: Teacher,
+  learner: Learner,
+  after: Teacher,
+  taught: Learner,
+  now: Moment,
+) -> Bool {
+  keeps_wait(before.shrunk_at, after.shrunk_at, taught.margin < learner.margin, now)
+    and keeps_wait(
+      before.cold_shrunk_at,
+      after.cold_shrunk_at,
+      taught.cold_margin < learner.cold_margin,
+      now,
+    )
+}
+
+spec fn keeps_wait(before: Moment?, after: Moment?, has_shrunk: Bool, now: Moment) -> Bool {
+  if has_shrunk {
+    after == now and not (before is some(time) and now - time < 12h)
+  } else {
+    after == before
+  }
 }
 
 spec fn is_ordinary_drive(episode: Episode) -> Bool {
