@@ -55,21 +55,13 @@ pub fn Teacher.teach(edit self, edit learner: Learner, episodes: [Episode], prev
     }
   }
 
+  // These count the drives of each kind that have been remembered so far.
   spec var added = 0
   spec var cold_added = 0
   var may_be_early = not episodes.any(is_due_drive)
-  for i, episode in episodes {
-    invariant 0 <= added <= i and 0 <= cold_added <= i
+  for episode in episodes {
     invariant is_extended(drives_of(old learner, false), drives_of(learner, false), added)
     invariant is_extended(drives_of(old learner, true), drives_of(learner, true), cold_added)
-    invariant every now: Moment {
-      if are_drives_ending_at(episodes, now) {
-        keeps_waits(old self, old learner, self, learner, now)
-      }
-    }
-
-    invariant learner.margin >= before - before / 20
-    invariant learner.cold_margin >= cold_before - cold_before / 20
     invariant if may_be_early or episodes.any(is_due_drive) { learner.margin >= before }
     invariant if may_be_early or episodes.any(is_due_drive) { learner.cold_margin >= cold_before }
     invariant if may_be_early {
@@ -144,7 +136,7 @@ fn is_due_drive(episode: Episode) -> Bool {
   episode.activity is :driven(period) and period.from <= episode.last.at
 }
 
-pub spec fn are_drives_ending_at(episodes: [Episode], now: Moment) -> Bool {
+spec fn are_drives_ending_at(episodes: [Episode], now: Moment) -> Bool {
   every episode in episodes { episode.activity is :coasting or episode.last.at == now }
 }
 
