@@ -301,9 +301,9 @@ fn overridden_periods(
         or (is_overridden and any run in runs { run.period == plan.period }))
   }
 
-  plans.map(plan => plan.period).filter(period => {
-    before.has(period) or (is_overridden and runs.any(run => run.period == period))
-  })
+  planned = before.filter(period => plans.any(plan => plan.period == period))
+  if not is_overridden { return planned }
+  planned + runs.map(run => run.period).filter(period => not planned.has(period))
 }
 
 fn next_runs(runs: [Run], plans: [Plan], learner: Learner, reading: Reading) -> List<Run> {
