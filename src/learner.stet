@@ -443,10 +443,12 @@ pub spec fn agree_on_ordinary_drives(one: Learner, other: Learner) -> Bool {
     and identical(one.drives, other.drives)
 }
 
-// A rate is the guess until one is remembered, and then never better than the best of those. It's
-// exactly one of them, unless two were measured at least a step apart.
+// A rate is the guess until one is remembered, and then never better than the best of those, or the
+// second best of ten. It's exactly one of them, unless two were measured at least a step apart.
 spec fn is_backed_by(history: History, rate: Rate, guess: Rate, step: InfluenceStep) -> Bool {
-  if history.samples.is_empty() {
+  if history.samples.size >= 10 and history.samples.count(sample => rate <= sample.rate) < 2 {
+    false
+  } else if history.samples.is_empty() {
     rate == guess
   } else if are_within(history.samples, step) {
     any sample in history.samples { rate == sample.rate }
