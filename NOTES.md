@@ -1,7 +1,7 @@
 # Notes
 
 ## Open questions
-- What should happen when a start's last whole step is earlier than the maximum lead allows? The ticket moves every start to its step, but rule 2 forbids that one, and rule 13 forbids the next. For now it starts at the maximum lead, between steps. With a lead of 3 hours and a step of 2, a start of 05:01 for 08:00 becomes 05:00, and not 04:00.
+- Should an unmarked period whose drive was cold forget the ordinary stalled drives? The ticket goes by the mark, so it does, and that can change the ordinary rate at the end of a cold warm-up. I take rule 12 to be about what a drive teaches, and not about what a period that's met forgets.
 
 ## Rules that must always hold
 Each of these covers cold starts too, with the cold rate and the cold margin.
@@ -59,7 +59,7 @@ Each of these covers cold starts too, with the cold rate and the cold margin.
 - A drive ends short if it's further from its target than the tolerance. The whole way is from its first reading to the target itself, and taking exactly four maximum leads isn't a stall. That's judged once, by the settings of the time, for a drive that I record too.
 - A controller stops driving for a period at its stop or its end, or when it's edited or removed. The level at that reading has to be within the tolerance of the target. It learns from that reading first, and then forgets. It forgets nothing at a reading that's overridden, or at which the clock has gone back.
 - An override counts against a period from the reading at which it's started, that one included, until it ends or is edited or removed. A coast doesn't clear that, and nor does a clock that's set back.
-- Forgetting changes no margin and no coast. It goes by the period's mark alone, even if its drive was timed as a cold one.
+- Forgetting changes no margin and no coast.
 
 ### Cold starts
 - Changing a period's mark edits it, so a controller gives up timing its drive and treats it as a new period.
