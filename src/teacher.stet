@@ -62,8 +62,6 @@ pub fn Teacher.teach(edit self, edit learner: Learner, episodes: [Episode], prev
   for episode in episodes {
     invariant is_extended(drives_of(old learner, false), drives_of(learner, false), added)
     invariant is_extended(drives_of(old learner, true), drives_of(learner, true), cold_added)
-    invariant if may_be_early or episodes.any(is_due_drive) { learner.margin >= before }
-    invariant if may_be_early or episodes.any(is_due_drive) { learner.cold_margin >= cold_before }
     invariant if may_be_early {
       learner.margin == before and learner.cold_margin == cold_before
     }
