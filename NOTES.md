@@ -1,8 +1,5 @@
 # Notes
 
-## Open questions
-- Should an unmarked period whose drive was cold forget the ordinary stalled drives? The ticket goes by the mark, so it does, and that can change the ordinary rate at the end of a cold warm-up. I take rule 12 to be about what a drive teaches, and not about what a period that's met forgets.
-
 ## Rules that must always hold
 Each of these covers cold starts too, with the cold rate and the cold margin.
 
@@ -17,7 +14,7 @@ Each of these covers cold starts too, with the cold rate and the cold margin.
 9. A period is never called on track if, even when driven, its level is predicted to go beyond both my allowed drift and the tolerance.
 10. A coast that ends within the tolerance of rest never changes the learned rates.
 11. Marking a period as a cold start never gives any period a later start, from the same reading and experience.
-12. A cold drive never changes the ordinary rates or the ordinary margin.
+12. What a cold drive teaches never changes the ordinary rates or the ordinary margin.
 13. A start step never gives any period a later start than it has without one, from the same reading and experience.
 14. A start step never changes a plan's stop or its outlook, from the same reading and experience.
 15. A controller forgets only stalled drives, except to make room, and never because of a period that I overrode while it was driving.
@@ -59,7 +56,7 @@ Each of these covers cold starts too, with the cold rate and the cold margin.
 - A drive ends short if it's further from its target than the tolerance. The whole way is from its first reading to the target itself, and taking exactly four maximum leads isn't a stall. That's judged once, by the settings of the time, for a drive that I record too.
 - A controller stops driving for a period at its stop or its end, or when it's edited or removed. The level at that reading has to be within the tolerance of the target. It learns from that reading first, and then forgets. It forgets nothing at a reading that's overridden, or at which the clock has gone back.
 - An override counts against a period from the reading at which it's started, that one included, until it ends or is edited or removed. A coast doesn't clear that, and nor does a clock that's set back.
-- Forgetting changes no margin and no coast.
+- Forgetting goes by the period's mark, so an unmarked period forgets the ordinary stalled drives even if its own drive was cold. It changes no margin and no coast.
 
 ### Cold starts
 - Changing a period's mark edits it, so a controller gives up timing its drive and treats it as a new period.
