@@ -1,4 +1,4 @@
-import ./helpers { at, period, reading, room }
+import /tests/helpers/examples { at, period, reading, room }
 import ./settings { Settings }
 
 const day = period(8h, 17h, 21, 1)

@@ -1,4 +1,4 @@
-import ./helpers { at }
+import /tests/helpers/examples { at }
 
 // It's 2 degrees short at midnight, and would be 6 short by 4:00 if it were left.
 const night = Forecast {

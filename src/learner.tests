@@ -1,5 +1,5 @@
 import json
-import ./helpers { marked, period, reading, room }
+import /tests/helpers/examples { marked, period, reading, room }
 
 fn drive(first: Reading, last: Reading) -> Episode {
   Episode { activity: :driven(period(8h, 17h, 21)), first, last, was_overridden: false }

@@ -1,4 +1,4 @@
-import ./helpers { at, period, reading, room }
+import /tests/helpers/examples { at, period, reading, room }
 import ./learner { Episode, Learner }
 import ./quantities { Reading }
 import ./schedule { Schedule }

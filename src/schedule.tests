@@ -1,4 +1,4 @@
-import ./helpers { at, marked, period, workday }
+import /tests/helpers/examples { at, marked, period, workday }
 
 test "periods are put in order, and may touch" {
   morning = period(6h, 9h, 18)

@@ -2,8 +2,8 @@
 
 import headstart { Controller, Direction, Learner, Level, Period, Quantity, Schedule, Settings }
 import random
-import /src/helpers { period, reading, room, today }
-import ./mirror { Mirror }
+import ./helpers/examples { period, reading, room, today }
+import ./helpers/mirror { Mirror }
 
 test "a start that falls between readings still teaches, though its period has begun" {
   schedule = Schedule([period(8h, 17h, 21)])

@@ -1,8 +1,8 @@
 // A coast is given up as soon as it's predicted to go too far, and no sooner.
 
 import headstart { Controller, Direction, Level, Settings }
-import /src/helpers { office }
-import ./mirror { Mirror }
+import ./helpers/examples { office }
+import ./helpers/mirror { Mirror }
 
 test "a coast that's predicted to go too far is given up until the period ends" {
   mirror = Mirror { direction: each(Direction.all) }

@@ -2,9 +2,9 @@
 
 import headstart { Controller, Direction, Level, Period, Quantity, Rate, Schedule, Settings }
 import random
-import /src/helpers { heavy_office, marked, office, period, reading, today }
-import ./memory { Memory }
-import ./mirror { Mirror, cold, ordinary }
+import ./helpers/examples { heavy_office, marked, office, period, reading, today }
+import ./helpers/memory { Memory }
+import ./helpers/mirror { Mirror, cold, ordinary }
 
 const split: List<Period> = [marked(period(8h, 9h, 21, 1)), period(9h, 17h, 21, 1)]
 

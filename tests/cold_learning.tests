@@ -2,8 +2,8 @@
 
 import headstart { Direction, Episode, Experience, Learner, Quantity, Settings }
 import json
-import /src/helpers { heavy_office, office }
-import ./mirror { Mirror, cold, ordinary }
+import ./helpers/examples { heavy_office, office }
+import ./helpers/mirror { Mirror, cold, ordinary }
 
 test "a cold drive teaches only the cold rate and the cold margin" {
   mirror = Mirror { direction: each(Direction.all) }

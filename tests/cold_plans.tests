@@ -1,8 +1,8 @@
 // A marked period is planned with the cold rate and margin, as are those that it leaves cold.
 
 import headstart { Controller, Direction, Learner, Level, Outlook, Period, Schedule }
-import /src/helpers { at, heavy_office, marked, period, reading, today }
-import ./mirror { Mirror }
+import ./helpers/examples { at, heavy_office, marked, period, reading, today }
+import ./helpers/mirror { Mirror }
 
 data Office { mirror: Mirror, learner: Learner }
 

@@ -6,8 +6,8 @@ import headstart {
   Settings,
 }
 import random
-import /src/helpers { period, reading }
-import ./memory { Memory, Sample }
+import ./helpers/examples { period, reading }
+import ./helpers/memory { Memory, Sample }
 
 // `driven` is the periods that were driven from this reading until the next.
 data Entry {

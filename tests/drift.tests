@@ -4,8 +4,8 @@ import headstart {
   Controller, Direction, Episode, Experience, Learner, Level, Period, Quantity, Schedule, Settings,
 }
 import json
-import /src/helpers { at, office, period, today }
-import ./mirror { Mirror }
+import ./helpers/examples { at, office, period, today }
+import ./helpers/mirror { Mirror }
 
 const oven = Settings {
   max_lead: 3h,

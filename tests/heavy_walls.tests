@@ -1,7 +1,7 @@
 // Heats a simulated office whose walls lose their warmth over a weekend.
 
 import headstart { Controller, Learner, Quantity, Schedule, Settings }
-import /src/helpers { heavy_office, reading, workday }
+import ./helpers/examples { heavy_office, reading, workday }
 
 data Building { air: F64, walls: F64 }
 

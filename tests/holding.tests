@@ -1,8 +1,8 @@
 // A drive that loses ground may be at its target in time, and not be able to keep it.
 
 import headstart { Controller, Direction, Episode, Learner, Level, Plan, Schedule, Settings }
-import /src/helpers { at, office, period, today }
-import ./mirror { Mirror }
+import ./helpers/examples { at, office, period, today }
+import ./helpers/mirror { Mirror }
 
 // Yesterday's drive went from 19 to this level in two hours.
 fn after_drive_to(mirror: Mirror, level: Level, settings: Settings = office) -> Learner {

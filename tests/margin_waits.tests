@@ -2,8 +2,8 @@
 
 import headstart { Controller, Direction, Level, Period, Settings }
 import random
-import /src/helpers { at, heavy_office, marked, period }
-import ./mirror { Mirror }
+import ./helpers/examples { at, heavy_office, marked, period }
+import ./helpers/mirror { Mirror }
 
 const lessons: List<Period> = [
   period(8h, 9h, 21, 1),

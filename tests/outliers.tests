@@ -4,8 +4,8 @@ import headstart {
   Direction, Episode, Influence, Learner, Level, Plan, Quantity, Rate, Reading, Schedule,
 }
 import random
-import /src/helpers { at, heavy_office, marked, reading, today, workday }
-import ./mirror { Mirror }
+import ./helpers/examples { at, heavy_office, marked, reading, today, workday }
+import ./helpers/mirror { Mirror }
 
 // `sign` is -1 to negate every influence.
 data Office { mirror: Mirror, sign: Int, learner: Learner }

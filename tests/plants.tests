@@ -1,7 +1,7 @@
 // Runs the package, as a user would, against simulated plants whose physics it doesn't share.
 
 import headstart { Controller, Learner, Period, Quantity, Reading, Schedule, Settings, Span }
-import /src/helpers
+import ./helpers/examples
 
 table Plant | target: Quantity | allowed_drift: Quantity | resting_level: Quantity
     | longest: Duration {
@@ -91,12 +91,12 @@ fn half_hourly_misses(start_step: Span, max_margin: Span) -> (Int, Int) {
   var level = F64(plant.resting_level), late_days = 0, warned_days = 0
   for day in -10..100 {
     influence = day.floor_mod(11) * 7 % 11
-    period = helpers.workday(day)
+    period = examples.workday(day)
     schedule = Schedule([period])
     var was_late = false, was_warned = false
     for half_hour in 0..48 {
       measured = Quantity.from_float(level, :half_even) else panic("the level is small")
-      now = helpers.reading(24h * day + 30m * half_hour, measured, Quantity(influence))
+      now = examples.reading(24h * day + 30m * half_hour, measured, Quantity(influence))
       advice = controller.observe(schedule, now, is_overridden: false)
       if now.at == period.from and plant.shortfall(level) > 0.2 { was_late = true }
       if advice.plans.any(plan => plan.outlook is not :on_track) { was_warned = true }

@@ -3,7 +3,7 @@
 
 import headstart { Controller, Direction, Learner, Period, Quantity, Schedule, Settings }
 import random
-import /src/helpers { at, period, reading, room }
+import ./helpers/examples { at, period, reading, room }
 
 const tick = 10m
 

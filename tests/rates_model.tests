@@ -4,7 +4,7 @@
 import headstart { Episode, Experience, Learner, Quantity, Settings }
 import json
 import random
-import /src/helpers { marked, period, reading, room }
+import ./helpers/examples { marked, period, reading, room }
 
 // Both are in millionths.
 data Point { influence: Int, rate: Int }

@@ -6,7 +6,7 @@ import headstart {
 }
 import json
 import random
-import /src/helpers { at, office, period, reading, today }
+import ./helpers/examples { at, office, period, reading, today }
 
 const tomorrow = period(24h + 8h, 24h + 17h, 21, 1)
 

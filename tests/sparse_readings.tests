@@ -3,9 +3,9 @@
 
 import headstart { Controller, Direction, Learner, Level, Period, Quantity, Schedule, Settings }
 import random
-import /src/helpers { at, heavy_office, marked, period, reading, today, workday }
-import ./memory { Memory }
-import ./mirror { Mirror, ordinary }
+import ./helpers/examples { at, heavy_office, marked, period, reading, today, workday }
+import ./helpers/memory { Memory }
+import ./helpers/mirror { Mirror, ordinary }
 
 test "a top-up between two readings doesn't halve the rate" {
   mirror = Mirror { direction: each(Direction.all) }

@@ -3,9 +3,9 @@
 import headstart { Controller, Direction, Experience, Learner, Level, Period, Quantity, Settings }
 import json
 import random
-import /src/helpers { at, heavy_office, marked, period, today }
-import ./memory { Memory }
-import ./mirror { Mirror }
+import ./helpers/examples { at, heavy_office, marked, period, today }
+import ./helpers/memory { Memory }
+import ./helpers/mirror { Mirror }
 
 fn home(day: Int) -> List<Period> {
   midnight = 24h * day

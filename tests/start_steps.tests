@@ -4,8 +4,8 @@ import headstart {
   Controller, Direction, Episode, Learner, Level, Outlook, Period, Plan, Schedule, Settings, Span,
 }
 import json
-import /src/helpers { at, heavy_office, marked, period, today, workday }
-import ./mirror { Mirror, ordinary }
+import ./helpers/examples { at, heavy_office, marked, period, today, workday }
+import ./helpers/mirror { Mirror, ordinary }
 
 data Office { mirror: Mirror, learner: Learner }
 

@@ -2,7 +2,7 @@
 
 import headstart { Controller, Direction, Learner, Period, Quantity, Schedule, Settings }
 import random
-import /src/helpers { at, period, reading, room }
+import ./helpers/examples { at, period, reading, room }
 
 test "a level that's held just over its target after a changeover isn't coasting" {
   schedule = Schedule([period(8h, 12h, 21), period(12h, 17h, 21, 1)])

@@ -1,6 +1,6 @@
-import ./quantities { Distance, Influence, Level, Reading }
-import ./schedule { Period }
-import ./settings { Settings }
+// The times, periods, readings and settings that the tests share.
+
+import headstart { Distance, Influence, Level, Period, Reading, Settings }
 
 // A time, counted from the midnight at which a test begins.
 pub fn at(since_midnight: Duration) -> Moment { Moment.epoch() + since_midnight }

@@ -3,7 +3,7 @@
 import headstart {
   Advice, Controller, Direction, Episode, Learner, Level, Period, Rate, Reading, Schedule, Settings,
 }
-import /src/helpers { marked, office, reading, today, workday }
+import ./examples { marked, office, reading, today, workday }
 
 pub data Mirror { direction: Direction }
 
