@@ -2,11 +2,10 @@
 
 import headstart { Controller, Direction, Level, Period, Quantity, Rate, Schedule, Settings }
 import random
-import ./helpers/examples { heavy_office, marked, office, period, reading, today }
+import ./helpers/examples { heavy_office, marked, office, period, reading, split_day, today }
 import ./helpers/memory { Memory }
+import ./helpers/rig { Rig }
 import ./helpers/mirror { Mirror, cold, ordinary }
-
-const split: List<Period> = [marked(period(8h, 9h, 21, 1)), period(9h, 17h, 21, 1)]
 
 test "a drive that begins during a cold one is cold" {
   mirror = Mirror { direction: each(Direction.all) }
@@ -19,14 +18,14 @@ test "a drive that begins during a cold one is cold" {
   ]
 
   for (time, level, rate, margin) in steps {
-    expect mirror.show(edit controller, time, level, split).target == mirror.level(21)
+    expect mirror.show(edit controller, time, level, split_day).target == mirror.level(21)
     expect cold(controller.learner) == (rate, margin) and ordinary(controller.learner) == (2, 5m)
   }
 }
 
 test "a drive that begins with a cold one is cold, whichever period comes first" {
   mirror = Mirror { direction: each(Direction.all) }
-  periods = each(split, [period(8h, 9h, 21, 1), marked(period(9h, 17h, 21, 1))])
+  periods = each(split_day, [period(8h, 9h, 21, 1), marked(period(9h, 17h, 21, 1))])
   var controller = Controller(mirror.learner(heavy_office))
   _ = mirror.show(edit controller, 7h, 15, periods)
   _ = mirror.show(edit controller, 8h, 16, periods)
@@ -72,11 +71,11 @@ test "a drive that began before the cold one stays ordinary" {
 test "a cold drive that was overridden teaches nothing, and still makes the next cold" {
   mirror = Mirror { direction: each(Direction.all) }
   var controller = Controller(mirror.learner(heavy_office))
-  _ = mirror.show(edit controller, 5h + 1m, 15, split)
-  schedule = Schedule(split.map(booked => mirror.period(booked)))
+  _ = mirror.show(edit controller, 5h + 1m, 15, split_day)
+  schedule = Schedule(split_day.map(booked => mirror.period(booked)))
   _ = controller.observe(schedule, mirror.reading(5h + 30m, 15), is_overridden: true)
-  _ = mirror.show(edit controller, 7h, 15, split)
-  _ = mirror.show(edit controller, 9h, 21, split)
+  _ = mirror.show(edit controller, 7h, 15, split_day)
+  _ = mirror.show(edit controller, 9h, 21, split_day)
   expect Memory(controller.learner).cold_drives.samples.map(drive => drive.rate) == [3]
   expect cold(controller.learner) == (2, 5m) and ordinary(controller.learner) == (2, 5m)
 }
@@ -136,4 +135,13 @@ test "overrides never change which drives are cold" (seed: u32, direction: Direc
   (one, other) = (Memory(left_alone.learner), Memory(disturbed.learner))
   expect not one.cold_drives.samples.any(drive => other.drives.samples.has(drive))
   expect not one.drives.samples.any(drive => other.cold_drives.samples.has(drive))
+}
+
+test "a cold drive doesn't make the next cold once the clock has been set back" {
+  (is_set_back, rate, margin): (Bool, Rate, Duration) = each((true, 1, 1h), (false, 2, 5m))
+  var rig = Rig(heavy_office, each(Direction.all))
+  _ = rig.see(5h + 30m, 15, split_day)
+  if is_set_back { _ = rig.see(5h + 10m, 15, split_day) }
+  rig.see_all([(8h, 16), (10h, 18), (13h, 21)], split_day)
+  expect rig.ordinary() == (rate, margin)
 }

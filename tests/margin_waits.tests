@@ -2,7 +2,8 @@
 
 import headstart { Controller, Direction, Level, Period, Settings }
 import random
-import ./helpers/examples { at, heavy_office, marked, period }
+import ./helpers/examples { at, drive, heavy_office, marked, period, reading }
+import ./helpers/rig { Rig }
 import ./helpers/mirror { Mirror }
 
 const lessons: List<Period> = [
@@ -111,4 +112,14 @@ test "however many bookings there are, no twelve hours take over a twentieth off
 
     margins.push((ordinary, cold))
   }
+}
+
+test "an override doesn't clear the wait, and a drive that arrives during it teaches its rate" {
+  var rig = Rig(heavy_office, each(Direction.all))
+  _ = rig.record(drive(reading(6h, 15), reading(9h, 21)))
+  rig.see_all([(4h + 6m, 15), (7h, 20.8)], lessons[..2])
+  expect rig.learner().margin == 57m
+  _ = rig.see(8h + 30m, 21, lessons[..2], is_overridden: true)
+  rig.see_all([(10h + 15m, 19), (10h + 45m, 19.5), (11h + 45m, 20.8)], lessons[..2])
+  expect rig.ordinary() == (1.2, 57m)
 }

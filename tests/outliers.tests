@@ -4,7 +4,9 @@ import headstart {
   Direction, Episode, Influence, Learner, Level, Plan, Quantity, Rate, Reading, Schedule,
 }
 import random
-import ./helpers/examples { at, heavy_office, marked, reading, today, workday }
+import ./helpers/examples { at, drive, heavy_office, marked, reading, today, workday }
+import ./helpers/memory { Memory }
+import ./helpers/rig { Rig }
 import ./helpers/mirror { Mirror }
 
 // `sign` is -1 to negate every influence.
@@ -124,4 +126,13 @@ fn rates(pasts: [Past], asked: i8, sign: Int) -> (Rate, Rate, Rate) {
 
 test "negating every influence never changes a learned rate" (pasts: List<Past>, asked: i8) {
   expect rates(pasts, asked, sign: -1) == rates(pasts, asked, sign: 1)
+}
+
+test "a stalled drive counts toward the ten, and those that the fit leaves out are still saved" {
+  var rig = Rig(heavy_office, each(Direction.all))
+  for _ in 0..8 { _ = rig.record(drive(reading(5h, 15), reading(8h, 21))) }
+  _ = rig.record(drive(reading(6h + 30m, 15, 6), reading(8h, 21, 6)))
+  expect rig.learner().driven_rate(6) == 4
+  _ = rig.record(drive(reading(5h, 15), reading(7h, 15)))
+  expect rig.learner().driven_rate(6) == 2 and Memory(rig.learner()).drives.samples.size == 10
 }

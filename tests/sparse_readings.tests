@@ -5,6 +5,7 @@ import headstart { Controller, Direction, Learner, Level, Period, Quantity, Sche
 import random
 import ./helpers/examples { at, heavy_office, marked, period, reading, today, workday }
 import ./helpers/memory { Memory }
+import ./helpers/rig { Rig }
 import ./helpers/mirror { Mirror, ordinary }
 
 test "a top-up between two readings doesn't halve the rate" {
@@ -110,4 +111,11 @@ test "a room that warms at just the guessed rate never teaches another, however 
     level = max(level - 15_000 * minutes, min(level + gain * minutes, setting))
     time += 1m * minutes
   }
+}
+
+test "a reading at the same time as a drive's first is as good as none, with no shortest episode" {
+  (time, rate): (Duration, Quantity) = each((5h + 1m, 2), (5h + 11m, 3))
+  var rig = Rig(Settings { ..heavy_office, min_episode: 0s }, each(Direction.all))
+  rig.see_all([(5h + 1m, 15), (time, 15.5), (9h + 1m, 21)])
+  expect rig.ordinary() == (rate, 1h)
 }

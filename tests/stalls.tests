@@ -3,8 +3,9 @@
 import headstart { Controller, Direction, Experience, Learner, Level, Period, Quantity, Settings }
 import json
 import random
-import ./helpers/examples { at, heavy_office, marked, period, today }
+import ./helpers/examples { at, drive, heavy_office, marked, period, reading, split_day, today }
 import ./helpers/memory { Memory }
+import ./helpers/rig { Rig }
 import ./helpers/mirror { Mirror }
 
 fn home(day: Int) -> List<Period> {
@@ -139,7 +140,7 @@ test "of older saved experience, just the drives that gained nothing are forgott
   var controller = Controller(Learner.resume(mirror.learner(heavy_office).settings, saved))
   for time in [12h, 17h] { _ = mirror.show(edit controller, time, 21) }
   known = Memory(controller.learner)
-  expect known.drives.samples.map(drive => drive.rate) == [0.000001]
+  expect known.drives.samples.map(sample => sample.rate) == [0.000001]
   expect known.coasts.samples.size == 3
 }
 
@@ -193,4 +194,68 @@ test "whatever the schedule and the lead, the warnings end soon after a breakdow
     is_warming = advice.target is not none and not (broken <= step < mended)
     sixths = (sixths + if is_warming { 2 } else { -1 }).clamp(15 * 6, 21 * 6)
   }
+}
+
+test "an unmarked period forgets the ordinary stalled drives, though its own drive was cold" {
+  var rig = Rig(heavy_office, each(Direction.all))
+  _ = rig.record(drive(reading(5h, 15), reading(7h, 15)))
+  rig.see_all([(1h, 15), (3h, 18), (5h, 21), (9h, 21)], split_day)
+  expect rig.learner().driven_rate(5) == 0
+  _ = rig.see(17h, 21, split_day)
+  expect rig.learner().driven_rate(5) == 2 and rig.learner().cold_rate(5) == 1.5
+}
+
+test "a stall is saved as it was judged, and is forgotten even under a longer lead" {
+  direction = each(Direction.all)
+  (level, fields, rate): (Level, Str, Quantity) =
+    each((15.9, `"rate":0.180000,"stalled":true`, 2), (16, `"rate":0.200000`, 0.2))
+  var rig = Rig(heavy_office, direction)
+  _ = rig.record(drive(reading(4h, 15), reading(9h, level)))
+  expect rig.saved()
+    == `{"drives":{"samples":[{"influence":5.000000,`
+      + fields
+      + `}]},"coasts":{"samples":[]},"margin_micros":3600000000,`
+      + `"cold_drives":{"samples":[]},"cold_margin_micros":3600000000}`
+
+  var resumed = Rig(Settings { ..heavy_office, max_lead: 12h }, direction)
+  resumed.resume(rig.saved())
+  resumed.see_all([(12h, 21), (17h, 21)])
+  expect resumed.learner().driven_rate(5) == rate
+}
+
+test "with no lead, even a brisk drive has stalled if it ends short" {
+  (max_lead, rate): (Duration, Quantity) = each((0h, 2), (8h, 1.9))
+  var rig = Rig(Settings { ..heavy_office, max_lead }, each(Direction.all))
+  _ = rig.record(drive(reading(8h, 15), reading(11h, 20.7)))
+  expect rig.learner().driven_rate(5) == 1.9
+  rig.see_all([(12h, 21), (17h, 21)])
+  expect rig.learner().driven_rate(5) == rate
+}
+
+// Yesterday's drive stalled at a rate of 0.18, and today is at its target at noon.
+fn at_noon_after_stall(direction: Direction, is_overridden: Bool) -> Rig {
+  var rig = Rig(heavy_office, direction)
+  _ = rig.record(drive(reading(2h, 15), reading(7h, 15.9)))
+  expect rig.learner().driven_rate(5) == 0.18
+  _ = rig.see(12h, 21, is_overridden: is_overridden)
+  rig
+}
+
+test "an override keeps a period from forgetting, through a coast and a recovery" {
+  (is_overridden, rate): (Bool, Quantity) = each((true, 0.18), (false, 2))
+  var rig = at_noon_after_stall(each(Direction.all), is_overridden)
+  expect rig.see(16h + 17m, 21).target is none
+  expect rig.learner().driven_rate(5) == rate
+  expect rig.see(16h + 30m, 20.1).target == 21
+  _ = rig.see(17h, 21)
+  expect rig.learner().driven_rate(5) == rate
+}
+
+test "an overridden period that's edited is a new one, which forgets at its own stop" {
+  var rig = at_noon_after_stall(each(Direction.all), is_overridden: true)
+  extended = [Period { ..today, until: at(18h) }]
+  _ = rig.see(13h, 21, extended)
+  expect rig.learner().driven_rate(5) == 0.18
+  _ = rig.see(17h + 17m, 21, extended)
+  expect rig.learner().driven_rate(5) == 2
 }

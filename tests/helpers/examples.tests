@@ -1,6 +1,6 @@
-// The times, periods, readings and settings that the tests share.
+// The times, periods, readings, episodes and settings that the tests share.
 
-import headstart { Distance, Influence, Level, Period, Reading, Settings }
+import headstart { Distance, Episode, Influence, Level, Period, Reading, Settings }
 
 // A time, counted from the midnight at which a test begins.
 pub fn at(since_midnight: Duration) -> Moment { Moment.epoch() + since_midnight }
@@ -42,3 +42,10 @@ pub const today = period(8h, 17h, 21, 1)
 
 // The same hours, some days from today.
 pub fn workday(day: Int) -> Period { period(24h * day + 8h, 24h * day + 17h, 21, 1) }
+
+// Today's hours as two periods, of which only the first is marked.
+pub const split_day: List<Period> = [marked(period(8h, 9h, 21, 1)), period(9h, 17h, 21, 1)]
+
+pub fn drive(first: Reading, last: Reading, toward: Period = today) -> Episode {
+  Episode { activity: :driven(toward), first, last, was_overridden: false }
+}
