@@ -4,9 +4,7 @@
 // switch on and off around every start and stop. A Controller sticks to what it has begun.
 
 import ./history { kept }
-import ./learner {
-  Learner, agree_on_ordinary_drives, drives_of, forget_stalled, has_kind, planner_for,
-}
+import ./learner { Learner, agree_but_for_drives, drives_of, forget_stalled, has_kind, planner_for }
 import ./planner { Plan }
 import ./prediction { Prediction }
 import ./quantities { Level, Reading }
@@ -81,10 +79,12 @@ pub fn Controller.observe(
     @recorder.open.is_empty() and identical(@learner, old @learner)
   }
 
-  claim if (old @recorder).open.is_empty() and every is_cold: Bool {
-    not (old self).meets_period(@recorder.driven, reading, is_cold)
-  } {
-    identical(@learner, old @learner)
+  // With no episode open, all that it can do is forget stalled drives.
+  claim if (old @recorder).open.is_empty() {
+    agree_but_for_drives(@learner, old @learner) and every is_cold: Bool {
+      forgets = not is_interrupted and (old self).meets_period(@recorder.driven, reading, is_cold)
+      only_forgets(old @learner, @learner, is_cold, forgets)
+    }
   }
 
   claim every episode in @recorder.open {
@@ -142,9 +142,9 @@ pub fn Controller.observe(
   }
 
   claim if not (old @recorder).has_ordinary_drive() {
-    @learner.margin == margin_before
-      and ((old self).meets_period(@recorder.driven, reading, is_cold: false)
-        or agree_on_ordinary_drives(@learner, old @learner))
+    forgets =
+      not is_interrupted and (old self).meets_period(@recorder.driven, reading, is_cold: false)
+    @learner.margin == margin_before and only_forgets(old @learner, @learner, false, forgets)
   }
 
   // The drive is only ever on for a period that's within the maximum lead, and hasn't ended.
@@ -393,6 +393,13 @@ spec fn Controller.meets_period(self, driven: [Period], reading: Reading, is_col
       and period.from <= reading.at
       and @learner.settings.has_reached(reading.level, period)
   }
+}
+
+// No drive of this kind is added, and none is lost but the stalled ones, if it forgets those.
+spec fn only_forgets(before: Learner, after: Learner, is_cold: Bool, forgets: Bool) -> Bool {
+  drives = drives_of(before, is_cold)
+  drives_of(after, is_cold)
+    == if forgets { drives.filter(drive => not drive.has_stalled()) } else { drives }
 }
 
 spec fn has_one_phase_each(runs: [Run]) -> Bool {

@@ -443,6 +443,14 @@ pub spec fn agree_on_ordinary_drives(one: Learner, other: Learner) -> Bool {
     and identical(one.drives, other.drives)
 }
 
+// They have the same settings, margins and coasts.
+pub spec fn agree_but_for_drives(one: Learner, other: Learner) -> Bool {
+  one.settings == other.settings
+    and one.margin == other.margin
+    and one.cold_margin == other.cold_margin
+    and identical(one.coasts, other.coasts)
+}
+
 // A rate is the guess until one is remembered, and then never better than the best of those, or the
 // second best of ten. It's exactly one of them, unless two were measured at least a step apart.
 spec fn is_backed_by(history: History, rate: Rate, guess: Rate, step: InfluenceStep) -> Bool {
