@@ -4,14 +4,15 @@
 // switch on and off around every start and stop. A Controller sticks to what it has begun.
 
 import ./history { kept }
-import ./learner { Learner, agree_but_for_drives, drives_of, forget_stalled, has_kind, planner_for }
+import ./kind { Kind }
+import ./learner { Learner, agree_but_for_drives, only_forgets, planner_for }
 import ./planner { Plan }
 import ./prediction { Prediction }
 import ./quantities { Level, Reading }
 import ./recorder { Recorder, is_worth_timing }
 import ./schedule { Period, Schedule }
 import ./settings { Settings }
-import ./teacher { Teacher, keeps_waits }
+import ./teacher { Teacher, keeps_waits, shrinks_neither, shrinks_slowly }
 
 // `target` is the level to drive toward and hold now, or none to coast. `plans` are made afresh
 // from the reading, and their outlooks warn of targets that will be missed or can't be held.
@@ -81,9 +82,9 @@ pub fn Controller.observe(
 
   // With no episode open, all that it can do is forget stalled drives.
   claim if (old @recorder).open.is_empty() {
-    agree_but_for_drives(@learner, old @learner) and every is_cold: Bool {
-      forgets = not is_interrupted and (old self).meets_period(@recorder.driven, reading, is_cold)
-      only_forgets(old @learner, @learner, is_cold, forgets)
+    agree_but_for_drives(@learner, old @learner) and every kind: Kind {
+      forgets = not is_interrupted and (old self).meets_period(@recorder.driven, reading, kind)
+      only_forgets(old @learner, @learner, kind, forgets)
     }
   }
 
@@ -93,11 +94,11 @@ pub fn Controller.observe(
 
   // Stalled drives are forgotten just when a period of their kind is met with no override. No other
   // drive is, except to make room for those that were being timed.
-  claim every is_cold: Bool {
-    forgets = not is_interrupted and (old self).meets_period(@recorder.driven, reading, is_cold)
-    after = drives_of(@learner, is_cold)
+  claim every kind: Kind {
+    forgets = not is_interrupted and (old self).meets_period(@recorder.driven, reading, kind)
+    after = @learner.drives_of(kind)
     (not forgets or after.all(drive => not drive.has_stalled()))
-      and every drive in kept(drives_of(old @learner, is_cold), (old @recorder).open.size) {
+      and every drive in kept((old @learner).drives_of(kind), (old @recorder).open.size) {
         after.has(drive) or (forgets and drive.has_stalled())
       }
   }
@@ -123,16 +124,12 @@ pub fn Controller.observe(
   }
 
   // However many drives end together, each margin shrinks slowly, and not at all if one was due.
-  spec margin_before = (old @learner).margin
-  spec cold_before = (old @learner).cold_margin
-
-  claim @learner.margin >= margin_before - margin_before / 20
-  claim @learner.cold_margin >= cold_before - cold_before / 20
+  claim shrinks_slowly(old @learner, @learner)
   claim every episode in (old @recorder).open {
     if episode.activity is :driven(period)
         and period.from <= reading.at
         and @learner.settings.has_reached(reading.level, period) {
-      @learner.margin >= margin_before and @learner.cold_margin >= cold_before
+      shrinks_neither(old @learner, @learner)
     }
   }
 
@@ -142,9 +139,9 @@ pub fn Controller.observe(
   }
 
   claim if not (old @recorder).has_ordinary_drive() {
-    forgets =
-      not is_interrupted and (old self).meets_period(@recorder.driven, reading, is_cold: false)
-    @learner.margin == margin_before and only_forgets(old @learner, @learner, false, forgets)
+    forgets = not is_interrupted and (old self).meets_period(@recorder.driven, reading, :ordinary)
+    @learner.margin == (old @learner).margin
+      and only_forgets(old @learner, @learner, :ordinary, forgets)
   }
 
   // The drive is only ever on for a period that's within the maximum lead, and hasn't ended.
@@ -265,19 +262,21 @@ pub fn Controller.observe(
       not driven.has(period) and not @overridden.has(period) and is_met(settings, reading, period)
     })
 
-    prove every is_cold: Bool {
-      has_kind(met, is_cold) == (old self).meets_period(driven, reading, is_cold)
+    prove every kind: Kind {
+      met.any(period => period.marked_kind() == kind)
+        == (old self).meets_period(driven, reading, kind)
     }
 
     episodes = @recorder.record(settings, reading, driven, @awaited)
     @teacher.teach(edit @learner, episodes, previous)
-    prove every is_cold: Bool {
-      every drive in kept(drives_of(old @learner, is_cold), (old @recorder).open.size) {
-        drives_of(@learner, is_cold).has(drive)
+    prove every kind: Kind {
+      every drive in kept((old @learner).drives_of(kind), (old @recorder).open.size) {
+        @learner.drives_of(kind).has(drive)
       }
     }
 
-    forget_stalled(edit @learner, met)
+    if met.any(period => period.marked_kind() is :ordinary) { @learner.forget_stalled(:ordinary) }
+    if met.any(period => period.marked_kind() is :cold) { @learner.forget_stalled(:cold) }
   }
 
   @overridden = overridden_periods(@overridden, plans, @runs, is_overridden)
@@ -340,7 +339,7 @@ fn may_keep_coasting(plan: Plan, learner: Learner, reading: Reading) -> Bool {
 
   // A period that's coasting has begun, so no plan comes before it, and only its mark makes it
   // cold.
-  conditions = planner_for(learner, reading).conditions(plan.period.is_cold_start)
+  conditions = planner_for(learner, reading).conditions(plan.period.marked_kind())
   plan.outlook is :on_track and not conditions.drifts_too_far(reading.level, plan.period)
 }
 
@@ -385,21 +384,14 @@ spec fn Controller.runs_at(self, now: Moment) -> [Run] {
 
 // Whether it stops driving for a period of this kind that has begun and hasn't been overridden,
 // with the level at its target.
-spec fn Controller.meets_period(self, driven: [Period], reading: Reading, is_cold: Bool) -> Bool {
+spec fn Controller.meets_period(self, driven: [Period], reading: Reading, kind: Kind) -> Bool {
   any period in @recorder.driven {
-    period.is_cold_start == is_cold
+    period.is_cold_start == (kind is :cold)
       and not driven.has(period)
       and not @overridden.has(period)
       and period.from <= reading.at
       and @learner.settings.has_reached(reading.level, period)
   }
-}
-
-// No drive of this kind is added, and none is lost but the stalled ones, if it forgets those.
-spec fn only_forgets(before: Learner, after: Learner, is_cold: Bool, forgets: Bool) -> Bool {
-  drives = drives_of(before, is_cold)
-  drives_of(after, is_cold)
-    == if forgets { drives.filter(drive => not drive.has_stalled()) } else { drives }
 }
 
 spec fn has_one_phase_each(runs: [Run]) -> Bool {

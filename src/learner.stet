@@ -4,6 +4,7 @@
 import json { Json }
 import ./forecast { DriftRate }
 import ./history { History, InfluenceStep, Sample, are_within }
+import ./kind { ByKind, Kind }
 import ./margin as margins
 import ./planner { Conditions, Plan, Planner }
 import ./quantities { Influence, Rate, Reading, Span, is_rate_of, rate_of }
@@ -30,8 +31,7 @@ pub type Learner {
   pub readonly settings: Settings,
   pub readonly margin: Span,
   pub readonly cold_margin: Span,
-  drives: History,
-  cold_drives: History,
+  drives: ByKind<History>,
   coasts: History,
 }
   claim @settings.min_margin <= @margin <= @settings.max_margin
@@ -54,15 +54,14 @@ pub Experience is Json { is_saved = true }
 
 pub fn Learner.new(settings: Settings) -> Learner {
   claim result.settings == settings and result.margin == settings.min_margin
-  claim result.drives.samples.is_empty() and result.coasts.samples.is_empty()
-  claim result.cold_margin == settings.min_margin and result.cold_drives.samples.is_empty()
+  claim result.cold_margin == settings.min_margin and result.coasts.samples.is_empty()
+  claim every kind: Kind { result.drives_of(kind).is_empty() }
 
   Learner {
     settings,
     margin: settings.min_margin,
     cold_margin: settings.min_margin,
-    drives: History(),
-    cold_drives: History(),
+    drives: ByKind { ordinary: History(), cold: History() },
     coasts: History(),
   }
 }
@@ -71,40 +70,48 @@ pub fn Learner.new(settings: Settings) -> Learner {
 // margins are brought within their limits. The direction and the units have to be the same.
 pub fn Learner.resume(settings: Settings, take experience: Experience) -> Learner {
   claim result.settings == settings
-  claim identical(result.drives, (old experience).drives)
+  claim identical(result.drives.ordinary, (old experience).drives)
   claim identical(result.coasts, (old experience).coasts)
-  claim identical(result.cold_drives, (old experience).cold_drives)
+  claim identical(result.drives.cold, (old experience).cold_drives)
 
   Experience { drives, coasts, margin_micros, cold_drives, cold_margin_micros } = take experience
   margin = (margin_micros * 1us).clamp(settings.min_margin, settings.max_margin)
   cold_margin = ((cold_margin_micros else margin_micros) * 1us).clamp(margin, cold_limit(settings))
-  Learner { settings, margin, cold_margin, drives, cold_drives, coasts }
+  Learner {
+    settings,
+    margin,
+    cold_margin,
+    drives: ByKind { ordinary: drives, cold: cold_drives },
+    coasts,
+  }
 }
 
 pub fn Learner.experience(self) -> Experience {
   claim identical(Learner.resume(@settings, result), self)
 
   Experience {
-    drives: @drives,
+    drives: @drives.ordinary,
     coasts: @coasts,
     margin_micros: @margin.micros(),
-    cold_drives: @cold_drives,
+    cold_drives: @drives.cold,
     cold_margin_micros: @cold_margin.micros(),
   }
 }
 
 // How fast the level is expected to move toward a target while it's driven.
 pub fn Learner.driven_rate(self, influence: Influence) -> Rate {
-  claim is_backed_by(@drives, result, @settings.guessed_drive_rate, @settings.influence_step)
+  claim is_backed_by(
+    @drives.ordinary, result, @settings.guessed_drive_rate, @settings.influence_step,
+  )
 
-  @drives.predict(influence, @settings.influence_step) else @settings.guessed_drive_rate
+  @drives.ordinary.predict(influence, @settings.influence_step) else @settings.guessed_drive_rate
 }
 
 // The same for a cold start, which is never expected to be the faster.
 pub fn Learner.cold_rate(self, influence: Influence) -> Rate {
   claim result <= @driven_rate(influence)
-  claim if @cold_drives.samples.is_empty() { result == @driven_rate(influence) }
-  claim if @cold_drives.predict(influence, @settings.influence_step) is some(fitted) {
+  claim if @drives.cold.samples.is_empty() { result == @driven_rate(influence) }
+  claim if @drives.cold.predict(influence, @settings.influence_step) is some(fitted) {
     result == min(fitted, @driven_rate(influence))
   }
 
@@ -112,7 +119,7 @@ pub fn Learner.cold_rate(self, influence: Influence) -> Rate {
 }
 
 fn Learner.cold_rate_up_to(self, driven_rate: Rate, influence: Influence) -> Rate {
-  min(@cold_drives.predict(influence, @settings.influence_step) else driven_rate, driven_rate)
+  min(@drives.cold.predict(influence, @settings.influence_step) else driven_rate, driven_rate)
 }
 
 // The same while it coasts, so this is negative when the level drifts away.
@@ -120,6 +127,14 @@ pub fn Learner.coasting_rate(self, influence: Influence) -> Rate {
   claim is_backed_by(@coasts, result, -@settings.guessed_drift_rate, @settings.influence_step)
 
   @coasts.predict(influence, @settings.influence_step) else (-@settings.guessed_drift_rate)
+}
+
+internal fn Learner.rate_for(self, kind: Kind, influence: Influence) -> Rate {
+  if kind is :cold { @cold_rate(influence) } else { @driven_rate(influence) }
+}
+
+internal fn Learner.margin_for(self, kind: Kind) -> Span {
+  if kind is :cold { @cold_margin } else { @margin }
 }
 
 // Returns a plan for each period that hasn't ended, in order of time. A start or a stop that's
@@ -146,7 +161,7 @@ pub fn Learner.plan(self, schedule: Schedule, reading: Reading) -> List<Plan> {
   // A stop is only due if the level can be left from now.
   claim every plan in result {
     if plan.stop <= reading.at {
-      conditions = planner_for(self, reading).conditions(plan.period.is_cold_start)
+      conditions = planner_for(self, reading).conditions(plan.period.marked_kind())
       not conditions.drifts_too_far(reading.level, plan.period)
     }
   }
@@ -201,21 +216,17 @@ pub fn Learner.learn(edit self, episode: Episode) -> Lesson {
 
   // A cold drive teaches nothing else, and nothing else teaches the cold rate. Otherwise the cold
   // margin only moves when it's overtaken.
-  spec is_cold = episode.activity is :driven(period) and period.is_cold_start
-
-  claim if is_cold {
-    @margin == old @margin and identical(@drives, old @drives) and identical(@coasts, old @coasts)
+  claim if episode.activity is :driven(period) and period.is_cold_start {
+    agree_on_ordinary_drives(self, old self) and identical(@coasts, old @coasts)
   } else {
-    @cold_margin == max(old @cold_margin, @margin) and identical(@cold_drives, old @cold_drives)
+    @cold_margin == max(old @cold_margin, @margin) and identical(@drives.cold, old @drives.cold)
   }
 
   // A short episode changes no rate, and displaces nothing that's remembered.
   spec is_short = episode.last.at - episode.first.at < (old @settings).min_episode
 
   claim if is_short {
-    identical(@drives, old @drives)
-      and identical(@cold_drives, old @cold_drives)
-      and identical(@coasts, old @coasts)
+    identical(@drives, old @drives) and identical(@coasts, old @coasts)
   }
 
   // Being short never keeps a drive's arrival from counting.
@@ -235,18 +246,18 @@ pub fn Learner.learn(edit self, episode: Episode) -> Lesson {
 
   // Its own rate is remembered, with those of its own kind.
   claim if result is :learned {
-    if episode.activity is :coasting {
-      remembers(@settings, episode, old @coasts, @coasts) and identical(@drives, old @drives)
-    } else if is_cold {
-      remembers(@settings, episode, old @cold_drives, @cold_drives)
+    if episode.activity is :driven(period) {
+      kind = period.marked_kind()
+      remembers(@settings, episode, (old @drives).of(kind), @drives.of(kind))
+        and identical(@coasts, old @coasts)
     } else {
-      remembers(@settings, episode, old @drives, @drives) and identical(@coasts, old @coasts)
+      remembers(@settings, episode, old @coasts, @coasts) and identical(@drives, old @drives)
     }
   }
 
   // A drive that arrived never counts as stalled, and one that gained nothing always does.
   claim if result is :learned and episode.activity is :driven(period) {
-    drives_of(self, is_cold).last() is some(drive)
+    @drives_of(period.marked_kind()).last() is some(drive)
       and if @settings.has_reached(episode.last.level, period) {
         not drive.has_stalled()
       } else {
@@ -263,7 +274,8 @@ pub fn Learner.learn(edit self, episode: Episode) -> Lesson {
       if @settings.has_reached(first.level, period) { return :began_at_target }
       @count_arrival(last, period)
       if not is_long_enough { return :margin_only }
-      @remember_drive(sample.with_stalled(has_stalled(@settings, first, last, period)), period)
+      @drives.of(period.marked_kind())
+        .add(sample.with_stalled(has_stalled(@settings, first, last, period)))
     }
     :coasting => {
       if @settings.is_at_rest(first.level) or @settings.is_at_rest(last.level) {
@@ -276,10 +288,6 @@ pub fn Learner.learn(edit self, episode: Episode) -> Lesson {
   }
 
   :learned
-}
-
-fn Learner.remember_drive(edit self, sample: Sample, period: Period) {
-  if period.is_cold_start { @cold_drives.add(sample) } else { @drives.add(sample) }
 }
 
 // A controller teaches through the next three functions, which the package's users don't see.
@@ -296,13 +304,13 @@ pub fn learn_rate_only(edit learner: Learner, drive: Episode, before: Reading) -
     if result
         and drive.activity is :driven(period)
         and keeps_pace(old learner, drive.first, before, drive.last, period, pace) {
-      drives_of(learner, period.is_cold_start).last() is some(sample) and sample.rate >= pace
+      learner.drives_of(period.marked_kind()).last() is some(sample) and sample.rate >= pace
     }
   }
 
   :driven(period) = drive.activity else return false
   sample = learner.measure_timed(drive.first, before, drive.last, period) else return false
-  learner.remember_drive(sample, period)
+  learner.drives.of(period.marked_kind()).add(sample)
   true
 }
 
@@ -313,26 +321,11 @@ pub fn learn_margin_only(edit learner: Learner, drive: Episode) {
   learner.cold_margin = taught.cold_margin
 }
 
-// Forgets the stalled drives of each period's kind.
-pub fn forget_stalled(edit learner: Learner, periods: [Period]) {
-  claim identical(learner, Learner {
-    ..old learner,
-    drives: learner.drives,
-    cold_drives: learner.cold_drives,
-  })
+internal fn Learner.forget_stalled(edit self, kind: Kind) {
+  claim identical(self, Learner { ..old self, drives: @drives })
+  claim every other: Kind { only_forgets(old self, self, other, forgets: other == kind) }
 
-  claim every is_cold: Bool {
-    before = drives_of(old learner, is_cold)
-    drives_of(learner, is_cold)
-      == if has_kind(periods, is_cold) {
-        before.filter(drive => not drive.has_stalled())
-      } else {
-        before
-      }
-  }
-
-  if periods.any(period => not period.is_cold_start) { learner.drives.forget_stalled() }
-  if periods.any(period => period.is_cold_start) { learner.cold_drives.forget_stalled() }
+  @drives.of(kind).forget_stalled()
 }
 
 fn Learner.measure_timed(
@@ -354,13 +347,7 @@ fn Learner.measure_timed(
     return if on_the_way.rate > whole.rate { on_the_way } else { whole }
   }
 
-  expected = if period.is_cold_start {
-    @cold_rate(whole.influence)
-  } else {
-    @driven_rate(whole.influence)
-  }
-
-  if whole.rate > expected { whole } else { none }
+  if whole.rate > @rate_for(period.marked_kind(), whole.influence) { whole } else { none }
 }
 
 // Whether a drive ended short, at a rate that wouldn't cover the whole way in four maximum leads.
@@ -406,12 +393,13 @@ fn Learner.margin_after(
   }
 }
 
-pub spec fn has_kind(periods: [Period], is_cold: Bool) -> Bool {
-  any period in periods { period.is_cold_start == is_cold }
-}
+internal spec fn Learner.drives_of(self, kind: Kind) -> [Sample] { @drives.of(kind).samples }
 
-pub spec fn drives_of(learner: Learner, is_cold: Bool) -> [Sample] {
-  if is_cold { learner.cold_drives.samples } else { learner.drives.samples }
+// No drive of this kind is added, and none is lost but the stalled ones, if it forgets those.
+pub spec fn only_forgets(before: Learner, after: Learner, kind: Kind, forgets: Bool) -> Bool {
+  drives = before.drives_of(kind)
+  after.drives_of(kind)
+    == if forgets { drives.filter(drive => not drive.has_stalled()) } else { drives }
 }
 
 // At least this rate is expected, and the drive averaged it up to its last reading that was short.
@@ -440,7 +428,7 @@ spec fn keeps_pace(
 pub spec fn agree_on_ordinary_drives(one: Learner, other: Learner) -> Bool {
   one.settings == other.settings
     and one.margin == other.margin
-    and identical(one.drives, other.drives)
+    and identical(one.drives.ordinary, other.drives.ordinary)
 }
 
 // They have the same settings, margins and coasts.

@@ -3,6 +3,7 @@
 part proofs/planner
 
 import ./forecast { DriftRate, Forecast }
+import ./kind { Kind }
 import ./quantities { Level, Rate, Span, micros_per_hour }
 import ./schedule { Period }
 import ./settings { Settings }
@@ -33,8 +34,8 @@ pub data Conditions {
 // Each period is planned under one of these.
 pub data Planner { ordinary: Conditions, cold: Conditions }
 
-pub fn Planner.conditions(self, is_cold: Bool) -> Conditions {
-  if is_cold { @cold } else { @ordinary }
+pub fn Planner.conditions(self, kind: Kind) -> Conditions {
+  if kind is :cold { @cold } else { @ordinary }
 }
 
 // Plans periods that are in order of time, and haven't ended.
@@ -46,9 +47,9 @@ pub fn Planner.plan_all(self, level: Level, periods: [Period]) -> List<Plan> {
     invariant @are_plans_for(plans, level, periods[..i])
     invariant is_still_cold == stays_cold(plans)
 
-    is_cold = period.is_cold_start or is_still_cold
-    plan = @conditions(is_cold).plan(level, period, plans.last())
-    is_still_cold = is_cold and plan.outlook is :out_of_reach | :wont_hold(_)
+    kind = if is_still_cold { Kind.cold } else { period.marked_kind() }
+    plan = @conditions(kind).plan(level, period, plans.last())
+    is_still_cold = kind is :cold and plan.outlook is :out_of_reach | :wont_hold(_)
     plans.push(plan)
   }
 
@@ -57,9 +58,14 @@ pub fn Planner.plan_all(self, level: Level, periods: [Period]) -> List<Plan> {
 
 pub spec fn Planner.are_plans_for(self, plans: [Plan], level: Level, periods: [Period]) -> Bool {
   plans.size == periods.size and every i in 0..plans.size {
-    is_cold = periods[i].is_cold_start or stays_cold(plans[..i])
-    plans[i] == @conditions(is_cold).plan(level, periods[i], plans.get(i - 1))
+    kind = kind_after(plans[..i], periods[i])
+    plans[i] == @conditions(kind).plan(level, periods[i], plans.get(i - 1))
   }
+}
+
+// The kind of plan that a period gets after these.
+pub spec fn kind_after(plans: [Plan], period: Period) -> Kind {
+  if period.is_cold_start or stays_cold(plans) { :cold } else { :ordinary }
 }
 
 // Whether the last of these plans is cold, and won't have warmed the building for the next.

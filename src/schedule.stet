@@ -1,5 +1,6 @@
 // The periods in which a level is required.
 
+import ./kind { Kind }
 import ./quantities { Distance, Level, Span }
 
 // The level has to be at `target` by `from`. Toward `until`, it may be left to drift, as long as it
@@ -12,6 +13,10 @@ pub data Period {
 
   // A cold start, such as a Monday morning, has a driven rate and a margin of its own.
   is_cold_start: Bool = false,
+}
+
+internal fn Period.marked_kind(self) -> Kind {
+  if @is_cold_start { :cold } else { :ordinary }
 }
 
 // Periods in order of time. One may begin just as another ends, but none overlap.

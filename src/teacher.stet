@@ -2,11 +2,9 @@
 // serves, and mustn't count as that many.
 
 import ./history { is_extended, kept }
-import ./learner {
-  Episode, Learner, agree_on_ordinary_drives, drives_of, learn_margin_only, learn_rate_only,
-}
+import ./kind { ByKind, Kind }
+import ./learner { Episode, Learner, agree_on_ordinary_drives, learn_margin_only, learn_rate_only }
 import ./quantities { Level, Reading }
-import ./schedule { Period }
 
 // A drive, together with those that overlap it and go no further.
 type WarmUp { target: Level, until: Moment }
@@ -15,37 +13,25 @@ type WarmUp { target: Level, until: Moment }
 const wait_to_shrink = 12h
 
 pub type Teacher {
-  taught: WarmUp?,  // This is the last warm-up that taught a rate.
-
-  // When an early arrival last shrank each margin.
-  shrunk_at: Moment?,
-  cold_shrunk_at: Moment?,
+  taught: WarmUp?,             // This is the last warm-up that taught a rate.
+  shrunk_at: ByKind<Moment?>,  // When an early arrival last shrank each margin.
 }
 
 pub fn Teacher.new() -> Teacher {
-  Teacher { taught: none, shrunk_at: none, cold_shrunk_at: none }
+  Teacher { taught: none, shrunk_at: ByKind { ordinary: none, cold: none } }
 }
 
 // Drives that end at the same reading are one arrival. It counts for each period that's due, and if
 // none is, only for the first drive. `previous` is the reading before that one.
 pub fn Teacher.teach(edit self, edit learner: Learner, episodes: [Episode], previous: Reading) {
-  spec before = old learner.margin
-
   claim learner.settings == old learner.settings
   claim if episodes.is_empty() { identical(learner, old learner) }
-  claim learner.margin >= before - before / 20
-  claim if episodes.any(is_due_drive) { learner.margin >= before }
-
-  // The cold margin is as slow to shrink, and cold drives leave the ordinary one alone.
-  spec cold_before = old learner.cold_margin
-
-  claim learner.cold_margin >= cold_before - cold_before / 20
-  claim if episodes.any(is_due_drive) { learner.cold_margin >= cold_before }
+  claim shrinks_slowly(old learner, learner)
+  claim if episodes.any(is_due_drive) { shrinks_neither(old learner, learner) }
   claim if not episodes.any(is_ordinary_drive) { agree_on_ordinary_drives(learner, old learner) }
-
-  claim every is_cold: Bool {
-    every drive in kept(drives_of(old learner, is_cold), episodes.size) {
-      drives_of(learner, is_cold).has(drive)
+  claim every kind: Kind {
+    every drive in kept((old learner).drives_of(kind), episodes.size) {
+      learner.drives_of(kind).has(drive)
     }
   }
 
@@ -55,15 +41,16 @@ pub fn Teacher.teach(edit self, edit learner: Learner, episodes: [Episode], prev
     }
   }
 
-  // These count the drives of each kind that have been remembered so far.
-  spec var added = 0
-  spec var cold_added = 0
+  // This counts the drives that have been remembered so far.
+  spec var added = ByKind<Int> { ordinary: 0, cold: 0 }
   var may_be_early = not episodes.any(is_due_drive)
   for episode in episodes {
-    invariant is_extended(drives_of(old learner, false), drives_of(learner, false), added)
-    invariant is_extended(drives_of(old learner, true), drives_of(learner, true), cold_added)
+    invariant every kind: Kind {
+      is_extended((old learner).drives_of(kind), learner.drives_of(kind), added.of(kind))
+    }
+
     invariant if may_be_early {
-      learner.margin == before and learner.cold_margin == cold_before
+      every kind: Kind { learner.margin_for(kind) == (old learner).margin_for(kind) }
     }
 
     invariant not (may_be_early and episodes.any(is_due_drive))
@@ -75,8 +62,11 @@ pub fn Teacher.teach(edit self, edit learner: Learner, episodes: [Episode], prev
 
     spec untaught = learner
     @teach_one(edit learner, episode, previous)
-    spec added += if drives_of(learner, false) == drives_of(untaught, false) { 0 } else { 1 }
-    spec cold_added += if drives_of(learner, true) == drives_of(untaught, true) { 0 } else { 1 }
+    spec added = ByKind {
+      ordinary: added.ordinary
+        + if learner.drives_of(:ordinary) == untaught.drives_of(:ordinary) { 0 } else { 1 },
+      cold: added.cold + if learner.drives_of(:cold) == untaught.drives_of(:cold) { 0 } else { 1 },
+    }
   }
 }
 
@@ -84,18 +74,14 @@ fn Teacher.teach_one(edit self, edit learner: Learner, episode: Episode, previou
   spec before = old learner
 
   claim learner.settings == before.settings
-  claim learner.margin >= before.margin - before.margin / 20
-  claim learner.cold_margin >= before.cold_margin - before.cold_margin / 20
+  claim shrinks_slowly(before, learner)
   claim if episode.activity is :coasting { learner.cold_margin == before.cold_margin }
-  claim if is_due_drive(episode) {
-    learner.margin >= before.margin and learner.cold_margin >= before.cold_margin
-  }
-
+  claim if is_due_drive(episode) { shrinks_neither(before, learner) }
   claim if not is_ordinary_drive(episode) { agree_on_ordinary_drives(learner, before) }
   claim keeps_waits(old self, before, self, learner, episode.last.at)
-  claim every is_cold: Bool {
-    drives_of(learner, is_cold) == drives_of(before, is_cold)
-      or is_extended(drives_of(before, is_cold), drives_of(learner, is_cold), 1)
+  claim every kind: Kind {
+    learner.drives_of(kind) == before.drives_of(kind)
+      or is_extended(before.drives_of(kind), learner.drives_of(kind), 1)
   }
 
   :driven(period) = episode.activity else {
@@ -103,7 +89,7 @@ fn Teacher.teach_one(edit self, edit learner: Learner, episode: Episode, previou
     return
   }
 
-  @teach_margin(edit learner, episode, period)
+  @teach_margin(edit learner, episode, period.marked_kind())
 
   // A drive that goes further does teach, since the last part of the way may be the slowest.
   if edit @taught is some(warm_up)
@@ -115,15 +101,13 @@ fn Teacher.teach_one(edit self, edit learner: Learner, episode: Episode, previou
   }
 }
 
-fn Teacher.teach_margin(edit self, edit learner: Learner, drive: Episode, period: Period) {
+fn Teacher.teach_margin(edit self, edit learner: Learner, drive: Episode, kind: Kind) {
   now = drive.last.at
-  shrunk_at = if period.is_cold_start { @cold_shrunk_at } else { @shrunk_at }
-  if not is_due_drive(drive) and is_waiting(shrunk_at, now) { return }
+  if not is_due_drive(drive) and is_waiting(@shrunk_at.of(kind), now) { return }
 
-  (margin, cold_margin) = (learner.margin, learner.cold_margin)
+  margin = learner.margin_for(kind)
   learn_margin_only(edit learner, drive)
-  if learner.margin < margin { @shrunk_at = now }
-  if learner.cold_margin < cold_margin { @cold_shrunk_at = now }
+  if learner.margin_for(kind) < margin { @shrunk_at.of(kind) = now }
 }
 
 fn is_waiting(shrunk_at: Moment?, now: Moment) -> Bool {
@@ -146,21 +130,24 @@ pub spec fn keeps_waits(
   taught: Learner,
   now: Moment,
 ) -> Bool {
-  keeps_wait(before.shrunk_at, after.shrunk_at, taught.margin < learner.margin, now)
-    and keeps_wait(
-      before.cold_shrunk_at,
-      after.cold_shrunk_at,
-      taught.cold_margin < learner.cold_margin,
-      now,
-    )
+  every kind: Kind {
+    shrunk_at = before.shrunk_at.of(kind)
+    if taught.margin_for(kind) < learner.margin_for(kind) {
+      after.shrunk_at.of(kind) == now and not (shrunk_at is some(time) and now - time < 12h)
+    } else {
+      after.shrunk_at.of(kind) == shrunk_at
+    }
+  }
 }
 
-spec fn keeps_wait(before: Moment?, after: Moment?, has_shrunk: Bool, now: Moment) -> Bool {
-  if has_shrunk {
-    after == now and not (before is some(time) and now - time < 12h)
-  } else {
-    after == before
-  }
+// Neither margin loses more than a twentieth.
+pub spec fn shrinks_slowly(before: Learner, after: Learner) -> Bool {
+  after.margin >= before.margin - before.margin / 20
+    and after.cold_margin >= before.cold_margin - before.cold_margin / 20
+}
+
+pub spec fn shrinks_neither(before: Learner, after: Learner) -> Bool {
+  after.margin >= before.margin and after.cold_margin >= before.cold_margin
 }
 
 spec fn is_ordinary_drive(episode: Episode) -> Bool {

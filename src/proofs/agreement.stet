@@ -1,7 +1,7 @@
 // Why the planner's forecasts agree with what prediction.stet says of the level.
 
 import ../learner { Learner, planner_for }
-import ../planner { Conditions, Plan, stays_cold }
+import ../planner { Conditions, Plan, kind_after, stays_cold }
 import ../prediction { Prediction, goal, is_planned_cold }
 import ../quantities { Rate, Reading }
 import ../schedule { Period, Schedule }
@@ -97,7 +97,7 @@ pub proof fn plans_agree(learner: Learner, schedule: Schedule, reading: Reading,
   claim expected.explains_stop(plan)
 
   cold_plans_agree(plans, index)
-  conditions = planner_for(learner, reading).conditions(is_cold)
+  conditions = planner_for(learner, reading).conditions(kind_after(plans[..index], plan.period))
   prove plan == conditions.plan(reading.level, plan.period, previous)
   plan_agrees(conditions, expected, plan.period, previous)
   stop_agrees(conditions, expected, plan.period, previous)

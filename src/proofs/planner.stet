@@ -109,7 +109,7 @@ spec fn Planner.task(self, planned: Planned, index: Size) -> Task {
 
   period = planned.periods[index]
   Task {
-    conditions: @conditions(period.is_cold_start or stays_cold(planned.plans[..index])),
+    conditions: @conditions(kind_after(planned.plans[..index], period)),
     level: planned.level,
     period,
     previous: planned.plans.get(index - 1),

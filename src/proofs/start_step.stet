@@ -1,7 +1,7 @@
 // Why a start step changes nothing but starts. Each plan builds on the period and the outlook of
 // the one before it, and never on its start.
 
-import ../planner { Conditions, Plan, Planned, Planner, stays_cold }
+import ../planner { Conditions, Plan, Planned, Planner, kind_after, stays_cold }
 import ../quantities { Level }
 import ../schedule { Period }
 import ../settings { Settings }
@@ -53,7 +53,7 @@ pub proof fn first_plans_only_start_sooner(
     first_plans_only_start_sooner(stepped, plain, stepped_plans, planned, count - 1)
     period = planned.periods[count - 1]
     plan_only_starts_sooner(
-      stepped.conditions(period.is_cold_start or stays_cold(stepped_plans[..count - 1])),
+      stepped.conditions(kind_after(stepped_plans[..count - 1], period)),
       planned.level,
       period,
       stepped_plans.get(count - 2),
