@@ -6,6 +6,7 @@ pub module
 must only panic explicitly
 
 import ./src/controller
+import ./src/episode
 import ./src/history
 import ./src/learner
 import ./src/planner
@@ -31,9 +32,9 @@ pub type InfluenceStep = history.InfluenceStep
 pub type Settings = settings.Settings
 
 pub type Learner = learner.Learner
-pub type Activity = learner.Activity
-pub type Episode = learner.Episode
-pub type Lesson = learner.Lesson
+pub type Activity = episode.Activity
+pub type Episode = episode.Episode
+pub type Lesson = episode.Lesson
 pub type Experience = learner.Experience
 
 pub type Plan = planner.Plan

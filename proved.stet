@@ -1,6 +1,7 @@
 // The rules about plans and rates, stated for the calls that users make. Nothing imports this file.
 
-import ./src/learner { Episode, Experience, Learner, Lesson, planner_for }
+import ./src/episode { Episode, Lesson }
+import ./src/learner { Experience, Learner, planner_for }
 import ./src/planner { Planned }
 import ./src/prediction { Prediction, floor, goal, height, is_planned_cold, scaled }
 import ./src/proofs/agreement

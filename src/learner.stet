@@ -2,30 +2,15 @@
 // have a driven rate and a margin of their own.
 
 import json { Json }
+import ./episode { Coast, Drive, Episode, Lesson, is_long_enough, measure }
 import ./forecast { DriftRate }
 import ./history { History, InfluenceStep, Sample, are_within }
 import ./kind { ByKind, Kind }
 import ./margin as margins
 import ./planner { Conditions, Plan, Planner }
-import ./quantities { Influence, Rate, Reading, Span, is_rate_of, rate_of }
+import ./quantities { Influence, Rate, Reading, Span, is_rate_of }
 import ./schedule { Period, Schedule }
 import ./settings { Settings }
-
-// A driven episode runs from a start until the period's target is reached, or the attempt ends. A
-// coasting one begins when the drive is turned off.
-pub type Activity = driven(Period) | coasting
-
-// `was_overridden` says that someone took control at any time between the two readings.
-pub data Episode { activity: Activity, first: Reading, last: Reading, was_overridden: Bool }
-
-// What came of an episode. Only `:learned` and `:margin_only` change anything.
-pub type Lesson =
-  | learned
-  | overridden
-  | too_brief        // It's too short to work out any rate, or it's a coast under `min_episode`.
-  | began_at_target  // There was nothing to drive, so it doesn't show how fast the drive is.
-  | came_to_rest     // It may have lain there for hours, which would make coasting look safer.
-  | margin_only      // It's a drive under `min_episode`, so it counted only for the margin.
 
 pub type Learner {
   pub readonly settings: Settings,
@@ -267,58 +252,45 @@ pub fn Learner.learn(edit self, episode: Episode) -> Lesson {
 
   Episode { activity, first, last, was_overridden } = episode
   if was_overridden { return :overridden }
-  sample = measure(@settings, first, last) else return :too_brief
-  is_long_enough = last.at - first.at >= @settings.min_episode
   match activity {
-    :driven(period) => {
-      if @settings.has_reached(first.level, period) { return :began_at_target }
-      @count_arrival(last, period)
-      if not is_long_enough { return :margin_only }
-      @drives.of(period.marked_kind())
-        .add(sample.with_stalled(has_stalled(@settings, first, last, period)))
-    }
-    :coasting => {
-      if @settings.is_at_rest(first.level) or @settings.is_at_rest(last.level) {
-        return :came_to_rest
-      }
-
-      if not is_long_enough { return :too_brief }
-      @coasts.add(sample)
-    }
+    :driven(period) => @learn_drive(Drive { period, kind: period.marked_kind(), first, last })
+    :coasting => @learn_coast(Coast { first, last })
   }
+}
 
+// A drive that the user recorded counts in full. src/teacher.stet is more choosy with a
+// controller's.
+fn Learner.learn_drive(edit self, drive: Drive) -> Lesson {
+  finding = drive.examine(@settings)
+  if finding is :nothing(reason) { return reason }
+  @count_arrival(drive)
+  :rate(sample) = finding else return :margin_only
+  @remember_drive(drive.kind, sample)
   :learned
 }
 
-// A controller teaches through the next three functions, which the package's users don't see.
-
-// Learns the rate of a drive that a controller timed, and says whether it showed one. `before` is
-// the reading before its last.
-pub fn learn_rate_only(edit learner: Learner, drive: Episode, before: Reading) -> Bool {
-  claim if not result { identical(learner, old learner) }
-  claim if drive.last.at - drive.first.at < learner.settings.min_episode { not result }
-
-  // If the level kept up the expected rate for as long as it was seen short of its target, then no
-  // slower one is learned, however long it was held there afterward.
-  claim every pace: Rate {
-    if result
-        and drive.activity is :driven(period)
-        and keeps_pace(old learner, drive.first, before, drive.last, period, pace) {
-      learner.drives_of(period.marked_kind()).last() is some(sample) and sample.rate >= pace
-    }
-  }
-
-  :driven(period) = drive.activity else return false
-  sample = learner.measure_timed(drive.first, before, drive.last, period) else return false
-  learner.drives.of(period.marked_kind()).add(sample)
-  true
+internal fn Learner.learn_coast(edit self, coast: Coast) -> Lesson {
+  Coast { first, last } = coast
+  sample = measure(@settings, first, last) else return :too_brief
+  if @settings.is_at_rest(first.level) or @settings.is_at_rest(last.level) { return :came_to_rest }
+  if not is_long_enough(@settings, first, last) { return :too_brief }
+  @coasts.add(sample)
+  :learned
 }
 
-pub fn learn_margin_only(edit learner: Learner, drive: Episode) {
-  var taught = copy learner
-  _ = taught.learn(drive)
-  learner.margin = taught.margin
-  learner.cold_margin = taught.cold_margin
+internal fn Learner.count_arrival(edit self, drive: Drive) {
+  match drive.kind {
+    :ordinary => {
+      @margin = margins.after(drive, @settings, @margin, @settings.min_margin, @settings.max_margin)
+      @cold_margin = max(@cold_margin, @margin)
+    }
+    :cold =>
+      @cold_margin = margins.after(drive, @settings, @cold_margin, @margin, cold_limit(@settings))
+  }
+}
+
+internal fn Learner.remember_drive(edit self, kind: Kind, sample: Sample) {
+  @drives.of(kind).add(sample)
 }
 
 internal fn Learner.forget_stalled(edit self, kind: Kind) {
@@ -328,70 +300,9 @@ internal fn Learner.forget_stalled(edit self, kind: Kind) {
   @drives.of(kind).forget_stalled()
 }
 
-fn Learner.measure_timed(
-  self,
-  first: Reading,
-  before: Reading,
-  last: Reading,
-  period: Period,
-) -> Sample? {
-  if last.at - first.at < @settings.min_episode { return none }
-  whole =
-    (try measure(@settings, first, last)).with_stalled(has_stalled(@settings, first, last, period))
-  if not @settings.has_reached(last.level, period) { return whole }
-
-  // It arrived at some time after the reading before, and may have been held at its target since.
-  // So the whole drive only shows that the rate is at least this.
-  if before.at - first.at >= @settings.min_episode
-      and measure(@settings, first, before) is some(on_the_way) {
-    return if on_the_way.rate > whole.rate { on_the_way } else { whole }
-  }
-
-  if whole.rate > @rate_for(period.marked_kind(), whole.influence) { whole } else { none }
-}
-
-// Whether a drive ended short, at a rate that wouldn't cover the whole way in four maximum leads.
-fn has_stalled(settings: Settings, first: Reading, last: Reading, period: Period) -> Bool {
-  whole_way = i128(settings.distance(first.level, period.target).units)
-  gain = i128(settings.distance(first.level, last.level).units)
-  not settings.has_reached(last.level, period)
-    and whole_way * (last.at - first.at).micros() > gain * 4 * settings.max_lead.micros()
-}
-
-fn measure(settings: Settings, first: Reading, last: Reading) -> Sample? {
-  Sample {
-    influence: (first.influence + last.influence).div(2, :half_even),
-    rate: try rate_of(settings.distance(first.level, last.level), last.at - first.at),
-  }
-}
-
-fn Learner.count_arrival(edit self, last: Reading, period: Period) {
-  if period.is_cold_start {
-    @cold_margin = @margin_after(last, period, @cold_margin, @margin, cold_limit(@settings))
-  } else {
-    @margin = @margin_after(last, period, @margin, @settings.min_margin, @settings.max_margin)
-    @cold_margin = max(@cold_margin, @margin)
-  }
-}
-
 fn cold_limit(settings: Settings) -> Span { max(settings.max_cold_margin, settings.max_margin) }
 
-fn Learner.margin_after(
-  self,
-  last: Reading,
-  period: Period,
-  margin: Span,
-  least: Span,
-  most: Span,
-) -> Span {
-  if last.at <= period.from and @settings.has_reached(last.level, period) {
-    margins.after_early(margin, period.from - last.at, least)
-  } else if last.at >= period.from {
-    margins.after_late(margin, last.at - period.from, most)
-  } else {
-    margin  // It was given up before it was due, so it was neither late nor early.
-  }
-}
+// The claims above, and a controller's, are written in these terms.
 
 internal spec fn Learner.drives_of(self, kind: Kind) -> [Sample] { @drives.of(kind).samples }
 
@@ -400,28 +311,6 @@ pub spec fn only_forgets(before: Learner, after: Learner, kind: Kind, forgets: B
   drives = before.drives_of(kind)
   after.drives_of(kind)
     == if forgets { drives.filter(drive => not drive.has_stalled()) } else { drives }
-}
-
-// At least this rate is expected, and the drive averaged it up to its last reading that was short.
-spec fn keeps_pace(
-  learner: Learner,
-  first: Reading,
-  before: Reading,
-  last: Reading,
-  period: Period,
-  pace: Rate,
-) -> Bool {
-  influence = (first.influence + last.influence).div(2, :half_even)
-  expected = if period.is_cold_start {
-    learner.cold_rate(influence)
-  } else {
-    learner.driven_rate(influence)
-  }
-
-  short = if learner.settings.has_reached(last.level, period) { before } else { last }
-  pace <= expected
-    and pace.units * (short.at - first.at).micros()
-      <= learner.settings.distance(first.level, short.level).units * 3_600_000_000
 }
 
 // They have the same ordinary margin, and the same ordinary driven rate under any influence.

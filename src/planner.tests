@@ -1,5 +1,6 @@
 import /tests/helpers/examples { at, period, reading, room }
-import ./learner { Episode, Learner }
+import ./episode { Episode }
+import ./learner { Learner }
 import ./quantities { Reading }
 import ./schedule { Schedule }
 

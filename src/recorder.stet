@@ -1,6 +1,6 @@
 // Cuts a stream of readings into episodes.
 
-import ./learner { Activity, Episode }
+import ./episode { Activity, Episode }
 import ./quantities { Distance, Level, Quantity, Reading }
 import ./schedule { Period }
 import ./settings { Settings }

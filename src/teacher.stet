@@ -1,10 +1,12 @@
-// Passes a controller's episodes to its learner. One warm-up is timed for each period that it
-// serves, and mustn't count as that many.
+// Decides what a controller's drives teach its learner. They differ in two ways from those that a
+// user records. One warm-up is timed for each period that it serves, and mustn't count as that
+// many. And an arrival is only seen at the next reading, however long after it that is.
 
-import ./history { is_extended, kept }
+import ./episode { Drive, Episode, is_long_enough, measure }
+import ./history { Sample, is_extended, kept }
 import ./kind { ByKind, Kind }
-import ./learner { Episode, Learner, agree_on_ordinary_drives, learn_margin_only, learn_rate_only }
-import ./quantities { Level, Reading }
+import ./learner { Learner, agree_on_ordinary_drives }
+import ./quantities { Level, Rate, Reading }
 
 // A drive, together with those that overlap it and go no further.
 type WarmUp { target: Level, until: Moment }
@@ -89,25 +91,62 @@ fn Teacher.teach_one(edit self, edit learner: Learner, episode: Episode, previou
     return
   }
 
-  @teach_margin(edit learner, episode, period.marked_kind())
+  drive = Drive { period, kind: period.marked_kind(), first: episode.first, last: episode.last }
+  @teach_margin(edit learner, drive)
 
   // A drive that goes further does teach, since the last part of the way may be the slowest.
   if edit @taught is some(warm_up)
-      and episode.first.at < warm_up.until
-      and learner.settings.distance(warm_up.target, period.target) <= 0 {
-    warm_up.until = episode.last.at
-  } else if learn_rate_only(edit learner, episode, previous) {
-    @taught = WarmUp { target: period.target, until: episode.last.at }
+      and drive.first.at < warm_up.until
+      and learner.settings.distance(warm_up.target, drive.period.target) <= 0 {
+    warm_up.until = drive.last.at
+  } else if teach_rate(edit learner, drive, previous) {
+    @taught = WarmUp { target: drive.period.target, until: drive.last.at }
   }
 }
 
-fn Teacher.teach_margin(edit self, edit learner: Learner, drive: Episode, kind: Kind) {
-  now = drive.last.at
-  if not is_due_drive(drive) and is_waiting(@shrunk_at.of(kind), now) { return }
+fn Teacher.teach_margin(edit self, edit learner: Learner, drive: Drive) {
+  if drive.examine(learner.settings) is :nothing(_) { return }
 
-  margin = learner.margin_for(kind)
-  learn_margin_only(edit learner, drive)
-  if learner.margin_for(kind) < margin { @shrunk_at.of(kind) = now }
+  now = drive.last.at
+  edit shrunk_at = @shrunk_at.of(drive.kind)
+  if not drive.is_due() and is_waiting(shrunk_at, now) { return }
+
+  old_margin = learner.margin_for(drive.kind)
+  learner.count_arrival(drive)
+  if learner.margin_for(drive.kind) < old_margin { shrunk_at = now }
+}
+
+// Returns whether the drive showed a rate.
+fn teach_rate(edit learner: Learner, drive: Drive, previous: Reading) -> Bool {
+  claim if not result { identical(learner, old learner) }
+  claim if drive.last.at - drive.first.at < learner.settings.min_episode { not result }
+
+  // If the level kept up the expected rate for as long as it was seen short of its target, then no
+  // slower one is learned, however long it was held there afterward.
+  claim every pace: Rate {
+    if result and keeps_pace(old learner, drive, previous, pace) {
+      learner.drives_of(drive.kind).last() is some(sample) and sample.rate >= pace
+    }
+  }
+
+  sample = rate_shown(learner, drive, previous) else return false
+  learner.remember_drive(drive.kind, sample)
+  true
+}
+
+fn rate_shown(learner: Learner, drive: Drive, previous: Reading) -> Sample? {
+  settings = learner.settings
+  :rate(whole) = drive.examine(settings) else return none
+  if not drive.has_arrived(settings) { return whole }
+
+  // It arrived at some time after the previous reading, and may have been held at its target since.
+  // So the whole drive only shows that the rate is at least this.
+  if is_long_enough(settings, drive.first, previous)
+      and measure(settings, drive.first, previous) is some(on_the_way) {
+    return if on_the_way.rate > whole.rate { on_the_way } else { whole }
+  }
+
+  if whole.rate > learner.rate_for(drive.kind, whole.influence) { whole } else { none }
 }
 
 fn is_waiting(shrunk_at: Moment?, now: Moment) -> Bool {
@@ -138,6 +177,22 @@ pub spec fn keeps_waits(
       after.shrunk_at.of(kind) == shrunk_at
     }
   }
+}
+
+// At least this rate is expected, and the drive averaged it up to its last reading that was short.
+spec fn keeps_pace(learner: Learner, drive: Drive, previous: Reading, pace: Rate) -> Bool {
+  Drive { period, kind, first, last } = drive
+  influence = (first.influence + last.influence).div(2, :half_even)
+  expected = if kind is :cold {
+    learner.cold_rate(influence)
+  } else {
+    learner.driven_rate(influence)
+  }
+
+  short = if learner.settings.has_reached(last.level, period) { previous } else { last }
+  pace <= expected
+    and pace.units * (short.at - first.at).micros()
+      <= learner.settings.distance(first.level, short.level).units * 3_600_000_000
 }
 
 // Neither margin loses more than a twentieth.
