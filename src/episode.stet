@@ -30,7 +30,7 @@ pub data Coast { first: Reading, last: Reading }
 // A drive that shows a rate counts for the margin too.
 pub type Finding = nothing(Lesson) | margin_only | rate(Sample)
 
-pub fn Drive.examine(self, settings: Settings) -> Finding {
+pub inline fn Drive.examine(self, settings: Settings) -> Finding {
   sample = measure(settings, @first, @last) else return :nothing(:too_brief)
   if settings.has_reached(@first.level, @period) { return :nothing(:began_at_target) }
   if not is_long_enough(settings, @first, @last) { return :margin_only }

@@ -127,10 +127,8 @@ internal fn Learner.margin_for(self, kind: Kind) -> Span {
 pub fn Learner.plan(self, schedule: Schedule, reading: Reading) -> List<Plan> {
   claim result.map(plan => plan.period)
     == schedule.periods.filter(period => reading.at < period.until)
-  claim every plan in result {
-    every other in result {
-      if plan.period == other.period { plan == other }
-    }
+  claim every later in 0..result.size {
+    every earlier in 0..later { result[earlier].period.from < result[later].period.from }
   }
 
   claim every plan in result { plan.period.from <= plan.stop }
@@ -151,7 +149,7 @@ pub fn Learner.plan(self, schedule: Schedule, reading: Reading) -> List<Plan> {
     }
   }
 
-  planner_for(self, reading).plan_all(reading.level, schedule.remaining(reading.at))
+  planner_for(self, reading).plan_all(reading.level, schedule.not_ended(reading.at))
 }
 
 // This isn't a method, so that the package's users don't see it.

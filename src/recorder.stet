@@ -2,15 +2,13 @@
 
 import ./episode { Activity, Episode }
 import ./quantities { Distance, Level, Quantity, Reading }
+import ./runs { Changeover }
 import ./schedule { Period }
 import ./settings { Settings }
 
 pub type Recorder {
   // The episodes that are under way. Several periods may be prepared for at once.
   pub readonly open: List<Episode>,
-
-  // The periods that have been driven since the last reading.
-  pub readonly driven: List<Period>,
 
   // The periods whose drives are cold ones, whether or not they're marked. An override ends a
   // drive's episode, but the building is still cold until that drive is over.
@@ -23,17 +21,15 @@ pub type Recorder {
   allowed_drift: Distance = 0,
 }
 
-pub fn Recorder.new() -> Recorder { Recorder { open: [], driven: [] } }
+pub fn Recorder.new() -> Recorder { Recorder { open: [] } }
 
-// Takes a reading and the periods that are driven from now on, and returns the episodes that ended.
-// `driven` is in order of time. `awaited` is the periods that were still to come at the reading
-// before. A cold drive is returned as one for a marked period.
+// Takes a reading, and returns the episodes that ended. A cold drive is returned as one for a
+// marked period.
 pub fn Recorder.record(
   edit self,
   settings: Settings,
   reading: Reading,
-  driven: [Period],
-  awaited: [Period],
+  change: Changeover,
 ) -> List<Episode> {
   // No episode reaches back to a time when it wasn't open.
   claim every episode in result { (old self).has_episode_from(episode.first) }
@@ -45,18 +41,15 @@ pub fn Recorder.record(
   claim every episode in result { episode.activity is :coasting or episode.last == reading }
 
   // Each drive for a period that was known in advance is recorded, whatever else is being driven.
-  claim @driven == driven
-  claim every period in driven {
-    if not (old @driven).has(period) and is_worth_timing(settings, reading, period, awaited) {
-      @has_drive_from(reading, period)
-    }
+  claim every period in change.started {
+    settings.has_reached(reading.level, period) or @has_drive_from(reading, period)
   }
 
   // It's followed until it arrives or is given up, and then it's handed over.
   claim every episode in old @open {
     if episode.activity is :driven(period) {
       extended = Episode { ..episode, last: reading }
-      if settings.has_reached(reading.level, period) or not driven.has(period) {
+      if settings.has_reached(reading.level, period) or not change.driven.has(period) {
         result.has((old self).marked_if_cold(extended))
       } else {
         @open.has(extended)
@@ -71,11 +64,12 @@ pub fn Recorder.record(
     }
   }
 
+  Changeover { was_driven, driven, started, .. } = change
   var ended = List<Episode>(), open = List<Episode>()
   for episode in @open {
     extended = Episode { ..episode, last: reading }
     if episode.activity is :coasting
-        and not is_adrift(settings, reading.level, @driven, @overshoot) {
+        and not is_adrift(settings, reading.level, was_driven, @overshoot) {
       ended.push(episode)  // The drift was halted at some time since the reading before.
     } else if @is_over(settings, extended, driven) {
       ended.push(@marked_if_cold(extended))
@@ -85,15 +79,15 @@ pub fn Recorder.record(
   }
 
   // A drive that begins with a cold one, or during it, is part of the same warm-up.
-  begun = @new_drives(settings, reading, driven, awaited)
+  begun = started.filter(period => not settings.has_reached(reading.level, period))
   var cold = @cold.filter(period => not has_drive_ended(settings, reading.level, period, driven))
   if not cold.is_empty() or begun.any(period => period.is_cold_start) { cold.extend(begun) }
 
   var activities = begun.map(period => Activity.driven(period))
   var overshoot = @overshoot, allowed_drift = @allowed_drift
-  if @driven.first_where(period => not driven.has(period)) is some(stopped)
+  if was_driven.first_where(period => not driven.has(period)) is some(stopped)
       and not open.any(episode => episode.activity is :coasting) {
-    overshoot = @measure_overshoot(settings, reading.level)
+    overshoot = measure_overshoot(settings, reading.level, was_driven)
     allowed_drift = stopped.allowed_drift
     if is_adrift(settings, reading.level, driven, overshoot) { activities.push(:coasting) }
   }
@@ -102,38 +96,12 @@ pub fn Recorder.record(
     open.push(Episode { activity, first: reading, last: reading, was_overridden: false })
   }
 
-  self = Recorder { open, driven, cold, overshoot, allowed_drift }
+  self = Recorder { open, cold, overshoot, allowed_drift }
   ended
 }
 
 // Drops the episodes that are under way. A drive or a coast that carries on isn't picked up again.
 pub fn Recorder.interrupt(edit self) { @open.clear() }
-
-// The same, but it also forgets which drives are cold.
-pub fn Recorder.restart(edit self, driven: [Period]) { self = Recorder { open: [], driven } }
-
-fn Recorder.new_drives(
-  self,
-  settings: Settings,
-  reading: Reading,
-  driven: [Period],
-  awaited: [Period],
-) -> List<Period> {
-  claim every period in driven {
-    if not @driven.has(period) and is_worth_timing(settings, reading, period, awaited) {
-      result.has(period)
-    }
-  }
-
-  var begun = List<Period>()
-  for period in driven {
-    // A period that had begun before it was first seen says nothing about the margin.
-    if @driven.has(period) or (period.from <= reading.at and not awaited.has(period)) { continue }
-    if not settings.has_reached(reading.level, period) { begun.push(period) }
-  }
-
-  begun
-}
 
 fn Recorder.marked_if_cold(self, episode: Episode) -> Episode {
   if episode.activity is :driven(period) and @cold.has(period) {
@@ -145,8 +113,8 @@ fn Recorder.marked_if_cold(self, episode: Episode) -> Episode {
 
 // A thermostat that has left the level past one target may hold it as far past the next. It may
 // also wander by the tolerance.
-fn Recorder.measure_overshoot(self, settings: Settings, level: Level) -> Quantity {
-  past_target = @driven.map(period => settings.distance(period.target, level)).min()
+fn measure_overshoot(settings: Settings, level: Level, was_driven: [Period]) -> Quantity {
+  past_target = was_driven.map(period => settings.distance(period.target, level)).min()
     else panic("a coast follows a drive")
   max(past_target, settings.tolerance)
 }
@@ -200,14 +168,4 @@ pub spec fn Recorder.has_ordinary_drive(self) -> Bool {
 
 pub spec fn Recorder.has_drive_from(self, first: Reading, period: Period) -> Bool {
   @open.has(Episode { activity: :driven(period), first, last: first, was_overridden: false })
-}
-
-pub spec fn is_worth_timing(
-  settings: Settings,
-  reading: Reading,
-  period: Period,
-  awaited: [Period],
-) -> Bool {
-  (reading.at < period.from or awaited.has(period))
-    and not settings.has_reached(reading.level, period)
 }

@@ -83,6 +83,13 @@ pub fn Schedule.remaining(self, now: Moment) -> List<Period> {
   @periods.filter(period => now < period.until)
 }
 
+// The same, without a copy.
+internal fn Schedule.not_ended(self, now: Moment) -> [Period] {
+  claim result == @remaining(now)
+
+  @periods[@periods.partition_point(period => period.until <= now)..]
+}
+
 // Each period ends before any later one begins.
 pub spec fn are_in_order(periods: [Period]) -> Bool {
   every later in 0..periods.size {

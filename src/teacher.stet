@@ -5,8 +5,9 @@
 import ./episode { Drive, Episode, is_long_enough, measure }
 import ./history { Sample, is_extended, kept }
 import ./kind { ByKind, Kind }
-import ./learner { Learner, agree_on_ordinary_drives }
+import ./learner { Learner, agree_but_for_drives, agree_on_ordinary_drives, only_forgets }
 import ./quantities { Level, Rate, Reading }
+import ./schedule { Period }
 
 // A drive, together with those that overlap it and go no further.
 type WarmUp { target: Level, until: Moment }
@@ -147,6 +148,19 @@ fn rate_shown(learner: Learner, drive: Drive, previous: Reading) -> Sample? {
   }
 
   if whole.rate > learner.rate_for(drive.kind, whole.influence) { whole } else { none }
+}
+
+// A stalled drive can keep the drive on for good, so that no other is ever timed to outvote it. A
+// period that's met is then the only sign that the drive works again. This goes by the period's
+// mark, whichever kind its own drive was.
+pub fn forget_stalled(edit learner: Learner, met: [Period]) {
+  claim agree_but_for_drives(learner, old learner)
+  claim every kind: Kind {
+    only_forgets(old learner, learner, kind, any period in met { period.marked_kind() == kind })
+  }
+
+  if met.any(period => period.marked_kind() is :ordinary) { learner.forget_stalled(:ordinary) }
+  if met.any(period => period.marked_kind() is :cold) { learner.forget_stalled(:cold) }
 }
 
 fn is_waiting(shrunk_at: Moment?, now: Moment) -> Bool {
