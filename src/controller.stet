@@ -5,7 +5,7 @@
 
 import ./history { kept }
 import ./kind { Kind }
-import ./learner { Learner, agree_but_for_drives, only_forgets }
+import ./learner { Learner, agree_on_coasts, only_forgets }
 import ./planner { Plan }
 import ./quantities { Level, Reading }
 import ./recorder { Recorder }
@@ -59,21 +59,19 @@ pub fn Controller.observe(
   spec is_interrupted =
     is_overridden or ((old @last_reading) is some(last) and reading.at < last.at)
 
-  claim if is_interrupted {
-    @recorder.open.is_empty() and identical(@learner, old @learner)
+  claim if is_interrupted { @recorder.is_idle() and identical(@learner, old @learner) }
+
+  // But for forgetting stalled drives, nothing changes unless an episode of its kind is being
+  // timed.
+  claim (old @recorder).coast is not none or agree_on_coasts(@learner, old @learner)
+  claim (old @recorder).is_timing_any(:ordinary) or @learner.margin == (old @learner).margin
+  claim (old @recorder).timed_count() > 0 or @learner.cold_margin == (old @learner).cold_margin
+  claim every kind: Kind {
+    forgets = not is_interrupted and (old self).meets_period(@runs.all, reading, kind)
+    (old @recorder).is_timing_any(kind) or only_forgets(old @learner, @learner, kind, forgets)
   }
 
-  // With no episode open, all that it can do is forget stalled drives.
-  claim if (old @recorder).open.is_empty() {
-    agree_but_for_drives(@learner, old @learner) and every kind: Kind {
-      forgets = not is_interrupted and (old self).meets_period(@runs.all, reading, kind)
-      only_forgets(old @learner, @learner, kind, forgets)
-    }
-  }
-
-  claim every episode in @recorder.open {
-    episode.first == reading or (old @recorder).has_episode_from(episode.first)
-  }
+  claim @recorder.carries_on_from(old @recorder, reading)
 
   // Stalled drives are forgotten just when a period of their kind is met with no override. No other
   // drive is, except to make room for those that were being timed.
@@ -81,7 +79,7 @@ pub fn Controller.observe(
     forgets = not is_interrupted and (old self).meets_period(@runs.all, reading, kind)
     after = @learner.drives_of(kind)
     (not forgets or after.all(drive => not drive.has_stalled()))
-      and every drive in kept((old @learner).drives_of(kind), (old @recorder).open.size) {
+      and every drive in kept((old @learner).drives_of(kind), (old @recorder).timed_count()) {
         after.has(drive) or (forgets and drive.has_stalled())
       }
   }
@@ -101,10 +99,10 @@ pub fn Controller.observe(
 
   // However many drives end together, each margin shrinks slowly, and not at all if one was due.
   claim shrinks_slowly(old @learner, @learner)
-  claim every episode in (old @recorder).open {
-    if episode.activity is :driven(period)
-        and period.from <= reading.at
-        and @learner.settings.has_reached(reading.level, period) {
+  claim every drive in (old @recorder).drives {
+    if not drive.was_overridden
+        and drive.period.from <= reading.at
+        and @learner.settings.has_reached(reading.level, drive.period) {
       shrinks_neither(old @learner, @learner)
     }
   }
@@ -112,12 +110,6 @@ pub fn Controller.observe(
   // Once a margin has shrunk, it waits, unless the clock is set back.
   claim if (old @last_reading) is some(last) and last.at <= reading.at {
     keeps_waits(old @teacher, old @learner, @teacher, @learner, reading.at)
-  }
-
-  claim if not (old @recorder).has_ordinary_drive() {
-    forgets = not is_interrupted and (old self).meets_period(@runs.all, reading, :ordinary)
-    @learner.margin == (old @learner).margin
-      and only_forgets(old @learner, @learner, :ordinary, forgets)
   }
 
   // The drive is only ever on for a period that's within the maximum lead, and hasn't ended.
@@ -179,14 +171,9 @@ pub fn Controller.observe(
   }
 
   change = @runs.advance(plans, @learner, reading, is_overridden)
-  episodes = @recorder.record(settings, reading, change)
-  if is_overridden {
-    @recorder.interrupt()
-  } else {
-    @teacher.teach(edit @learner, episodes, previous)
-    forget_stalled(edit @learner, change.met)
-  }
-
+  ended = @recorder.record(settings, reading, change, is_overridden)
+  @teacher.teach(edit @learner, ended, previous)
+  forget_stalled(edit @learner, change.met)
   Advice { target: most_demanding(settings, change.driven), plans }
 }
 

@@ -200,7 +200,9 @@ pub fn Learner.learn(edit self, episode: Episode) -> Lesson {
   // A cold drive teaches nothing else, and nothing else teaches the cold rate. Otherwise the cold
   // margin only moves when it's overtaken.
   claim if episode.activity is :driven(period) and period.is_cold_start {
-    agree_on_ordinary_drives(self, old self) and identical(@coasts, old @coasts)
+    @margin == old @margin
+      and identical(@drives.ordinary, old @drives.ordinary)
+      and identical(@coasts, old @coasts)
   } else {
     @cold_margin == max(old @cold_margin, @margin) and identical(@drives.cold, old @drives.cold)
   }
@@ -311,11 +313,8 @@ pub spec fn only_forgets(before: Learner, after: Learner, kind: Kind, forgets: B
     == if forgets { drives.filter(drive => not drive.has_stalled()) } else { drives }
 }
 
-// They have the same ordinary margin, and the same ordinary driven rate under any influence.
-pub spec fn agree_on_ordinary_drives(one: Learner, other: Learner) -> Bool {
-  one.settings == other.settings
-    and one.margin == other.margin
-    and identical(one.drives.ordinary, other.drives.ordinary)
+pub spec fn agree_on_coasts(one: Learner, other: Learner) -> Bool {
+  identical(one.coasts, other.coasts)
 }
 
 // They have the same settings, margins and coasts.

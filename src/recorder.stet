@@ -1,113 +1,160 @@
-// Cuts a stream of readings into episodes.
+// Cuts a stream of readings into drives and coasts.
 
-import ./episode { Activity, Episode }
+import ./episode { Coast, Drive, is_long_enough }
+import ./kind { Kind }
 import ./quantities { Distance, Level, Quantity, Reading }
 import ./runs { Changeover }
 import ./schedule { Period }
 import ./settings { Settings }
 
-pub type Recorder {
-  // The episodes that are under way. Several periods may be prepared for at once.
-  pub readonly open: List<Episode>,
+pub data OpenDrive {
+  period: Period,
+  kind: Kind,
+  first: Reading,
 
-  // The periods whose drives are cold ones, whether or not they're marked. An override ends a
-  // drive's episode, but the building is still cold until that drive is over.
-  cold: List<Period> = [],
-
-  // How far past its setting the thermostat may hold the level, during the coast that's under way.
-  overshoot: Quantity = 0,
-
-  // The allowed drift of the period whose stop began that coast.
-  allowed_drift: Distance = 0,
+  // It will teach nothing, but is followed to its end, since a cold building stays cold.
+  was_overridden: Bool,
 }
 
-pub fn Recorder.new() -> Recorder { Recorder { open: [] } }
+pub data OpenCoast {
+  so_far: Coast,
+  overshoot: Quantity,      // How far past its setting the thermostat may hold the level.
+  allowed_drift: Distance,  // That of the period whose stop began it.
+}
 
-// Takes a reading, and returns the episodes that ended. A cold drive is returned as one for a
-// marked period.
+// The episodes that are under way. Several periods may be prepared for at once, and their drives
+// are in the order that they began.
+pub type Recorder {
+  pub readonly drives: List<OpenDrive> = [],
+  pub readonly coast: OpenCoast? = none,
+}
+  claim every drive in @drives { drive.kind is :cold or not drive.period.is_cold_start }
+
+// The episodes that ended at one reading, with no override.
+pub data Ended { drives: List<Drive>, coast: Coast? }
+
+pub fn Recorder.new() -> Recorder { Recorder {} }
+
 pub fn Recorder.record(
   edit self,
   settings: Settings,
   reading: Reading,
   change: Changeover,
-) -> List<Episode> {
-  // No episode reaches back to a time when it wasn't open.
-  claim every episode in result { (old self).has_episode_from(episode.first) }
-  claim every episode in @open {
-    episode.first == reading or (old self).has_episode_from(episode.first)
+  is_overridden: Bool,
+) -> Ended {
+  claim if is_overridden {
+    result.drives.is_empty() and result.coast is none and @is_idle()
   }
 
-  claim result.size <= (old @open).size
-  claim every episode in result { episode.activity is :coasting or episode.last == reading }
+  // No episode reaches back to a time when it wasn't being timed.
+  claim @carries_on_from(old self, reading)
+  claim if result.coast is some(coast) {
+    (old @coast) is some(open) and open.so_far.first == coast.first
+  }
 
-  // Each drive for a period that was known in advance is recorded, whatever else is being driven.
+  claim result.drives.size <= (old self).timed_count()
+  claim every drive in result.drives {
+    drive.last == reading and (old self).is_timing(drive.period, drive.kind, drive.first)
+  }
+
+  // Each drive for a period that was known in advance is timed, whatever else is being driven.
   claim every period in change.started {
-    settings.has_reached(reading.level, period) or @has_drive_from(reading, period)
+    is_overridden or settings.has_reached(reading.level, period) or @has_drive_from(reading, period)
   }
 
   // It's followed until it arrives or is given up, and then it's handed over.
-  claim every episode in old @open {
-    if episode.activity is :driven(period) {
-      extended = Episode { ..episode, last: reading }
+  claim every drive in old @drives {
+    OpenDrive { period, kind, first, was_overridden } = drive
+    if not was_overridden and not is_overridden {
       if settings.has_reached(reading.level, period) or not change.driven.has(period) {
-        result.has((old self).marked_if_cold(extended))
+        result.drives.has(Drive { period, kind, first, last: reading })
       } else {
-        @open.has(extended)
+        @drives.has(drive)
       }
     }
   }
 
-  // A drive is never handed over as ordinary if it was being timed as cold.
-  claim every episode in result {
-    if episode.activity is :driven(period) and not period.is_cold_start {
-      (old self).has_ordinary_drive()
+  if is_overridden { @interrupt() }
+  drives = @end_drives(settings, reading, change.driven)
+  @begin_drives(settings, reading, change.started, is_overridden)
+  coast = @end_coast(settings, reading, change)
+  if not is_overridden { @begin_coast(settings, reading, change) }
+  Ended { drives, coast }
+}
+
+// A drive or a coast that carries on isn't picked up again.
+fn Recorder.interrupt(edit self) {
+  for edit drive in @drives { drive.was_overridden = true }
+  @coast = none
+}
+
+// A drive ends when it arrives or is given up.
+fn Recorder.end_drives(
+  edit self,
+  settings: Settings,
+  reading: Reading,
+  driven: [Period],
+) -> List<Drive> {
+  var ended = List<Drive>(), open = List<OpenDrive>()
+  for drive in @drives {
+    OpenDrive { period, kind, first, was_overridden } = drive
+    if not settings.has_reached(reading.level, period) and driven.has(period) {
+      open.push(drive)
+    } else if not was_overridden {
+      ended.push(Drive { period, kind, first, last: reading })
     }
   }
 
-  Changeover { was_driven, driven, started, .. } = change
-  var ended = List<Episode>(), open = List<Episode>()
-  for episode in @open {
-    extended = Episode { ..episode, last: reading }
-    if episode.activity is :coasting
-        and not is_adrift(settings, reading.level, was_driven, @overshoot) {
-      ended.push(episode)  // The drift was halted at some time since the reading before.
-    } else if @is_over(settings, extended, driven) {
-      ended.push(@marked_if_cold(extended))
-    } else {
-      open.push(extended)
-    }
-  }
-
-  // A drive that begins with a cold one, or during it, is part of the same warm-up.
-  begun = started.filter(period => not settings.has_reached(reading.level, period))
-  var cold = @cold.filter(period => not has_drive_ended(settings, reading.level, period, driven))
-  if not cold.is_empty() or begun.any(period => period.is_cold_start) { cold.extend(begun) }
-
-  var activities = begun.map(period => Activity.driven(period))
-  var overshoot = @overshoot, allowed_drift = @allowed_drift
-  if was_driven.first_where(period => not driven.has(period)) is some(stopped)
-      and not open.any(episode => episode.activity is :coasting) {
-    overshoot = measure_overshoot(settings, reading.level, was_driven)
-    allowed_drift = stopped.allowed_drift
-    if is_adrift(settings, reading.level, driven, overshoot) { activities.push(:coasting) }
-  }
-
-  for activity in activities {
-    open.push(Episode { activity, first: reading, last: reading, was_overridden: false })
-  }
-
-  self = Recorder { open, cold, overshoot, allowed_drift }
+  @drives = open
   ended
 }
 
-// Drops the episodes that are under way. A drive or a coast that carries on isn't picked up again.
-pub fn Recorder.interrupt(edit self) { @open.clear() }
+fn Recorder.begin_drives(
+  edit self,
+  settings: Settings,
+  reading: Reading,
+  started: [Period],
+  was_overridden: Bool,
+) {
+  begun = started.filter(period => not settings.has_reached(reading.level, period))
 
-fn Recorder.marked_if_cold(self, episode: Episode) -> Episode {
-  if episode.activity is :driven(period) and @cold.has(period) {
-    Episode { ..episode, activity: :driven(Period { ..period, is_cold_start: true }) }
-  } else {
-    episode
+  // A drive that begins with a cold one, or during it, is part of the same warm-up.
+  is_cold = begun.any(period => period.is_cold_start) or @drives.any(drive => drive.kind is :cold)
+  kind = if is_cold { Kind.cold } else { Kind.ordinary }
+  for period in begun {
+    @drives.push(OpenDrive { period, kind, first: reading, was_overridden })
+  }
+}
+
+fn Recorder.end_coast(
+  edit self,
+  settings: Settings,
+  reading: Reading,
+  change: Changeover,
+) -> Coast? {
+  open = try @coast.take()
+  if not is_adrift(settings, reading.level, change.was_driven, open.overshoot) {
+    return open.so_far  // The drift was halted at some time since the reading before.
+  }
+
+  coast = Coast { ..open.so_far, last: reading }
+  if not is_adrift(settings, reading.level, change.driven, open.overshoot)
+      or coast.last.at - coast.first.at >= coast_window(settings)
+      or has_drifted_enough(settings, coast, open.allowed_drift) {
+    return coast
+  }
+
+  @coast = OpenCoast { ..open, so_far: coast }
+  none
+}
+
+fn Recorder.begin_coast(edit self, settings: Settings, reading: Reading, change: Changeover) {
+  if @coast is not none { return }
+  stopped = change.was_driven.first_where(period => not change.driven.has(period)) else return
+  overshoot = measure_overshoot(settings, reading.level, change.was_driven)
+  if is_adrift(settings, reading.level, change.driven, overshoot) {
+    so_far = Coast { first: reading, last: reading }
+    @coast = OpenCoast { so_far, overshoot, allowed_drift: stopped.allowed_drift }
   }
 }
 
@@ -117,20 +164,6 @@ fn measure_overshoot(settings: Settings, level: Level, was_driven: [Period]) -> 
   past_target = was_driven.map(period => settings.distance(period.target, level)).min()
     else panic("a coast follows a drive")
   max(past_target, settings.tolerance)
-}
-
-fn Recorder.is_over(self, settings: Settings, episode: Episode, driven: [Period]) -> Bool {
-  Episode { activity, first, last, .. } = episode
-  match activity {
-    :driven(period) => has_drive_ended(settings, last.level, period, driven)
-    :coasting => not is_adrift(settings, last.level, driven, @overshoot)
-      or last.at - first.at >= coast_window(settings)
-      or has_drifted_enough(settings, episode, @allowed_drift)
-  }
-}
-
-fn has_drive_ended(settings: Settings, level: Level, period: Period, driven: [Period]) -> Bool {
-  settings.has_reached(level, period) or not driven.has(period)
 }
 
 // Whether the level is free to drift, with neither the drive nor its resting level to hold it.
@@ -149,23 +182,40 @@ fn coast_window(settings: Settings) -> Duration {
 
 // An early stop loses no more than the allowed drift, so the slower drift after that says nothing
 // about one. That doesn't matter if the settings or the period allow no early stop.
-fn has_drifted_enough(settings: Settings, coast: Episode, allowed_drift: Distance) -> Bool {
+fn has_drifted_enough(settings: Settings, coast: Coast, allowed_drift: Distance) -> Bool {
   can_stop_early = settings.max_coast > 0s and allowed_drift > settings.tolerance
   can_stop_early
-    and coast.last.at - coast.first.at >= settings.min_episode
+    and is_long_enough(settings, coast.first, coast.last)
     and settings.distance(coast.last.level, coast.first.level) > allowed_drift
 }
 
-pub spec fn Recorder.has_episode_from(self, first: Reading) -> Bool {
-  any episode in @open { episode.first == first }
+// The claims above, and a controller's, are written in these terms.
+
+pub spec fn Recorder.is_timing(self, period: Period, kind: Kind, first: Reading) -> Bool {
+  @drives.has(OpenDrive { period, kind, first, was_overridden: false })
 }
 
-pub spec fn Recorder.has_ordinary_drive(self) -> Bool {
-  any episode in @open {
-    episode.activity is :driven(period) and not period.is_cold_start and not @cold.has(period)
-  }
+pub spec fn Recorder.timed_count(self) -> Int { @drives.count(drive => not drive.was_overridden) }
+
+pub spec fn Recorder.is_timing_any(self, kind: Kind) -> Bool {
+  any drive in @drives { drive.kind == kind and not drive.was_overridden }
+}
+
+pub spec fn Recorder.is_idle(self) -> Bool {
+  @coast is none and every drive in @drives { drive.was_overridden }
 }
 
 pub spec fn Recorder.has_drive_from(self, first: Reading, period: Period) -> Bool {
-  @open.has(Episode { activity: :driven(period), first, last: first, was_overridden: false })
+  @is_timing(period, :ordinary, first) or @is_timing(period, :cold, first)
+}
+
+// Each episode that's being timed begins at this reading, or was being timed before.
+pub spec fn Recorder.carries_on_from(self, before: Recorder, reading: Reading) -> Bool {
+  (every drive in @drives {
+    drive.was_overridden or drive.first == reading or before.drives.has(drive)
+  })
+    and if @coast is some(open) {
+      open.so_far.first == reading
+        or (before.coast is some(earlier) and earlier.so_far.first == open.so_far.first)
+    }
 }

@@ -2,11 +2,12 @@
 // user records. One warm-up is timed for each period that it serves, and mustn't count as that
 // many. And an arrival is only seen at the next reading, however long after it that is.
 
-import ./episode { Drive, Episode, is_long_enough, measure }
+import ./episode { Drive, is_long_enough, measure }
 import ./history { Sample, is_extended, kept }
 import ./kind { ByKind, Kind }
-import ./learner { Learner, agree_but_for_drives, agree_on_ordinary_drives, only_forgets }
+import ./learner { Learner, agree_but_for_drives, agree_on_coasts, only_forgets }
 import ./quantities { Level, Rate, Reading }
+import ./recorder { Ended }
 import ./schedule { Period }
 
 // A drive, together with those that overlap it and go no further.
@@ -24,75 +25,66 @@ pub fn Teacher.new() -> Teacher {
   Teacher { taught: none, shrunk_at: ByKind { ordinary: none, cold: none } }
 }
 
-// Drives that end at the same reading are one arrival. It counts for each period that's due, and if
-// none is, only for the first drive. `previous` is the reading before that one.
-pub fn Teacher.teach(edit self, edit learner: Learner, episodes: [Episode], previous: Reading) {
+// `previous` is the reading before the one at which these episodes ended.
+pub fn Teacher.teach(edit self, edit learner: Learner, ended: Ended, previous: Reading) {
   claim learner.settings == old learner.settings
-  claim if episodes.is_empty() { identical(learner, old learner) }
-  claim shrinks_slowly(old learner, learner)
-  claim if episodes.any(is_due_drive) { shrinks_neither(old learner, learner) }
-  claim if not episodes.any(is_ordinary_drive) { agree_on_ordinary_drives(learner, old learner) }
+  claim if ended.coast is none { agree_on_coasts(learner, old learner) }
+  claim if ended.drives.is_empty() { learner.cold_margin == old learner.cold_margin }
   claim every kind: Kind {
-    every drive in kept((old learner).drives_of(kind), episodes.size) {
+    ended.drives.any(drive => drive.kind == kind) or teaches_nothing(old learner, learner, kind)
+  }
+
+  claim shrinks_slowly(old learner, learner)
+  claim if ended.drives.any(drive => drive.is_due()) { shrinks_neither(old learner, learner) }
+  claim every kind: Kind {
+    every drive in kept((old learner).drives_of(kind), ended.drives.size) {
       learner.drives_of(kind).has(drive)
     }
   }
 
   claim every now: Moment {
-    if are_drives_ending_at(episodes, now) {
+    if ended.drives.all(drive => drive.last.at == now) {
       keeps_waits(old self, old learner, self, learner, now)
     }
   }
 
-  // This counts the drives that have been remembered so far.
-  spec var added = ByKind<Int> { ordinary: 0, cold: 0 }
-  var may_be_early = not episodes.any(is_due_drive)
-  for episode in episodes {
-    invariant every kind: Kind {
-      is_extended((old learner).drives_of(kind), learner.drives_of(kind), added.of(kind))
-    }
+  // Drives that end at the same reading are one arrival. It counts for each period that's due, and
+  // if none is, only for the first drive.
+  due = ended.drives.filter(drive => drive.is_due())
+  if due.is_empty() and ended.drives.first() is some(drive) {
+    @teach_drive(edit learner, drive, previous)
+  } else {
+    // This counts the drives that have been remembered so far.
+    spec var added = ByKind<Int> { ordinary: 0, cold: 0 }
+    for drive in due {
+      invariant every kind: Kind {
+        is_extended((old learner).drives_of(kind), learner.drives_of(kind), added.of(kind))
+      }
 
-    invariant if may_be_early {
-      every kind: Kind { learner.margin_for(kind) == (old learner).margin_for(kind) }
-    }
-
-    invariant not (may_be_early and episodes.any(is_due_drive))
-
-    if episode.activity is :driven(_) and not is_due_drive(episode) {
-      if not may_be_early { continue }
-      may_be_early = false
-    }
-
-    spec untaught = learner
-    @teach_one(edit learner, episode, previous)
-    spec added = ByKind {
-      ordinary: added.ordinary
-        + if learner.drives_of(:ordinary) == untaught.drives_of(:ordinary) { 0 } else { 1 },
-      cold: added.cold + if learner.drives_of(:cold) == untaught.drives_of(:cold) { 0 } else { 1 },
+      spec untaught = learner
+      @teach_drive(edit learner, drive, previous)
+      spec added = ByKind {
+        ordinary: added.ordinary + count_added(untaught, learner, :ordinary),
+        cold: added.cold + count_added(untaught, learner, :cold),
+      }
     }
   }
+
+  if ended.coast is some(coast) { _ = learner.learn_coast(coast) }
 }
 
-fn Teacher.teach_one(edit self, edit learner: Learner, episode: Episode, previous: Reading) {
+fn Teacher.teach_drive(edit self, edit learner: Learner, drive: Drive, previous: Reading) {
   spec before = old learner
 
-  claim learner.settings == before.settings
+  claim learner.settings == before.settings and agree_on_coasts(learner, before)
+  claim every kind: Kind { kind == drive.kind or teaches_nothing(before, learner, kind) }
   claim shrinks_slowly(before, learner)
-  claim if episode.activity is :coasting { learner.cold_margin == before.cold_margin }
-  claim if is_due_drive(episode) { shrinks_neither(before, learner) }
-  claim if not is_ordinary_drive(episode) { agree_on_ordinary_drives(learner, before) }
-  claim keeps_waits(old self, before, self, learner, episode.last.at)
+  claim if drive.is_due() { shrinks_neither(before, learner) }
+  claim keeps_waits(old self, before, self, learner, drive.last.at)
   claim every kind: Kind {
-    learner.drives_of(kind) == before.drives_of(kind)
-      or is_extended(before.drives_of(kind), learner.drives_of(kind), 1)
+    is_extended(before.drives_of(kind), learner.drives_of(kind), count_added(before, learner, kind))
   }
 
-  :driven(period) = episode.activity else {
-    _ = learner.learn(episode)
-    return
-  }
-
-  drive = Drive { period, kind: period.marked_kind(), first: episode.first, last: episode.last }
   @teach_margin(edit learner, drive)
 
   // A drive that goes further does teach, since the last part of the way may be the slowest.
@@ -167,12 +159,16 @@ fn is_waiting(shrunk_at: Moment?, now: Moment) -> Bool {
   shrunk_at is some(time) and now - time < wait_to_shrink
 }
 
-fn is_due_drive(episode: Episode) -> Bool {
-  episode.activity is :driven(period) and period.from <= episode.last.at
+// The claims above, and a controller's, are written in these terms.
+
+spec fn count_added(before: Learner, after: Learner, kind: Kind) -> Int {
+  if after.drives_of(kind) == before.drives_of(kind) { 0 } else { 1 }
 }
 
-spec fn are_drives_ending_at(episodes: [Episode], now: Moment) -> Bool {
-  every episode in episodes { episode.activity is :coasting or episode.last.at == now }
+// The cold margin is left out, since it rises with the ordinary one.
+spec fn teaches_nothing(before: Learner, after: Learner, kind: Kind) -> Bool {
+  after.drives_of(kind) == before.drives_of(kind)
+    and (kind is :cold or after.margin == before.margin)
 }
 
 // A margin only shrinks if it hasn't in the last twelve hours, and then its wait begins.
@@ -217,8 +213,4 @@ pub spec fn shrinks_slowly(before: Learner, after: Learner) -> Bool {
 
 pub spec fn shrinks_neither(before: Learner, after: Learner) -> Bool {
   after.margin >= before.margin and after.cold_margin >= before.cold_margin
-}
-
-spec fn is_ordinary_drive(episode: Episode) -> Bool {
-  episode.activity is :driven(period) and not period.is_cold_start
 }
