@@ -1,5 +1,6 @@
 // Keeps track of how far a controller has got with each period.
 
+import ./kind { Kind }
 import ./learner { Learner, planner_for }
 import ./planner { Plan }
 import ./prediction { Prediction }
@@ -59,9 +60,9 @@ pub fn Runs.advance(
     }
   }
 
-  claim every period: Period {
-    result.met.has(period)
-      == (not is_overridden and meets(old @all, @all, learner.settings, reading, period))
+  claim every kind: Kind {
+    has_marked_kind(result.met, kind)
+      == (not is_overridden and meets_period(old @all, @all, learner.settings, reading, kind))
   }
 
   next = next_runs(@all, plans, learner, reading, is_overridden)
@@ -180,20 +181,27 @@ pub spec fn was_foreseen(before: [Run], period: Period, now: Moment) -> Bool {
   now < period.from or is_in_phase(before, period, :waiting)
 }
 
-// The drive stops for a period that has begun and hasn't been overridden, with its target reached.
-pub spec fn meets(
+pub spec fn has_marked_kind(periods: [Period], kind: Kind) -> Bool {
+  any period in periods { period.is_cold_start == (kind is :cold) }
+}
+
+// The drive stops for a period that's marked as of this kind, has begun and hasn't been overridden,
+// with the level at its target.
+pub spec fn meets_period(
   before: [Run],
   after: [Run],
   settings: Settings,
   reading: Reading,
-  period: Period,
+  kind: Kind,
 ) -> Bool {
-  period.from <= reading.at
-    and settings.has_reached(reading.level, period)
-    and not drives_for(after, period)
-    and any run in before {
-      run.period == period and run.phase is :driving | :recovering and not run.was_overridden
-    }
+  any run in before {
+    run.period.is_cold_start == (kind is :cold)
+      and run.phase is :driving | :recovering
+      and not drives_for(after, run.period)
+      and not run.was_overridden
+      and run.period.from <= reading.at
+      and settings.has_reached(reading.level, run.period)
+  }
 }
 
 spec fn are_next(

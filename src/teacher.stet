@@ -8,6 +8,7 @@ import ./kind { ByKind, Kind }
 import ./learner { Learner, agree_but_for_drives, agree_on_coasts, only_forgets }
 import ./quantities { Level, Rate, Reading }
 import ./recorder { Ended }
+import ./runs { has_marked_kind }
 import ./schedule { Period }
 
 // A drive, together with those that overlap it and go no further.
@@ -36,12 +37,7 @@ pub fn Teacher.teach(edit self, edit learner: Learner, ended: Ended, previous: R
 
   claim shrinks_slowly(old learner, learner)
   claim if ended.drives.any(drive => drive.is_due()) { shrinks_neither(old learner, learner) }
-  claim every kind: Kind {
-    every drive in kept((old learner).drives_of(kind), ended.drives.size) {
-      learner.drives_of(kind).has(drive)
-    }
-  }
-
+  claim only_makes_room(old learner, learner, ended.drives.size)
   claim every now: Moment {
     if ended.drives.all(drive => drive.last.at == now) {
       keeps_waits(old self, old learner, self, learner, now)
@@ -58,7 +54,8 @@ pub fn Teacher.teach(edit self, edit learner: Learner, ended: Ended, previous: R
     spec var added = ByKind<Int> { ordinary: 0, cold: 0 }
     for drive in due {
       invariant every kind: Kind {
-        is_extended((old learner).drives_of(kind), learner.drives_of(kind), added.of(kind))
+        added.of(kind) >= 0
+          and is_extended((old learner).drives_of(kind), learner.drives_of(kind), added.of(kind))
       }
 
       spec untaught = learner
@@ -148,7 +145,7 @@ fn rate_shown(learner: Learner, drive: Drive, previous: Reading) -> Sample? {
 pub fn forget_stalled(edit learner: Learner, met: [Period]) {
   claim agree_but_for_drives(learner, old learner)
   claim every kind: Kind {
-    only_forgets(old learner, learner, kind, any period in met { period.marked_kind() == kind })
+    only_forgets(old learner, learner, kind, has_marked_kind(met, kind))
   }
 
   if met.any(period => period.marked_kind() is :ordinary) { learner.forget_stalled(:ordinary) }
@@ -163,6 +160,13 @@ fn is_waiting(shrunk_at: Moment?, now: Moment) -> Bool {
 
 spec fn count_added(before: Learner, after: Learner, kind: Kind) -> Int {
   if after.drives_of(kind) == before.drives_of(kind) { 0 } else { 1 }
+}
+
+// No drive is lost, except as many of the oldest as make room for this many more.
+pub spec fn only_makes_room(before: Learner, after: Learner, added: Int) -> Bool {
+  every kind: Kind {
+    every drive in kept(before.drives_of(kind), added) { after.drives_of(kind).has(drive) }
+  }
 }
 
 // The cold margin is left out, since it rises with the ordinary one.
