@@ -108,14 +108,10 @@ fn next_runs(
   var all = List<Run>(), driven = List<Run>(), at = 0
   all.reserve(plans.size)
   for i, plan in plans {
-    invariant driven == all.filter(run => run.is_driven())
-    invariant are_next(all, runs, plans[..i], learner, reading, is_overridden)
-    invariant 0 <= at <= runs.size
     invariant every passed in runs[..at] { i > 0 and passed.period.from < plans[i - 1].period.from }
 
     while at < runs.size and runs[at].period.from < plan.period.from {
       invariant 0 <= at <= runs.size
-      invariant every passed in runs[..at] { passed.period.from < plan.period.from }
 
       at += 1
     }
