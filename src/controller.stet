@@ -18,7 +18,7 @@ import ./runs {
 import ./schedule { Period, Schedule }
 import ./settings { Settings }
 import ./teacher {
-  Teacher, forget_stalled, only_makes_room, keeps_waits, shrinks_neither, shrinks_slowly,
+  Teacher, forget_stalled, keeps_waits, only_makes_room, shrinks_neither, shrinks_slowly,
 }
 
 // `target` is the level to drive toward and hold now, or none to coast. `plans` are made afresh

@@ -60,10 +60,7 @@ pub fn Teacher.teach(edit self, edit learner: Learner, ended: Ended, previous: R
 
       spec untaught = learner
       @teach_drive(edit learner, drive, previous)
-      spec added = ByKind {
-        ordinary: added.ordinary + count_added(untaught, learner, :ordinary),
-        cold: added.cold + count_added(untaught, learner, :cold),
-      }
+      spec added.of(drive.kind) += count_added(untaught, learner, drive.kind)
     }
   }
 
