@@ -21,8 +21,8 @@ pub data Settings {
   // more than the tolerance may be taken to have drifted all the while.
   resting_level: Level,
 
-  // Guesses at how fast the level is driven and how fast it drifts back. Each is only used until
-  // there's an episode of its kind.
+  // Guesses at how fast the level is driven and how fast it drifts back. Each is used while no
+  // episode of its kind is remembered: at first, and again if every drive stalled and is forgotten.
   guessed_drive_rate: PositiveRate,
   guessed_drift_rate: PositiveRate,
 
