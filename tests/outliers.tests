@@ -1,79 +1,56 @@
 // One odd episode among many doesn't set a rate, whichever way the influence is counted.
 
-import headstart {
-  Direction, Episode, Influence, Learner, Level, Plan, Quantity, Rate, Reading, Schedule,
-}
+import headstart { Direction, Influence, Learner, Level, Quantity, Rate }
 import random
-import ./helpers/examples { at, drive, heavy_office, marked, reading, today, workday }
+import ./helpers/examples { coast, drive, heavy_office, marked, reading, today }
 import ./helpers/memory { Memory }
 import ./helpers/rig { Rig }
-import ./helpers/mirror { Mirror }
-
-// `sign` is -1 to negate every influence.
-data Office { mirror: Mirror, sign: Int, learner: Learner }
-
-fn Office.new(direction: Direction, sign: Int) -> Office {
-  mirror = Mirror { direction }
-  Office { mirror, sign, learner: mirror.learner(heavy_office) }
-}
-
-fn Office.reading(self, time: Duration, level: Level, influence: Influence) -> Reading {
-  reading(time, @mirror.level(level), influence * @sign)
-}
 
 // Records some drives from 15 to 21, which arrive at 08:00.
-fn Office.drive(edit self, count: Int, length: Duration, influence: Influence) {
-  episode = Episode {
-    activity: :driven(@mirror.period(workday(-1))),
-    first: @reading(-16h - length, 15, influence),
-    last: @reading(-16h, 21, influence),
-    was_overridden: false,
-  }
-
-  for _ in 0..count { expect @learner.learn(episode) == :learned }
+fn record_drives(edit rig: Rig, count: Int, length: Duration, influence: Influence) {
+  episode = drive(reading(8h - length, 15, influence), reading(8h, 21, influence))
+  for _ in 0..count { expect rig.record(episode) == :learned }
 }
 
 // Records some coasts from 21, which last an hour.
-fn Office.coast(edit self, count: Int, level: Level, influence: Influence) {
-  (first, last) = (@reading(-7h, 21, influence), @reading(-6h, level, influence))
-  episode = Episode { activity: :coasting, first, last, was_overridden: false }
-  for _ in 0..count { expect @learner.learn(episode) == :learned }
-}
-
-fn Office.rate(self, influence: Influence) -> Rate { @learner.driven_rate(influence * @sign) }
-
-fn Office.plan(self, influence: Influence) -> Plan {
-  @learner.plan(Schedule([@mirror.period(today)]), @reading(0h, 15, influence))[0]
+fn record_coasts(edit rig: Rig, count: Int, level: Level, influence: Influence) {
+  episode = coast(reading(17h, 21, influence), reading(18h, level, influence))
+  for _ in 0..count { expect rig.record(episode) == :learned }
 }
 
 test "a fast drive doesn't outvote an ordinary one under the same influence" {
-  var office = Office(each(Direction.all), each(1, -1))
-  office.drive(each(28, 2), 3h, 5)
-  office.drive(1, 3h, 6)
-  office.drive(1, 90m, 6)
-  expect office.rate(6) == 2 and office.plan(6).start == at(5h + 1m)
+  sign = each(1, -1)
+  var rig = Rig(heavy_office, each(Direction.all))
+  record_drives(edit rig, each(28, 2), 3h, Quantity(5 * sign))
+  record_drives(edit rig, 1, 3h, Quantity(6 * sign))
+  record_drives(edit rig, 1, 90m, Quantity(6 * sign))
+  expect rig.learner().driven_rate(Quantity(6 * sign)) == 2
+  expect rig.plan(0h, 15, influence: Quantity(6 * sign)) == [(5h + 1m, 16h + 17m, :on_track)]
 }
 
 test "a fast drive that's alone under its influence only sets the slope among fewer than ten" {
   (count, rate): (Int, Rate) = each((9, 2), (8, 4))
-  var office = Office(each(Direction.all), each(1, -1))
-  office.drive(count, 3h, 5)
-  office.drive(1, 90m, 6)
-  expect office.rate(6) == rate
+  sign = each(1, -1)
+  var rig = Rig(heavy_office, each(Direction.all))
+  record_drives(edit rig, count, 3h, Quantity(5 * sign))
+  record_drives(edit rig, 1, 90m, Quantity(6 * sign))
+  expect rig.learner().driven_rate(Quantity(6 * sign)) == rate
 }
 
 test "one slow drive among thirty makes no trend toward bad news" {
-  var office = Office(each(Direction.all), each(1, -1))
-  office.drive(29, 3h, 5)
-  office.drive(1, 12h, 4)
-  expect office.rate(3) == 2
+  sign = each(1, -1)
+  var rig = Rig(heavy_office, each(Direction.all))
+  record_drives(edit rig, 29, 3h, Quantity(5 * sign))
+  record_drives(edit rig, 1, 12h, Quantity(4 * sign))
+  expect rig.learner().driven_rate(Quantity(3 * sign)) == 2
 }
 
 test "one slow coast among thirty doesn't bring the stop forward" {
-  var office = Office(each(Direction.all), each(1, -1))
-  office.coast(29, 20, 5)
-  office.coast(1, 20.9, 6)
-  expect office.plan(6).stop == at(16h + 17m)
+  sign = each(1, -1)
+  var rig = Rig(heavy_office, each(Direction.all))
+  record_coasts(edit rig, 29, 20, Quantity(5 * sign))
+  record_coasts(edit rig, 1, 20.9, Quantity(6 * sign))
+  expect rig.plan(0h, 15, influence: Quantity(6 * sign)) == [(5h + 1m, 16h + 17m, :on_track)]
 }
 
 type Degrees = Int where -3 <= it <= 3
@@ -87,17 +64,17 @@ test "one odd drive never changes a rate that nine or more agree on" (
   odd_influence: Degrees,
   asked: i8,
 ) {
-  var dice = random.new(seed), office = Office(:up, 1)
+  var dice = random.new(seed), rig = Rig(heavy_office)
   (spread, position) = (1 + dice.below(3), dice.below(others + 1))
   for i in 0..=others {
     if i == position {
-      office.drive(1, 30m * odd_length, Quantity(odd_influence))
+      record_drives(edit rig, 1, 30m * odd_length, Quantity(odd_influence))
     } else {
-      office.drive(1, 3h, Quantity(dice.below(spread)))
+      record_drives(edit rig, 1, 3h, Quantity(dice.below(spread)))
     }
   }
 
-  expect office.rate(Quantity(asked)) == 2
+  expect rig.learner().driven_rate(Quantity(asked)) == 2
 }
 
 data Past { kind: Kind, length: HalfHours, first: Degrees, last: Degrees }
@@ -107,16 +84,13 @@ type Kind = ordinary | cold | coast
 fn rates(pasts: [Past], asked: i8, sign: Int) -> (Rate, Rate, Rate) {
   var learner = Learner(heavy_office)
   for past in pasts {
-    _ = learner.learn(Episode {
-      activity: match past.kind {
-        :ordinary => :driven(today)
-        :cold => :driven(marked(today))
-        :coast => :coasting
-      },
-      // An odd number of millionths has to be rounded when it's halved.
-      first: reading(0h, 18, Quantity.units(sign * past.first * 1_000_001)),
-      last: reading(30m * past.length, 20, Quantity(sign * past.last)),
-      was_overridden: false,
+    // An odd number of millionths has to be rounded when it's halved.
+    first = reading(0h, 18, Quantity.units(sign * past.first * 1_000_001))
+    last = reading(30m * past.length, 20, Quantity(sign * past.last))
+    _ = learner.learn(match past.kind {
+      :ordinary => drive(first, last)
+      :cold => drive(first, last, marked(today))
+      :coast => coast(first, last)
     })
   }
 
@@ -130,8 +104,8 @@ test "negating every influence never changes a learned rate" (pasts: List<Past>,
 
 test "a stalled drive counts toward the ten, and those that the fit leaves out are still saved" {
   var rig = Rig(heavy_office, each(Direction.all))
-  for _ in 0..8 { _ = rig.record(drive(reading(5h, 15), reading(8h, 21))) }
-  _ = rig.record(drive(reading(6h + 30m, 15, 6), reading(8h, 21, 6)))
+  record_drives(edit rig, 8, 3h, 5)
+  record_drives(edit rig, 1, 90m, 6)
   expect rig.learner().driven_rate(6) == 4
   _ = rig.record(drive(reading(5h, 15), reading(7h, 15)))
   expect rig.learner().driven_rate(6) == 2 and Memory(rig.learner()).drives.samples.size == 10

@@ -49,3 +49,10 @@ pub const split_day: List<Period> = [marked(period(8h, 9h, 21, 1)), period(9h, 1
 pub fn drive(first: Reading, last: Reading, toward: Period = today) -> Episode {
   Episode { activity: :driven(toward), first, last, was_overridden: false }
 }
+
+pub fn coast(first: Reading, last: Reading) -> Episode {
+  Episode { activity: :coasting, first, last, was_overridden: false }
+}
+
+// It gains a degree an hour, and is an hour late for today's hours.
+pub fn slow_drive(toward: Period) -> Episode { drive(reading(3h, 15), reading(9h, 21), toward) }

@@ -11,6 +11,8 @@ import ./examples { at, reading, today }
 pub type Rig { controller: Controller }
 
 pub fn Rig.new(settings: Settings, direction: Direction = :up) -> Rig {
+  require settings.direction is :up
+
   resting_level = if direction is :up { settings.resting_level } else { -settings.resting_level }
   Rig { controller: Controller(Learner(Settings { ..settings, direction, resting_level })) }
 }
