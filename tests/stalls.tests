@@ -1,12 +1,10 @@
 // A drive that stalled is forgotten once the drive has been seen to work again.
 
-import headstart { Controller, Direction, Experience, Learner, Level, Period, Quantity, Settings }
-import json
+import headstart { Direction, Level, Period, Quantity, Settings }
 import random
 import ./helpers/examples { at, drive, heavy_office, marked, period, reading, split_day, today }
 import ./helpers/memory { Memory }
 import ./helpers/rig { Rig }
-import ./helpers/mirror { Mirror }
 
 fn home(day: Int) -> List<Period> {
   midnight = 24h * day
@@ -16,71 +14,60 @@ fn home(day: Int) -> List<Period> {
 const two_days = home(0) + home(1)
 
 // A window is open until 09:00, so the morning only reaches this level. The evening is in time.
-fn after_bad_morning(mirror: Mirror, level: Level, is_overridden: Bool = false) -> Controller {
-  var controller = Controller(mirror.learner(heavy_office))
-  steps: List<(Duration, Level)> = [
-    (4h + 1m, 15),
-    (9h + 1m, level),
-    (9h + 2m, level),
-    (12h + 2m, 21),
-  ]
-  for (time, seen) in steps { _ = mirror.show(edit controller, time, seen, two_days) }
-  _ = mirror.show(edit controller, 17h, 21, two_days, is_overridden)
-  controller
+fn after_bad_morning(direction: Direction, level: Level, is_overridden: Bool = false) -> Rig {
+  var rig = Rig(heavy_office, direction)
+  rig.see_all([(4h + 1m, 15), (9h + 1m, level), (9h + 2m, level), (12h + 2m, 21)], two_days)
+  _ = rig.see(17h, 21, two_days, is_overridden)
+  rig
 }
 
 test "a morning that gained nothing is forgotten when the evening ends at its target" {
-  mirror = Mirror { direction: each(Direction.all) }
-  var controller = after_bad_morning(mirror, 15)
-  expect controller.learner.driven_rate(5) == 0
-  _ = mirror.show(edit controller, 23h, 21, two_days)
-  expect controller.learner.driven_rate(5) == 2
-  plans = mirror.show(edit controller, 24h, 20, two_days).plans
+  var rig = after_bad_morning(each(Direction.all), 15)
+  expect rig.learner().driven_rate(5) == 0
+  _ = rig.see(23h, 21, two_days)
+  expect rig.learner().driven_rate(5) == 2
+  plans = rig.see(24h, 20, two_days).plans
   expect plans.map(plan => (plan.start, plan.outlook))
     == [(at(24h + 3h + 46m), :on_track), (at(24h + 13h + 26m), :on_track)]
 }
 
 test "a slow morning has only stalled if the whole way would take over four leads" {
-  mirror = Mirror { direction: each(Direction.all) }
   (level, rate): (Level, Quantity) = each((15.9, 1.7), (15.9375, 0.1875), (16, 0.2))
-  var controller = after_bad_morning(mirror, level)
-  _ = mirror.show(edit controller, 23h, 21, two_days)
-  expect controller.learner.driven_rate(5) == rate
+  var rig = after_bad_morning(each(Direction.all), level)
+  _ = rig.see(23h, 21, two_days)
+  expect rig.learner().driven_rate(5) == rate
 }
 
 test "nothing is forgotten if the evening ends further short than the tolerance" {
-  mirror = Mirror { direction: each(Direction.all) }
   (level, rate): (Level, Quantity) = each((20.7, 0), (20.8, 2))
-  var controller = after_bad_morning(mirror, 15)
-  _ = mirror.show(edit controller, 23h, level, two_days)
-  expect controller.learner.driven_rate(5) == rate
+  var rig = after_bad_morning(each(Direction.all), 15)
+  _ = rig.see(23h, level, two_days)
+  expect rig.learner().driven_rate(5) == rate
 }
 
 test "an overridden evening forgets nothing, and the next morning does, even after a restart" {
-  mirror = Mirror { direction: each(Direction.all) }
+  direction = each(Direction.all)
   (level, slow, rate): (Level, Quantity, Quantity) = each((15, 0, 2), (15.9, 0.18, 1.7))
-  var controller = after_bad_morning(mirror, level, is_overridden: true)
-  _ = mirror.show(edit controller, 23h, 21, two_days)
-  expect controller.learner.driven_rate(5) == slow
+  var rig = after_bad_morning(direction, level, is_overridden: true)
+  _ = rig.see(23h, 21, two_days)
+  expect rig.learner().driven_rate(5) == slow
 
-  saved = json.decode<Experience>(json.encode(controller.learner.experience()))
-  var resumed = Controller(Learner.resume(controller.learner.settings, saved))
-  _ = mirror.show(edit resumed, 24h + 7h, 21, two_days)
-  expect resumed.learner.driven_rate(5) == slow
-  _ = mirror.show(edit resumed, 24h + 9h, 21, two_days)
-  expect resumed.learner.driven_rate(5) == rate
+  var resumed = Rig.resume(heavy_office, direction, rig.saved())
+  _ = resumed.see(24h + 7h, 21, two_days)
+  expect resumed.learner().driven_rate(5) == slow
+  _ = resumed.see(24h + 9h, 21, two_days)
+  expect resumed.learner().driven_rate(5) == rate
 }
 
 test "a home recovers from ten days in which its heating gained nothing" {
-  mirror = Mirror { direction: each(Direction.all) }
-  var controller = Controller(mirror.learner(Settings { ..heavy_office, max_lead: 12h }))
+  var rig = Rig(Settings { ..heavy_office, max_lead: 12h }, each(Direction.all))
   var sixtieths = 15 * 60  // This is the level, which moves by whole sixtieths in a minute.
   for day in 0..19 {
     periods = home(day) + home(day + 1)
     var was_warned = false, was_late = false
     for minute in 0..24 * 60 {
       (time, level) = (24h * day + 1m * minute, Quantity(sixtieths).div(60, :half_even))
-      advice = mirror.show(edit controller, time, level, periods)
+      advice = rig.see(time, level, periods)
       if advice.plans.any(plan => plan.outlook is not :on_track) { was_warned = true }
       if level < 20.8 and periods.any(due => due.from == at(time)) { was_late = true }
       if day < 10 { continue }
@@ -88,70 +75,61 @@ test "a home recovers from ten days in which its heating gained nothing" {
     }
 
     if 1 <= day < 10 { expect was_warned }
-    if day == 10 { expect controller.learner.driven_rate(5) == 2 }
+    if day == 10 { expect rig.learner().driven_rate(5) == 2 }
     if day >= 12 { expect not was_warned and not was_late }
   }
 }
 
 // Yesterday's drive gained nothing, whether it's taken as cold or ordinary.
-fn stalled_controller(mirror: Mirror) -> Controller {
-  var learner = mirror.learner(heavy_office)
-  for is_cold in [true, false] { _ = learner.learn(mirror.drive((5h, 15), (7h, 15), is_cold)) }
-  Controller(learner)
+fn after_stalls(direction: Direction) -> Rig {
+  var rig = Rig(heavy_office, direction)
+  for due in [marked(today), today] { _ = rig.record(drive(reading(5h, 15), reading(7h, 15), due)) }
+  rig
 }
 
 test "a marked period forgets only cold drives, and any other only ordinary ones" {
-  mirror = Mirror { direction: each(Direction.all) }
   (due, counts) = each((today, (0, 1)), (marked(today), (1, 0)))
-  var controller = stalled_controller(mirror)
-  for time in [12h, 17h] { _ = mirror.show(edit controller, time, 21, [due]) }
-  known = Memory(controller.learner)
+  var rig = after_stalls(each(Direction.all))
+  rig.see_all([(12h, 21), (17h, 21)], [due])
+  known = Memory(rig.learner())
   expect (known.drives.samples.size, known.cold_drives.samples.size) == counts
 }
 
 test "a period that's canceled at its target only forgets if it has begun" {
-  mirror = Mirror { direction: each(Direction.all) }
   (time, rate): (Duration, Quantity) = each((8h - 1us, 0), (8h, 2))
-  var controller = stalled_controller(mirror)
-  _ = mirror.show(edit controller, 7h, 21)
-  _ = mirror.show(edit controller, time, 21, [])
-  expect controller.learner.driven_rate(5) == rate
+  var rig = after_stalls(each(Direction.all))
+  _ = rig.see(7h, 21)
+  _ = rig.see(time, 21, [])
+  expect rig.learner().driven_rate(5) == rate
 }
 
 test "an override counts against a period from its start on, even if the clock is set back" {
-  mirror = Mirror { direction: each(Direction.all) }
   times = [-2h, 0h, 12h, -1h, 13h, 17h]
   overridden_time = each(times)
-  var controller = stalled_controller(mirror)
-  for time in times {
-    _ = mirror.show(edit controller, time, 21, [today], time == overridden_time)
-  }
+  var rig = after_stalls(each(Direction.all))
+  for time in times { _ = rig.see(time, 21, [today], time == overridden_time) }
 
-  expect controller.learner.driven_rate(5) == if overridden_time < 0h { 2 } else { 0 }
+  expect rig.learner().driven_rate(5) == if overridden_time < 0h { 2 } else { 0 }
 }
 
 test "of older saved experience, just the drives that gained nothing are forgotten" {
-  mirror = Mirror { direction: each(Direction.all) }
   samples = `{"samples":[{"influence":5,"rate":-1},{"influence":5,"rate":0.000001},`
     + `{"influence":5,"rate":0}]}`
-  saved =
-    json.decode<Experience>(`{"drives":` + samples + `,"coasts":` + samples + `,"margin_micros":0}`)
-
-  var controller = Controller(Learner.resume(mirror.learner(heavy_office).settings, saved))
-  for time in [12h, 17h] { _ = mirror.show(edit controller, time, 21) }
-  known = Memory(controller.learner)
+  saved = `{"drives":` + samples + `,"coasts":` + samples + `,"margin_micros":0}`
+  var rig = Rig.resume(heavy_office, each(Direction.all), saved)
+  rig.see_all([(12h, 21), (17h, 21)])
+  known = Memory(rig.learner())
   expect known.drives.samples.map(sample => sample.rate) == [0.000001]
   expect known.coasts.samples.size == 3
 }
 
 test "a drive that arrives hasn't stalled, even if its rate is rounded down to nothing" {
-  mirror = Mirror { direction: each(Direction.all) }
-  var learner = mirror.learner(heavy_office)
-  _ = learner.learn(mirror.drive((5h, 20.799999), (7h, 20.8), is_cold: false))
-  saved = json.decode<Experience>(json.encode(learner.experience()))
-  var controller = Controller(Learner.resume(learner.settings, saved))
-  for time in [12h, 17h] { _ = mirror.show(edit controller, time, 21) }
-  expect controller.learner.driven_rate(5) == 0
+  direction = each(Direction.all)
+  var rig = Rig(heavy_office, direction)
+  _ = rig.record(drive(reading(5h, 20.799999), reading(7h, 20.8)))
+  rig = Rig.resume(heavy_office, direction, rig.saved())
+  rig.see_all([(12h, 21), (17h, 21)])
+  expect rig.learner().driven_rate(5) == 0
 }
 
 const tick = 10m
@@ -161,13 +139,15 @@ test "whatever the schedule and the lead, the warnings end soon after a breakdow
   direction: Direction,
 ) {
   var dice = random.new(seed)
-  mirror = Mirror { direction }
-  var controller = Controller(mirror.learner(Settings {
-    ..heavy_office,
-    max_lead: 1h * (5 + dice.below(20)),
-    min_margin: 30m,
-    min_episode: 1h,
-  }))
+  var rig = Rig(
+    Settings {
+      ..heavy_office,
+      max_lead: 1h * (5 + dice.below(20)),
+      min_margin: 30m,
+      min_episode: 1h,
+    },
+    direction,
+  )
 
   var daily = List<Period>(), end = 0s
   for _ in 0..1 + dice.below(3) {
@@ -188,7 +168,7 @@ test "whatever the schedule and the lead, the warnings end soon after a breakdow
 
     level = Quantity(sixths).div(6, :half_even)
     is_overridden = step == broken or step == mended
-    advice = mirror.show(edit controller, tick * step, level, periods, is_overridden)
+    advice = rig.see(tick * step, level, periods, is_overridden)
     if step >= mended + 24 * 6 * 3 { expect advice.plans.all(plan => plan.outlook is :on_track) }
 
     is_warming = advice.target is not none and not (broken <= step < mended)
@@ -217,8 +197,7 @@ test "a stall is saved as it was judged, and is forgotten even under a longer le
       + `}]},"coasts":{"samples":[]},"margin_micros":3600000000,`
       + `"cold_drives":{"samples":[]},"cold_margin_micros":3600000000}`
 
-  var resumed = Rig(Settings { ..heavy_office, max_lead: 12h }, direction)
-  resumed.resume(rig.saved())
+  var resumed = Rig.resume(Settings { ..heavy_office, max_lead: 12h }, direction, rig.saved())
   resumed.see_all([(12h, 21), (17h, 21)])
   expect resumed.learner().driven_rate(5) == rate
 }

@@ -17,6 +17,14 @@ pub fn Rig.new(settings: Settings, direction: Direction = :up) -> Rig {
   Rig { controller: Controller(Learner(Settings { ..settings, direction, resting_level })) }
 }
 
+pub fn Rig.resume(settings: Settings, direction: Direction, saved: Str) -> Rig {
+  mirrored = Rig(settings, direction).learner().settings
+  Rig { controller: Controller(Learner.resume(mirrored, json.decode<Experience>(saved))) }
+}
+
+// Makes a new controller with the same learner.
+pub fn Rig.restart(edit self) { @controller = Controller(@learner()) }
+
 pub fn Rig.learner(self) -> read Learner { @controller.learner }
 
 // The rate and the margin of each kind of drive.
@@ -79,11 +87,6 @@ pub type Summary = (Duration, Duration, Outlook)
 pub fn summary(plan: Plan) -> Summary { (plan.start - at(0s), plan.stop - at(0s), plan.outlook) }
 
 pub fn Rig.saved(self) -> Text { json.encode(@learner().experience()) }
-
-// Carries on from saved experience, with a new controller.
-pub fn Rig.resume(edit self, saved: Str) {
-  @controller = Controller(Learner.resume(@learner().settings, json.decode<Experience>(saved)))
-}
 
 fn Rig.mirror(self, level: Level) -> Level {
   if @learner().settings.direction is :up { level } else { -level }
