@@ -1,12 +1,11 @@
 // A coast is given up as soon as it's predicted to go too far, and no sooner.
 
-import headstart { Controller, Direction, Level, Settings }
+import headstart { Direction, Level, Settings }
 import ./helpers/examples { office }
-import ./helpers/mirror { Mirror }
+import ./helpers/rig { Rig }
 
 test "a coast that's predicted to go too far is given up until the period ends" {
-  mirror = Mirror { direction: each(Direction.all) }
-  var controller = Controller(mirror.learner())
+  var rig = Rig(office, each(Direction.all))
   steps: List<(Duration, Level, Level?)> = [
     (16h, 21, 21),
     (16h + 17m, 21, none),
@@ -14,19 +13,18 @@ test "a coast that's predicted to go too far is given up until the period ends" 
     (16h + 55m, 20.9, 21),
   ]
   for (time, level, target) in steps {
-    advice = mirror.show(edit controller, time, level)
-    expect advice.target == target.map(wanted => mirror.level(wanted))
+    advice = rig.see(time, level)
+    expect advice.target == target
     expect advice.plans[0].outlook == :on_track
   }
 }
 
 // Whether a coast that began at 16:17 goes on after a reading at 16:30.
 fn keeps_coasting(direction: Direction, level: Level, settings: Settings = office) -> Bool {
-  mirror = Mirror { direction }
-  var controller = Controller(mirror.learner(settings))
-  _ = mirror.show(edit controller, 16h, 21)
-  expect mirror.show(edit controller, 16h + 17m, 21).target is none
-  mirror.show(edit controller, 16h + 30m, level).target is none
+  var rig = Rig(settings, direction)
+  _ = rig.see(16h, 21)
+  expect rig.see(16h + 17m, 21).target is none
+  rig.see(16h + 30m, level).target is none
 }
 
 test "a coast may use up its margin, and end exactly on the allowed drift" {

@@ -1,11 +1,9 @@
 // Drift slows as the level nears rest, so the slow end of a coast says little about an early stop.
 
-import headstart {
-  Controller, Direction, Episode, Experience, Learner, Level, Period, Quantity, Schedule, Settings,
-}
+import headstart { Direction, Episode, Experience, Learner, Level, Period, Quantity, Settings }
 import json
-import ./helpers/examples { at, office, period, today }
-import ./helpers/mirror { Mirror }
+import ./helpers/examples { coast, office, period, reading, today }
+import ./helpers/rig { Rig }
 
 const oven = Settings {
   max_lead: 3h,
@@ -17,10 +15,9 @@ const oven = Settings {
 }
 
 test "an oven's coast is measured until it has lasted long enough and lost its allowed drift" {
-  mirror = Mirror { direction: each(Direction.all) }
   baking = [period(5h, 9h, 220, 50)]
-  var controller = Controller(mirror.learner(oven))
-  expect mirror.show(edit controller, 8h, 220, baking).target == mirror.level(220)
+  var rig = Rig(oven, each(Direction.all))
+  expect rig.see(8h, 220, baking).target == 220
 
   steps: List<(Duration, Level, Quantity)> = [
     (8h + 53m, 220, -240),
@@ -31,8 +28,8 @@ test "an oven's coast is measured until it has lasted long enough and lost its a
   ]
 
   for (time, level, rate) in steps {
-    expect mirror.show(edit controller, time, level, baking).target is none
-    expect controller.learner.coasting_rate(5) == rate
+    expect rig.see(time, level, baking).target is none
+    expect rig.learner().coasting_rate(5) == rate
   }
 }
 
@@ -43,11 +40,10 @@ fn rates_after(
   periods: [Period],
   settings: Settings = office,
 ) -> List<Quantity> {
-  mirror = Mirror { direction }
-  var controller = Controller(mirror.learner(settings)), rates = List<Quantity>()
+  var rig = Rig(settings, direction), rates = List<Quantity>()
   for (time, level) in readings {
-    _ = mirror.show(edit controller, time, level, periods)
-    rates.push(controller.learner.coasting_rate(5))
+    _ = rig.see(time, level, periods)
+    rates.push(rig.learner().coasting_rate(5))
   }
 
   rates
@@ -98,14 +94,13 @@ test "however long a coast may be, an oven's early stop lasts and keeps within i
   allowed_drift: AllowedDrift,
   max_coast: Hours,
 ) {
-  mirror = Mirror { direction }
   settings = Settings {
     ..oven,
     max_coast: 1h * max_coast,
     guessed_drift_rate: Quantity(first_rate),
   }
 
-  var controller = Controller(mirror.learner(settings))
+  var rig = Rig(settings, direction)
   for day in 0..3 {
     closing = 24h * day + 2h
     baking = [period(closing - 2h, closing, 220, Quantity(allowed_drift))]
@@ -113,7 +108,7 @@ test "however long a coast may be, an oven's early stop lasts and keeps within i
     for minute in 0..60 * (2 + max_coast) {
       time = 24h * day + 1m * minute
       measured = Quantity.from_float(level, :half_even) else panic("the level is small")
-      is_off = mirror.show(edit controller, time, measured, baking).target is none
+      is_off = rig.see(time, measured, baking).target is none
       if time <= closing { expect level >= F64(220 - allowed_drift) }
       if has_stopped or time == closing - 1m { expect is_off }
       has_stopped = is_off
@@ -125,25 +120,19 @@ test "however long a coast may be, an oven's early stop lasts and keeps within i
 }
 
 // A coast from 21 that lasts 57 hours, and ends at 02:00.
-fn weekend(mirror: Mirror, last_level: Level) -> Episode {
-  (first, last) = (mirror.reading(2h - 57h, 21), mirror.reading(2h, last_level))
-  Episode { activity: :coasting, first, last, was_overridden: false }
-}
+fn weekend(last_level: Level) -> Episode { coast(reading(2h - 57h, 21), reading(2h, last_level)) }
 
 test "a weekend that ends within the tolerance of rest teaches nothing" {
-  mirror = Mirror { direction: each(Direction.all) }
-  var learner = mirror.learner()
-  expect learner.learn(weekend(mirror, each(15.1, 15.2))) == :came_to_rest
-  plan = learner.plan(Schedule([mirror.period(today)]), mirror.reading(2h, 16.5))[0]
-  expect plan.start == at(5h + 1m) and plan.stop == at(16h + 17m)
+  var rig = Rig(office, each(Direction.all))
+  expect rig.record(weekend(each(15.1, 15.2))) == :came_to_rest
+  expect rig.plan(2h, 16.5) == [(5h + 1m, 16h + 17m, :on_track)]
 }
 
 test "one that ends any further from rest is learned" {
-  mirror = Mirror { direction: each(Direction.all) }
   (last_level, rate): (Level, Quantity) = each((15.3, -0.1), (15.200001, -0.101755))
-  var learner = mirror.learner()
-  expect learner.learn(weekend(mirror, last_level)) == :learned
-  expect learner.coasting_rate(5) == rate
+  var rig = Rig(office, each(Direction.all))
+  expect rig.record(weekend(last_level)) == :learned
+  expect rig.learner().coasting_rate(5) == rate
 }
 
 test "a rate that was learned near rest and saved is still used" {

@@ -1,74 +1,63 @@
 // A drive arrives at some time between two readings, and is then held at its target. The time that
 // it's held for says nothing about its rate.
 
-import headstart { Controller, Direction, Learner, Level, Period, Quantity, Schedule, Settings }
+import headstart { Direction, Level, Period, Quantity, Rate, Settings }
 import random
-import ./helpers/examples { at, heavy_office, marked, period, reading, today, workday }
+import ./helpers/examples {
+  at, drive, heavy_office, marked, period, reading, slow_drive, today, workday,
+}
 import ./helpers/memory { Memory }
 import ./helpers/rig { Rig }
-import ./helpers/mirror { Mirror, ordinary }
 
 test "a top-up between two readings doesn't halve the rate" {
-  mirror = Mirror { direction: each(Direction.all) }
   settings = Settings { ..heavy_office, max_lead: 4h, start_step: 15m }
   periods = [period(8h, 12h, 21, 1), period(12h, 17h, 21, 1), workday(1)]
-  var controller = Controller(mirror.learner(settings))
-  steps: List<(Duration, Level)> = [
-    (5h, 15),
-    (8h, 21),
-    (11h + 30m, 21),
-    (11h + 45m, 20.75),
-    (12h, 21),
-  ]
-  for (time, level) in steps { _ = mirror.show(edit controller, time, level, periods) }
-  plan = mirror.show(edit controller, 24h, 15, periods).plans[0]
-  expect controller.learner.driven_rate(5) == 2
+  var rig = Rig(settings, each(Direction.all))
+  rig.see_all([(5h, 15), (8h, 21), (11h + 30m, 21), (11h + 45m, 20.75), (12h, 21)], periods)
+  plan = rig.see(24h, 15, periods).plans[0]
+  expect rig.learner().driven_rate(5) == 2
   expect plan.outlook == :on_track and plan.start == at(24h + 5h)
 }
 
-// What's learned from 15 at 05:01, and then these readings.
-fn after(mirror: Mirror, steps: [(Duration, Level)]) -> Learner {
-  var controller = Controller(mirror.learner(heavy_office))
-  _ = mirror.show(edit controller, 5h + 1m, 15)
-  for (time, level) in steps { _ = mirror.show(edit controller, time, level) }
-  controller.learner
+// The rate and the margin that are learned from 15 at 05:01, and then these readings.
+fn learned_from(direction: Direction, readings: [(Duration, Level)]) -> (Rate, Duration) {
+  var rig = Rig(heavy_office, direction)
+  _ = rig.see(5h + 1m, 15)
+  rig.see_all(readings)
+  rig.ordinary()
 }
 
 test "an arrival is measured to the reading before, if that's faster" {
-  mirror = Mirror { direction: each(Direction.all) }
-  expect ordinary(after(mirror, [(6h + 31m, 19.5), (7h + 31m, 21)])) == (3, 5m)
-  expect ordinary(after(mirror, [(7h + 1m, 18), (9h + 1m, 21)])) == (1.5, 1h)
-  expect ordinary(after(mirror, [(7h + 1m, 16), (9h + 1m, 21)])) == (1.5, 1h)
+  direction = each(Direction.all)
+  expect learned_from(direction, [(6h + 31m, 19.5), (7h + 31m, 21)]) == (3, 5m)
+  expect learned_from(direction, [(7h + 1m, 18), (9h + 1m, 21)]) == (1.5, 1h)
+  expect learned_from(direction, [(7h + 1m, 16), (9h + 1m, 21)]) == (1.5, 1h)
 }
 
 test "with no reading in between, only a rate that's faster than expected is learned" {
-  mirror = Mirror { direction: each(Direction.all) }
-  expect ordinary(after(mirror, [(7h + 1m, 21)])) == (3, 5m)
-  expect ordinary(after(mirror, [(9h + 1m, 21)])) == (2, 1h)
+  direction = each(Direction.all)
+  expect learned_from(direction, [(7h + 1m, 21)]) == (3, 5m)
+  expect learned_from(direction, [(9h + 1m, 21)]) == (2, 1h)
 }
 
 test "a reading that's under the shortest episode into a drive is as good as none" {
-  mirror = Mirror { direction: each(Direction.all) }
-  expect ordinary(after(mirror, [(5h + 16m, 16), (9h + 1m, 21)])) == (4, 1h)
-  expect ordinary(after(mirror, [(5h + 16m - 1us, 16), (9h + 1m, 21)])) == (2, 1h)
-  expect ordinary(after(mirror, [(5h + 16m - 1us, 16), (7h + 1m, 21)])) == (3, 5m)
+  direction = each(Direction.all)
+  expect learned_from(direction, [(5h + 16m, 16), (9h + 1m, 21)]) == (4, 1h)
+  expect learned_from(direction, [(5h + 16m - 1us, 16), (9h + 1m, 21)]) == (2, 1h)
+  expect learned_from(direction, [(5h + 16m - 1us, 16), (7h + 1m, 21)]) == (3, 5m)
 }
 
 test "a cold drive only has to be faster than the cold rate" {
-  mirror = Mirror { direction: each(Direction.all) }
-  var learner = mirror.learner(heavy_office)
-  _ = learner.learn(mirror.slow_drive())
-  var controller = Controller(learner)
-  _ = mirror.show(edit controller, 4h, 15, [marked(today)])
-  _ = mirror.show(edit controller, 8h, 21, [marked(today)])
-  expect Memory(controller.learner).cold_drives.samples.map(drive => drive.rate) == [1, 1.5]
+  var rig = Rig(heavy_office, each(Direction.all))
+  _ = rig.record(slow_drive(marked(today)))
+  rig.see_all([(4h, 15), (8h, 21)], [marked(today)])
+  expect Memory(rig.learner()).cold_drives.samples.map(sample => sample.rate) == [1, 1.5]
 }
 
 test "an episode that's recorded by hand is taken at its word" {
-  mirror = Mirror { direction: each(Direction.all) }
-  var learner = mirror.learner(heavy_office)
-  _ = learner.learn(mirror.drive((5h + 1m, 15), (9h + 1m, 21), is_cold: false))
-  expect ordinary(learner) == (1.5, 1h)
+  var rig = Rig(heavy_office, each(Direction.all))
+  _ = rig.record(drive(reading(5h + 1m, 15), reading(9h + 1m, 21)))
+  expect rig.ordinary() == (1.5, 1h)
 }
 
 test "a room that warms at just the guessed rate never teaches another, however it's read" (
@@ -76,16 +65,17 @@ test "a room that warms at just the guessed rate never teaches another, however 
   direction: Direction,
 ) {
   var dice = random.new(seed)
-  mirror = Mirror { direction }
   gain = 10_000 * (1 + dice.below(9))  // The level is in millionths, and this is a minute's worth.
   rate = Quantity.units(60 * gain)
-  var controller = Controller(mirror.learner(Settings {
+  settings = Settings {
     ..heavy_office,
     guessed_drive_rate: rate,
     max_lead: 1h * dice.below(9),
     min_episode: [0s, 15m, 1h][dice.below(3)],
     start_step: [0s, 15m][dice.below(2)],
-  }))
+  }
+
+  var rig = Rig(settings, direction)
 
   var periods = List<Period>(), end = 4h
   for _ in 0..16 {
@@ -100,14 +90,14 @@ test "a room that warms at just the guessed rate never teaches another, however 
   longest_gap = [5, 30, 120, 600][dice.below(4)]
   var time = 0s, level = 15_000_000
   while time < end {
-    schedule = Schedule(periods.filter(_ => dice.below(50) > 0).map(due => mirror.period(due)))
-    now = reading(time, mirror.level(Quantity.units(level)), Quantity(dice.below(10)))
-    target = controller.observe(schedule, now, is_overridden: false).target
-    expect controller.learner.driven_rate(now.influence) == rate
-    expect controller.learner.cold_rate(now.influence) == rate
+    booked = periods.filter(_ => dice.below(50) > 0)
+    influence = Quantity(dice.below(10))
+    target = rig.see(time, Quantity.units(level), booked, influence: influence).target
+    expect rig.learner().driven_rate(influence) == rate
+    expect rig.learner().cold_rate(influence) == rate
 
     minutes = dice.below(longest_gap + 1)
-    setting = if target is some(wanted) { mirror.level(wanted).units + error } else { 15_000_000 }
+    setting = if target is some(wanted) { wanted.units + error } else { 15_000_000 }
     level = max(level - 15_000 * minutes, min(level + gain * minutes, setting))
     time += 1m * minutes
   }

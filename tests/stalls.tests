@@ -139,16 +139,8 @@ test "whatever the schedule and the lead, the warnings end soon after a breakdow
   direction: Direction,
 ) {
   var dice = random.new(seed)
-  var rig = Rig(
-    Settings {
-      ..heavy_office,
-      max_lead: 1h * (5 + dice.below(20)),
-      min_margin: 30m,
-      min_episode: 1h,
-    },
-    direction,
-  )
-
+  max_lead = 1h * (5 + dice.below(20))
+  var rig = Rig(Settings { ..heavy_office, max_lead, min_margin: 30m, min_episode: 1h }, direction)
   var daily = List<Period>(), end = 0s
   for _ in 0..1 + dice.below(3) {
     from = end + 1h * (1 + dice.below(4))
