@@ -4,6 +4,7 @@
 import headstart { Controller, Direction, Learner, Period, Quantity, Schedule, Settings }
 import random
 import ./helpers/examples { at, period, reading, room }
+import ./helpers/rig { Rig }
 
 const tick = 10m
 
@@ -70,30 +71,25 @@ test "a period that's ever called on track is ready in time, and keeps within it
 }
 
 test "a start that falls between readings costs the drift too, so the margin may not cover it" {
-  var controller = Controller(Learner(Settings {
-    ..room,
-    resting_level: 0,
-    guessed_drive_rate: 12,
-    guessed_drift_rate: 18,
-  }))
-
-  schedule = Schedule([period(170m, 230m, 17)])
-  waiting = controller.observe(schedule, reading(130m, 12), is_overridden: false)
+  var rig =
+    Rig(Settings { ..room, resting_level: 0, guessed_drive_rate: 12, guessed_drift_rate: 18 })
+  periods = [period(170m, 230m, 17)]
+  waiting = rig.see(130m, 12, periods)
   expect waiting.target is none and waiting.plans[0].start == at(132m)
 
   // Eight minutes after its start, it has lost all ten minutes of its margin and ten more.
-  overdue = controller.observe(schedule, reading(140m, 9), is_overridden: false)
+  overdue = rig.see(140m, 9, periods)
   expect overdue.target == 17 and overdue.plans[0].outlook == :late(at(180m))
-  _ = controller.observe(schedule, reading(180m, 17), is_overridden: false)
-  expect controller.learner.margin == 25m
+  _ = rig.see(180m, 17, periods)
+  expect rig.learner().margin == 25m
 }
 
 test "a start that the maximum lead holds between two steps still waits for a reading" {
-  var controller = Controller(Learner(Settings { ..room, max_lead: 3h + 20m, start_step: 2h }))
-  schedule = Schedule([period(8h, 17h, 21)])
-  waiting = controller.observe(schedule, reading(4h, 15), is_overridden: false)
+  var rig = Rig(Settings { ..room, max_lead: 3h + 20m, start_step: 2h })
+  periods = [period(8h, 17h, 21)]
+  waiting = rig.see(4h, 15, periods)
   expect waiting.target is none and waiting.plans[0].start == at(4h + 40m)
 
-  overdue = controller.observe(schedule, reading(6h, 15), is_overridden: false)
+  overdue = rig.see(6h, 15, periods)
   expect overdue.target == 21 and overdue.plans[0].outlook == :late(at(9h))
 }

@@ -1,10 +1,10 @@
 // Compares the learned rates with a slow model of README.md's line, which counts where the package
 // sorts.
 
-import headstart { Episode, Experience, Learner, Quantity, Settings }
+import headstart { Experience, Learner, Period, Quantity, Settings }
 import json
 import random
-import ./helpers/examples { marked, period, reading, room }
+import ./helpers/examples { coast, drive, reading, room, today }
 
 // Both are in millionths.
 data Point { influence: Int, rate: Int }
@@ -73,22 +73,14 @@ test "the rates are the model's, before and after saving" (seed: u32, count: Cou
 
   var learner = Learner(settings), drives = List<Point>(), coasts = List<Point>()
   var cold_drives = List<Point>()
-  day = period(8h, 17h, 21)
   for _ in 0..count {
     (influence, change) = (250_000 * dice.below(spread), 500_000 * (dice.below(13) - 6))
     hours = 1 + dice.below(3)
     (is_driven, is_cold) = (dice.below(3) > 0, dice.below(2) == 0)
-    episode = Episode {
-      activity: if is_driven {
-        :driven(if is_cold { marked(day) } else { day })
-      } else {
-        :coasting
-      },
-      first: reading(6h, 18, Quantity.units(influence) - 1),
-      last: reading(6h + 1h * hours, 18 + Quantity.units(change), Quantity.units(influence) + 1),
-      was_overridden: false,
-    }
-
+    first = reading(6h, 18, Quantity.units(influence) - 1)
+    last = reading(6h + 1h * hours, 18 + Quantity.units(change), Quantity.units(influence) + 1)
+    toward = Period { ..today, is_cold_start: is_cold }
+    episode = if is_driven { drive(first, last, toward) } else { coast(first, last) }
     expect learner.learn(episode) == :learned
     edit points = if not is_driven { coasts } else if is_cold { cold_drives } else { drives }
     points.push(Point { influence, rate: change.floor_div(hours) })

@@ -1,33 +1,18 @@
 // A minute or two of readings says more about the sensor than about the room.
 
 import headstart {
-  Controller, Episode, Experience, Learner, Lesson, Level, Period, Plan, Quantity, Reading,
-  Schedule, Settings,
+  Controller, Episode, Learner, Lesson, Level, Period, Quantity, Schedule, Settings,
 }
-import json
 import random
-import ./helpers/examples { at, office, period, reading, today }
+import ./helpers/examples { at, coast, drive, office, period, reading, today, workday }
+import ./helpers/rig { Rig }
 
-const tomorrow = period(24h + 8h, 24h + 17h, 21, 1)
-
-fn see(edit controller: Controller, time: Duration, level: Level, periods: [Period]) -> List<Plan> {
-  controller.observe(Schedule(periods), reading(time, level), is_overridden: false).plans
-}
-
-fn drive(first: Reading, last: Reading, toward: Period = today) -> Episode {
-  Episode { activity: :driven(toward), first, last, was_overridden: false }
-}
-
-fn coast(first: Reading, last: Reading) -> Episode {
-  Episode { activity: :coasting, first, last, was_overridden: false }
-}
-
-fn saved(learner: Learner) -> Text { json.encode(learner.experience()) }
+const tomorrow = workday(1)
 
 test "a coast of exactly the shortest length teaches, and one a microsecond shorter doesn't" {
   var learner = Learner(office)
   expect learner.learn(coast(reading(17h, 21), reading(17h + 15m - 1us, 20.5))) == :too_brief
-  expect saved(learner) == saved(Learner(office))
+  expect learner == Learner(office)
   expect learner.learn(coast(reading(17h, 21), reading(17h + 15m, 20.5))) == :learned
   expect learner.coasting_rate(5) == -2
 }
@@ -54,7 +39,7 @@ test "the other reasons for refusing an episode come before its being short" {
   for (episode, lesson) in cases {
     var learner = Learner(office)
     expect learner.learn(episode) == lesson
-    expect saved(learner) == saved(Learner(office))
+    expect learner == Learner(office)
   }
 }
 
@@ -68,43 +53,40 @@ test "a drive that takes no time is too brief, whatever the setting" {
   settings = each(office, Settings { ..office, min_episode: 0s })
   var learner = Learner(settings)
   expect learner.learn(drive(reading(8h + 5m, 20.5), reading(8h + 5m, 21))) == :too_brief
-  expect saved(learner) == saved(Learner(settings))
+  expect learner == Learner(settings)
 }
 
 test "rates that short episodes taught are kept when they're resumed with a higher setting" {
-  var learner = Learner(Settings { ..office, min_episode: 0s })
-  _ = learner.learn(drive(reading(7h + 50m, 20.5), reading(7h + 51m, 21)))
-  _ = learner.learn(coast(reading(17h, 21), reading(17h + 1m, 20.9)))
-  resumed = Learner.resume(office, json.decode<Experience>(saved(learner)))
+  var rig = Rig(Settings { ..office, min_episode: 0s })
+  _ = rig.record(drive(reading(7h + 50m, 20.5), reading(7h + 51m, 21)))
+  _ = rig.record(coast(reading(17h, 21), reading(17h + 1m, 20.9)))
+  resumed = Rig.resume(office, :up, rig.saved()).learner()
   expect resumed.driven_rate(5) == 30 and resumed.coasting_rate(5) == -6
 }
 
 test "a controller's short drive that arrives late enlarges the margin" {
-  var controller = Controller(Learner(office))
-  _ = see(edit controller, 7h + 55m, 20.5, [today])
-  _ = see(edit controller, 8h + 5m, 21, [today])
-  expect controller.learner.margin == 12m + 30s and controller.learner.driven_rate(5) == 2
+  var rig = Rig(office)
+  rig.see_all([(7h + 55m, 20.5), (8h + 5m, 21)])
+  expect rig.learner().margin == 12m + 30s and rig.learner().driven_rate(5) == 2
 }
 
 test "extending a period a minute into its warm-up leaves tomorrow on track" {
   extended = [Period { ..today, until: at(18h) }, tomorrow]
-  var controller = Controller(Learner(office))
-  _ = see(edit controller, 5h + 1m, 15, [today, tomorrow])
-  _ = see(edit controller, 5h + 2m, 15, extended)
-  _ = see(edit controller, 7h + 56m, 20.8, extended)
-  plans = see(edit controller, 8h, 21, extended)
-  expect controller.learner.driven_rate(5) == 2
+  var rig = Rig(office)
+  _ = rig.see(5h + 1m, 15, [today, tomorrow])
+  rig.see_all([(5h + 2m, 15), (7h + 56m, 20.8)], extended)
+  plans = rig.see(8h, 21, extended).plans
+  expect rig.learner().driven_rate(5) == 2
   expect plans[1].outlook == :on_track
   expect plans[1].start == at(24h + 5h + 1m) and plans[1].stop == at(24h + 16h + 17m)
 }
 
 test "two minutes over the target at a changeover don't show that the room never cools" {
   split = [Period { ..today, until: at(12h) }, Period { ..today, from: at(12h) }, tomorrow]
-  var controller = Controller(Learner(office))
-  for time in [11h, 12h, 12h + 2m] { _ = see(edit controller, time, 21.1, split) }
-  _ = see(edit controller, 12h + 3m, 21, split)
-  plans = see(edit controller, 12h + 4m, 21, split)
-  expect controller.learner.coasting_rate(5) == -1
+  var rig = Rig(office)
+  rig.see_all([(11h, 21.1), (12h, 21.1), (12h + 2m, 21.1), (12h + 3m, 21)], split)
+  plans = rig.see(12h + 4m, 21, split).plans
+  expect rig.learner().coasting_rate(5) == -1
   expect plans[0].stop == at(16h + 17m) and plans[1].start == at(24h + 5h + 1m)
 }
 
@@ -118,7 +100,7 @@ test "no readings or edits within less than 15 minutes teach a controller a rate
   start: MinuteOfDay,
   glances: List<Glance>,
 ) {
-  var controller = Controller(Learner(office))
+  var rig = Rig(office)
   for glance in glances.sorted_by(glance => glance.minute) {
     periods: List<Period> = match glance.booking {
       :as_planned => [today]
@@ -127,8 +109,8 @@ test "no readings or edits within less than 15 minutes teach a controller a rate
       :canceled => []
     }
 
-    _ = see(edit controller, 1m * (start + glance.minute), Quantity(glance.level), periods)
-    expect controller.learner.driven_rate(5) == 2 and controller.learner.coasting_rate(5) == -1
+    _ = rig.see(1m * (start + glance.minute), Quantity(glance.level), periods)
+    expect rig.learner().driven_rate(5) == 2 and rig.learner().coasting_rate(5) == -1
   }
 }
 

@@ -3,35 +3,28 @@
 import headstart { Controller, Direction, Learner, Period, Quantity, Schedule, Settings }
 import random
 import ./helpers/examples { at, period, reading, room }
+import ./helpers/rig { Rig }
 
 test "a level that's held just over its target after a changeover isn't coasting" {
-  schedule = Schedule([period(8h, 12h, 21), period(12h, 17h, 21, 1)])
+  periods = [period(8h, 12h, 21), period(12h, 17h, 21, 1)]
   (tolerance, stop): (Quantity, Duration) = each((0, 16h + 10m), (0.2, 16h + 22m))
-  var controller = Controller(Learner(Settings { ..room, tolerance }))
+  var rig = Rig(Settings { ..room, tolerance })
   for hour in 11..=15 {
-    advice = controller.observe(schedule, reading(1h * hour, 21.1), is_overridden: false)
+    advice = rig.see(1h * hour, 21.1, periods)
     expect advice.target == 21 and advice.plans.last()?.stop == at(stop)
   }
 
-  expect controller.learner.coasting_rate(5) == -1
+  expect rig.learner().coasting_rate(5) == -1
 }
 
 test "a coast ends when the level is held just over a lower target, or its setback" {
   day = period(8h, 17h, 21)
   has_evening = each(true, false)
-  schedule = if has_evening { Schedule([day, period(17h, 22h, 20)]) } else { Schedule([day]) }
+  periods: List<Period> = if has_evening { [day, period(17h, 22h, 20)] } else { [day] }
   settings = Settings { ..room, resting_level: if has_evening { 15 } else { 20 } }
-  var controller = Controller(Learner(settings))
-  for now in [
-    reading(16h, 21.1),
-    reading(17h, 21.1),
-    reading(17h + 15m, 20.6),
-    reading(19h, 20.1),
-  ] {
-    _ = controller.observe(schedule, now, is_overridden: false)
-  }
-
-  expect controller.learner.coasting_rate(5) == -2
+  var rig = Rig(settings)
+  rig.see_all([(16h, 21.1), (17h, 21.1), (17h + 15m, 20.6), (19h, 20.1)], periods)
+  expect rig.learner().coasting_rate(5) == -2
 }
 
 // One holds the level at a steady distance past its target. The other switches on and off on either

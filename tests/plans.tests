@@ -1,47 +1,43 @@
-import /tests/helpers/examples { at, period, reading, room }
-import ./episode { Episode }
-import ./learner { Learner }
-import ./quantities { Reading }
-import ./schedule { Schedule }
+import headstart { Learner, Level, Plan, Reading, Schedule, Settings }
+import ./helpers/examples { at, coast, drive, period, reading, room, today }
 
-const day = period(8h, 17h, 21, 1)
-
-fn plan_day(latest: Reading, settings: Settings = room) -> Plan {
-  Learner(settings).plan(Schedule([day]), latest)[0]
+fn plan_today(latest: Reading, settings: Settings = room) -> Plan {
+  Learner(settings).plan(Schedule([today]), latest)[0]
 }
 
 test "a start and a stop each leave the safety margin" {
-  expect plan_day(reading(0h, 15))
-    == Plan { period: day, start: at(4h + 50m), stop: at(16h + 10m), outlook: :on_track }
+  expect plan_today(reading(0h, 15))
+    == Plan { period: today, start: at(4h + 50m), stop: at(16h + 10m), outlook: :on_track }
 }
 
 test "a warmer room starts later" {
-  expect plan_day(reading(4h + 50m, 18)).start == at(5h + 50m)
-  expect plan_day(reading(4h + 50m, 30)).start == at(7h + 50m)
+  expect plan_today(reading(4h + 50m, 18)).start == at(5h + 50m)
+  expect plan_today(reading(4h + 50m, 30)).start == at(7h + 50m)
 }
 
 test "a chiller's plan mirrors a heater's" {
   chiller = Settings { ..room, direction: :down, resting_level: 27 }
   time = each(0h, 5h, 7h, 12h)
   shortfall: Level = each(-2, 0.5, 3, 12)
-  expect plan_day(reading(time, 21 + shortfall), chiller) == plan_day(reading(time, 21 - shortfall))
+  expect plan_today(reading(time, 21 + shortfall), chiller)
+    == plan_today(reading(time, 21 - shortfall))
 }
 
 test "the maximum lead may use up the margin before the target is missed" {
-  tight = plan_day(reading(0h, 13))
+  tight = plan_today(reading(0h, 13))
   expect tight.start == at(4h) and tight.outlook == :on_track
-  expect plan_day(reading(0h, 11))
-    == Plan { period: day, start: at(4h), stop: at(17h), outlook: :late(at(9h)) }
-  expect plan_day(reading(0h, -5)).outlook == :out_of_reach
+  expect plan_today(reading(0h, 11))
+    == Plan { period: today, start: at(4h), stop: at(17h), outlook: :late(at(9h)) }
+  expect plan_today(reading(0h, -5)).outlook == :out_of_reach
 }
 
 test "a start that's overdue is now" {
-  overdue = plan_day(reading(7h, 15))
+  overdue = plan_today(reading(7h, 15))
   expect overdue.start == at(7h) and overdue.outlook == :late(at(10h))
 }
 
 test "the tolerance shortens both the lead and the coast" {
-  plan = plan_day(reading(0h, 15), Settings { ..room, tolerance: 0.5 })
+  plan = plan_today(reading(0h, 15), Settings { ..room, tolerance: 0.5 })
   expect plan.start == at(5h + 5m) and plan.stop == at(16h + 40m)
 }
 
@@ -52,15 +48,15 @@ test "a coast is limited by the settings, the allowed drift and the period" {
 }
 
 test "during a period, a low level puts off the stop, and a high one doesn't bring it forward" {
-  expect plan_day(reading(12h, 25)).stop == at(16h + 10m)
-  expect plan_day(reading(12h, 20.5)).stop == at(16h + 40m)
-  expect plan_day(reading(12h, 20)).outlook == :on_track
-  expect plan_day(reading(12h, 19))
-    == Plan { period: day, start: at(12h), stop: at(17h), outlook: :late(at(13h)) }
+  expect plan_today(reading(12h, 25)).stop == at(16h + 10m)
+  expect plan_today(reading(12h, 20.5)).stop == at(16h + 40m)
+  expect plan_today(reading(12h, 20)).outlook == :on_track
+  expect plan_today(reading(12h, 19))
+    == Plan { period: today, start: at(12h), stop: at(17h), outlook: :late(at(13h)) }
 }
 
 test "periods that have ended get no plan" {
-  expect Learner(room).plan(Schedule([day]), reading(17h, 21)).is_empty()
+  expect Learner(room).plan(Schedule([today]), reading(17h, 21)).is_empty()
   expect Learner(room).plan(Schedule([]), reading(0h, 21)).is_empty()
 }
 
@@ -116,34 +112,29 @@ test "a period that's centuries away is planned from the resting level" {
 
 test "a drive that loses ground gets the whole lead, and a warning" {
   var learner = Learner(room)
-  (first, last) = (reading(5h, 18), reading(7h, 17))
-  _ = learner.learn(Episode { activity: :driven(day), first, last, was_overridden: false })
-  expect learner.plan(Schedule([day]), reading(0h, 18))
-    == [Plan { period: day, start: at(4h), stop: at(17h), outlook: :out_of_reach }]
+  _ = learner.learn(drive(reading(5h, 18), reading(7h, 17)))
+  expect learner.plan(Schedule([today]), reading(0h, 18))
+    == [Plan { period: today, start: at(4h), stop: at(17h), outlook: :out_of_reach }]
 }
 
 test "a level isn't expected to outlast a drive that loses ground faster than a coast does" {
   var learner = Learner(room)
-  (first, last) = (reading(5h, 22), reading(7h, 16))
-  toward = period(8h, 17h, 25)
-  _ = learner.learn(Episode { activity: :driven(toward), first, last, was_overridden: false })
-  expect learner.plan(Schedule([day]), reading(7h, 24))[0].outlook == :wont_hold(at(8h + 20m))
-  expect learner.plan(Schedule([day]), reading(7h, 23.9))[0].outlook == :out_of_reach
+  _ = learner.learn(drive(reading(5h, 22), reading(7h, 16), period(8h, 17h, 25)))
+  expect learner.plan(Schedule([today]), reading(7h, 24))[0].outlook == :wont_hold(at(8h + 20m))
+  expect learner.plan(Schedule([today]), reading(7h, 23.9))[0].outlook == :out_of_reach
 }
 
 test "a drive that makes no headway gets no early stop, and promises nothing to the next period" {
   var learner = Learner(room)
-  (first, last) = (reading(5h, 18), reading(7h, 18))
-  _ = learner.learn(Episode { activity: :driven(day), first, last, was_overridden: false })
-  plans = learner.plan(Schedule([day, period(17h, 20h, 18)]), reading(12h, 21))
+  _ = learner.learn(drive(reading(5h, 18), reading(7h, 18)))
+  plans = learner.plan(Schedule([today, period(17h, 20h, 18)]), reading(12h, 21))
   expect plans[0].outlook == :on_track and plans[0].stop == at(17h)
   expect plans[1].outlook == :out_of_reach
 }
 
 test "a level that gains while it coasts is only trusted to stay where it is" {
   var learner = Learner(room)
-  (first, last) = (reading(15h, 21), reading(17h, 23))
-  _ = learner.learn(Episode { activity: :coasting, first, last, was_overridden: false })
-  expect learner.plan(Schedule([day]), reading(0h, 19))
-    == [Plan { period: day, start: at(6h + 50m), stop: at(15h), outlook: :on_track }]
+  _ = learner.learn(coast(reading(15h, 21), reading(17h, 23)))
+  expect learner.plan(Schedule([today]), reading(0h, 19))
+    == [Plan { period: today, start: at(6h + 50m), stop: at(15h), outlook: :on_track }]
 }

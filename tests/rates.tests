@@ -1,16 +1,9 @@
+import headstart { Episode, Experience, InfluenceStep, Learner, Lesson, Settings }
 import json
-import /tests/helpers/examples { marked, period, reading, room }
+import ./helpers/examples { coast, drive, marked, reading, room, slow_drive, today }
 
-fn drive(first: Reading, last: Reading) -> Episode {
-  Episode { activity: :driven(period(8h, 17h, 21)), first, last, was_overridden: false }
-}
-
-fn coast(first: Reading, last: Reading) -> Episode {
-  Episode { activity: :coasting, first, last, was_overridden: false }
-}
-
-fn Learner.arrive(edit self, time: Duration) {
-  expect @learn(drive(reading(4h, 15), reading(time, 21))) == :learned
+fn arrive(edit learner: Learner, time: Duration) {
+  expect learner.learn(drive(reading(4h, 15), reading(time, 21))) == :learned
 }
 
 test "each guess lasts until there's an episode of its kind" {
@@ -68,36 +61,36 @@ test "an episode that can't be trusted changes nothing, and the lesson says why"
 
 test "a late arrival enlarges the margin at once, up to its limit" {
   var learner = Learner(room)
-  learner.arrive(8h + 25m)
+  arrive(edit learner, 8h + 25m)
   expect learner.margin == 40m
-  learner.arrive(9h)
+  arrive(edit learner, 9h)
   expect learner.margin == 1h
 }
 
 test "a margin may be fixed" {
   var learner = Learner(Settings { ..room, max_margin: 10m })
-  learner.arrive(each(5h, 9h))
+  arrive(edit learner, each(5h, 9h))
   expect learner.margin == 10m
 }
 
 test "all of a long delay is added to the margin, and no more" {
   var learner = Learner(Settings { ..room, max_margin: 24h })
-  learner.arrive(16h)
+  arrive(edit learner, 16h)
   expect learner.margin == 8h + 15m
 }
 
 test "early arrivals take weeks to undo one late one" {
   var learner = Learner(room)
-  learner.arrive(8h + 25m)
-  learner.arrive(8h)
+  arrive(edit learner, 8h + 25m)
+  arrive(edit learner, 8h)
   expect learner.margin == 40m
-  learner.arrive(5h)
+  arrive(edit learner, 5h)
   expect learner.margin == 38m
-  learner.arrive(8h - 20m)
+  arrive(edit learner, 8h - 20m)
   expect learner.margin == 37m
-  for _ in 0..21 { learner.arrive(5h) }
+  for _ in 0..21 { arrive(edit learner, 5h) }
   expect learner.margin > 10m
-  for _ in 0..7 { learner.arrive(5h) }
+  for _ in 0..7 { arrive(edit learner, 5h) }
   expect learner.margin == 10m
 }
 
@@ -117,7 +110,7 @@ test "a drive that's still short just as it's due is late" {
 
 test "a level within the tolerance has arrived" {
   var learner = Learner(Settings { ..room, tolerance: 0.5 })
-  learner.arrive(8h + 25m)
+  arrive(edit learner, 8h + 25m)
   _ = learner.learn(drive(reading(5h, 15), reading(7h, 20.5)))
   expect learner.margin == 38m
 }
@@ -137,17 +130,12 @@ fn saved_with_cold(samples: Str, margin_micros: Str) -> Text {
 
 test "experience is saved and resumed with nothing lost" {
   var learner = Learner(room)
-  learner.arrive(8h + 30m)
+  arrive(edit learner, 8h + 30m)
   _ = learner.learn(coast(reading(16h, 21), reading(18h, 20)))
   expect json.encode(learner.experience()) == saved_with_cold("", "2700000000")
   expect Learner.resume(room, json.decode<Experience>(saved)) == learner
 
-  monday = marked(period(8h, 17h, 21))
-  _ = learner.learn(Episode {
-    ..drive(reading(3h, 15), reading(9h, 21)),
-    activity: :driven(monday),
-  })
-
+  _ = learner.learn(slow_drive(marked(today)))
   with_cold = saved_with_cold(`{"influence":5.000000,"rate":1.000000}`, "3600000000")
   expect json.encode(learner.experience()) == with_cold
   expect Learner.resume(room, json.decode<Experience>(with_cold)) == learner
