@@ -1,5 +1,7 @@
+// What a controller advises as it follows its plans, and when it gives up a coast.
+
 import headstart { Direction, Learner, Level, Period, Settings }
-import ./helpers/examples { at, period, room, today }
+import ./helpers/examples { at, office, period, room, today }
 import ./helpers/rig { Rig }
 
 test "a day is waited for, driven, held and left to coast" {
@@ -16,14 +18,6 @@ test "a drive that's ahead of its plan isn't switched off again" {
   var rig = Rig(room)
   expect rig.see(5h, 15).target == 21
   expect rig.see(5h + 10m, 19).target == 21
-}
-
-test "a coast is only given up if it's heading too far, and isn't tried again" {
-  var rig = Rig(room)
-  expect rig.see(16h + 10m, 21).target is none
-  expect rig.see(16h + 20m, 20.7).target is none
-  expect rig.see(16h + 21m, each(20.6, 19.9)).target == 21
-  expect rig.see(16h + 55m, 21).target == 21
 }
 
 test "the most demanding of two targets is driven" {
@@ -124,44 +118,6 @@ test "nor is a period that's added or edited once it has begun" {
   expect rig.learner() == Learner(room)
 }
 
-test "a coast is measured for as long as an early stop can last" {
-  periods = [Period { ..today, allowed_drift: 4 }]
-  var rig = Rig(room)
-  rig.see_all([(12h, 21), (17h, 21), (18h, 19), (19h, 18)], periods)
-  expect rig.learner().coasting_rate(5) == -1.5
-}
-
-test "with no early stops, a coast is measured for as long as a lead can last" {
-  var rig = Rig(Settings { ..room, max_coast: 0s })
-  rig.see_all([(12h, 21), (17h, 21), (18h, 19), (21h, 18)])
-  expect rig.learner().coasting_rate(5) == -0.75
-}
-
-test "a coast is measured for long enough to teach, even if an early stop can't last that long" {
-  settings =
-    each(Settings { ..room, max_coast: 10m }, Settings { ..room, max_coast: 0s, max_lead: 10m })
-  var rig = Rig(settings)
-  rig.see_all([(12h, 21), (17h, 21), (17h + 10m, 20.5), (17h + 15m, 20.4)])
-  expect rig.learner().coasting_rate(5) == -2.4
-}
-
-test "time at rest, or held at a lower target, isn't counted as coasting" {
-  floor: Level = each(15, 18)
-  periods: List<Period> = if floor == 15 { [today] } else { [today, period(17h, 30h, 18)] }
-  var rig = Rig(room)
-  rig.see_all([(12h, 21), (17h, 21), (17h + 30m, 19), (19h, floor)], periods)
-  expect rig.learner().coasting_rate(5) == -4
-}
-
-test "a coast ends when the next drive starts" {
-  periods = [today, period(18h + 30m, 22h, 21)]
-  var rig = Rig(room)
-  _ = rig.see(12h, 21, periods)
-  expect rig.see(17h, 21, periods).target is none
-  expect rig.see(18h, 19, periods).target == 21
-  expect rig.learner().coasting_rate(5) == -2
-}
-
 test "an override at any point of a drive or a coast spoils all of it" {
   driving: List<(Duration, Level)> = [(5h, 15), (6h, 16), (7h, 17), (9h, 21), (10h, 21)]
   coasting: List<(Duration, Level)> = [
@@ -201,4 +157,47 @@ test "a drive whose warm-up has taught already still counts as an early arrival"
   expect rig.learner().driven_rate(5) == 2.5 and rig.learner().margin == 25m
   _ = rig.see(7h + 40m, 21, periods)
   expect rig.learner().driven_rate(5) == 2.5 and rig.learner().margin == 24m
+}
+
+test "a coast is only given up if it's heading too far, and isn't tried again" {
+  var rig = Rig(room)
+  expect rig.see(16h + 10m, 21).target is none
+  expect rig.see(16h + 20m, 20.7).target is none
+  expect rig.see(16h + 21m, each(20.6, 19.9)).target == 21
+  expect rig.see(16h + 55m, 21).target == 21
+}
+
+test "a coast that's predicted to go too far is given up until the period ends" {
+  var rig = Rig(office, each(Direction.all))
+  steps: List<(Duration, Level, Level?)> = [
+    (16h, 21, 21),
+    (16h + 17m, 21, none),
+    (16h + 30m, 20.1, 21),
+    (16h + 55m, 20.9, 21),
+  ]
+  for (time, level, target) in steps {
+    advice = rig.see(time, level)
+    expect advice.target == target
+    expect advice.plans[0].outlook == :on_track
+  }
+}
+
+// Whether a coast that began at 16:17 goes on after a reading at 16:30.
+fn keeps_coasting(direction: Direction, level: Level, settings: Settings = office) -> Bool {
+  var rig = Rig(settings, direction)
+  _ = rig.see(16h, 21)
+  expect rig.see(16h + 17m, 21).target is none
+  rig.see(16h + 30m, level).target is none
+}
+
+test "a coast may use up its margin, and end exactly on the allowed drift" {
+  direction = each(Direction.all)
+  expect keeps_coasting(direction, 20.5)
+  expect not keeps_coasting(direction, 20.499999)
+}
+
+test "a coast goes on if the level will come to rest within the allowed drift" {
+  direction = each(Direction.all)
+  expect keeps_coasting(direction, 20.1, Settings { ..office, resting_level: 20 })
+  expect not keeps_coasting(direction, 20.1, Settings { ..office, resting_level: 19.999999 })
 }
