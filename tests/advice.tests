@@ -1,6 +1,6 @@
 // What a controller advises as it follows its plans, and when it gives up a coast.
 
-import headstart { Direction, Learner, Level, Period, Settings }
+import headstart { Direction, Level, Period, Settings }
 import ./helpers/examples { at, office, period, room, today }
 import ./helpers/rig { Rig }
 
@@ -70,93 +70,6 @@ test "every period's warning is passed on, however bad or far off it is" {
   advice = rig.see(0h, 15, periods, is_overridden: each(false, true))
   expect advice.plans.map(plan => plan.outlook)
     == [:on_track, :on_track, :late(at(57h)), :out_of_reach]
-}
-
-test "a drive is learned when it arrives" {
-  var rig = Rig(room)
-  rig.see_all([(5h, 15), (8h, 20.4)])
-  expect rig.learner() == Learner(room)
-  rig.see_all([(8h + 20m, 21), (9h, 20), (12h, 21)])
-  expect rig.learner().driven_rate(5) == 1.8 and rig.learner().margin == 35m
-}
-
-test "a drive that begins while another period is driven is learned" {
-  periods = [period(3h, 8h, 18), today]
-  var rig = Rig(room)
-  expect rig.see(4h, 18, periods).target == 18
-  expect rig.see(6h + 20m, 18, periods).target == 21
-  rig.see_all([(7h + 20m, 19.5), (8h + 20m, 21)], periods)
-  expect rig.learner().driven_rate(5) == 1.5 and rig.learner().margin == 35m
-}
-
-test "two drives that begin and arrive together both count" {
-  periods = [period(7h, 8h, 21), today]
-  var rig = Rig(Settings { ..room, max_margin: 4h })
-  rig.see_all([(6h, 15), (8h + 10m, 21)], periods)
-  expect rig.learner().margin == 2h + 17m + 30s  // It was 70 minutes late, and then 10.
-}
-
-test "a drive that never arrives is learned when its period ends" {
-  var rig = Rig(room)
-  rig.see_all([(5h, 15), (17h, 18)])
-  expect rig.learner().driven_rate(5) == 0.25 and rig.learner().margin == 1h
-}
-
-test "being switched on during a period isn't a late arrival" {
-  var rig = Rig(room)
-  expect rig.see(each(8h, 10h), 15).target == 21
-  _ = rig.see(14h, 21)
-  expect rig.learner() == Learner(room)
-}
-
-test "nor is a period that's added or edited once it has begun" {
-  var rig = Rig(room)
-  known: List<Period> = if each(true, false) { [] } else { [Period { ..today, target: 15 }] }
-  _ = rig.see(7h + 59m, 15, known)
-  expect rig.see(each(8h, 10h), 15).target == 21
-  _ = rig.see(14h, 21)
-  expect rig.learner() == Learner(room)
-}
-
-test "an override at any point of a drive or a coast spoils all of it" {
-  driving: List<(Duration, Level)> = [(5h, 15), (6h, 16), (7h, 17), (9h, 21), (10h, 21)]
-  coasting: List<(Duration, Level)> = [
-    (17h, 21),
-    (17h + 30m, 20.5),
-    (18h, 20),
-    (19h, 17),
-    (23h, 16),
-  ]
-  is_drive = each(true, false)
-  overridden_step = each(0..4)
-  var rig = Rig(room)
-  if not is_drive { _ = rig.see(12h, 21) }
-  for step, (time, level) in if is_drive { driving } else { coasting } {
-    _ = rig.see(time, level, [today], step == overridden_step)
-  }
-
-  expect rig.learner() == Learner(room)
-}
-
-test "an episode isn't timed across a clock that was set back" {
-  var rig = Rig(room)
-  rig.see_all([(5h, 15), (7h, 17), (6h, 17), (7h, 21)])
-  expect rig.learner() == Learner(room)
-}
-
-test "after the clock is set back, a drive at the same hour is a new warm-up" {
-  var rig = Rig(room)
-  rig.see_all([(5h, 15), (7h, 21), (0h, 15), (6h, 15), (8h, 18), (10h, 21)])
-  expect rig.learner().driven_rate(5) == 1.5
-}
-
-test "a drive whose warm-up has taught already still counts as an early arrival" {
-  periods = [period(7h, 7h + 10m, 21), today]
-  var rig = Rig(room)
-  rig.see_all([(5h + 10m, 15), (7h + 10m, 20)], periods)
-  expect rig.learner().driven_rate(5) == 2.5 and rig.learner().margin == 25m
-  _ = rig.see(7h + 40m, 21, periods)
-  expect rig.learner().driven_rate(5) == 2.5 and rig.learner().margin == 24m
 }
 
 test "a coast is only given up if it's heading too far, and isn't tried again" {

@@ -1,5 +1,8 @@
+// The start, the stop and the outlook that a learner gives each period.
+
 import headstart { Learner, Level, Plan, Reading, Schedule, Settings }
 import ./helpers/examples { at, coast, drive, period, reading, room, today }
+import ./helpers/rig { Rig }
 
 fn plan_today(latest: Reading, settings: Settings = room) -> Plan {
   Learner(settings).plan(Schedule([today]), latest)[0]
@@ -137,4 +140,9 @@ test "a level that gains while it coasts is only trusted to stay where it is" {
   _ = learner.learn(coast(reading(15h, 21), reading(17h, 23)))
   expect learner.plan(Schedule([today]), reading(0h, 19))
     == [Plan { period: today, start: at(6h + 50m), stop: at(15h), outlook: :on_track }]
+}
+
+test "with no lead allowed, the drive starts with the period and the miss is announced" {
+  plans = Rig(Settings { ..room, max_lead: 0s }).plan(0h, 15, [period(8h, 17h, 21)])
+  expect plans == [(8h, 17h, :late(at(11h)))]
 }

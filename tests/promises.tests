@@ -83,13 +83,3 @@ test "a start that falls between readings costs the drift too, so the margin may
   _ = rig.see(180m, 17, periods)
   expect rig.learner().margin == 25m
 }
-
-test "a start that the maximum lead holds between two steps still waits for a reading" {
-  var rig = Rig(Settings { ..room, max_lead: 3h + 20m, start_step: 2h })
-  periods = [period(8h, 17h, 21)]
-  waiting = rig.see(4h, 15, periods)
-  expect waiting.target is none and waiting.plans[0].start == at(4h + 40m)
-
-  overdue = rig.see(6h, 15, periods)
-  expect overdue.target == 21 and overdue.plans[0].outlook == :late(at(9h))
-}

@@ -1,10 +1,8 @@
+// The rates that a learner takes from the episodes that it's given.
+
 import headstart { Episode, Experience, InfluenceStep, Learner, Lesson, Settings }
 import json
 import ./helpers/examples { coast, drive, marked, reading, room, slow_drive, today }
-
-fn arrive(edit learner: Learner, time: Duration) {
-  expect learner.learn(drive(reading(4h, 15), reading(time, 21))) == :learned
-}
 
 test "each guess lasts until there's an episode of its kind" {
   var learner = Learner(room)
@@ -59,62 +57,6 @@ test "an episode that can't be trusted changes nothing, and the lesson says why"
   }
 }
 
-test "a late arrival enlarges the margin at once, up to its limit" {
-  var learner = Learner(room)
-  arrive(edit learner, 8h + 25m)
-  expect learner.margin == 40m
-  arrive(edit learner, 9h)
-  expect learner.margin == 1h
-}
-
-test "a margin may be fixed" {
-  var learner = Learner(Settings { ..room, max_margin: 10m })
-  arrive(edit learner, each(5h, 9h))
-  expect learner.margin == 10m
-}
-
-test "all of a long delay is added to the margin, and no more" {
-  var learner = Learner(Settings { ..room, max_margin: 24h })
-  arrive(edit learner, 16h)
-  expect learner.margin == 8h + 15m
-}
-
-test "early arrivals take weeks to undo one late one" {
-  var learner = Learner(room)
-  arrive(edit learner, 8h + 25m)
-  arrive(edit learner, 8h)
-  expect learner.margin == 40m
-  arrive(edit learner, 5h)
-  expect learner.margin == 38m
-  arrive(edit learner, 8h - 20m)
-  expect learner.margin == 37m
-  for _ in 0..21 { arrive(edit learner, 5h) }
-  expect learner.margin > 10m
-  for _ in 0..7 { arrive(edit learner, 5h) }
-  expect learner.margin == 10m
-}
-
-test "a drive that never arrived is late only if it ran past its time" {
-  var learner = Learner(room)
-  _ = learner.learn(drive(reading(5h, 15), reading(7h, 16)))
-  expect learner.margin == 10m and learner.driven_rate(5) == 0.5
-  _ = learner.learn(drive(reading(5h, 15), reading(8h + 30m, 17)))
-  expect learner.margin == 45m
-}
-
-test "a drive that's still short just as it's due is late" {
-  var learner = Learner(room)
-  expect learner.learn(drive(reading(5h, 15), reading(8h, 18))) == :learned
-  expect learner.margin == 15m
-}
-
-test "a level within the tolerance has arrived" {
-  var learner = Learner(Settings { ..room, tolerance: 0.5 })
-  arrive(edit learner, 8h + 25m)
-  _ = learner.learn(drive(reading(5h, 15), reading(7h, 20.5)))
-  expect learner.margin == 38m
-}
-
 // This is what was saved before there were cold starts.
 const saved = `{"drives":{"samples":[{"influence":5.000000,"rate":1.333333}]},`
   + `"coasts":{"samples":[{"influence":5.000000,"rate":-0.500000}]},"margin_micros":2700000000}`
@@ -130,7 +72,7 @@ fn saved_with_cold(samples: Str, margin_micros: Str) -> Text {
 
 test "experience is saved and resumed with nothing lost" {
   var learner = Learner(room)
-  arrive(edit learner, 8h + 30m)
+  expect learner.learn(drive(reading(4h, 15), reading(8h + 30m, 21))) == :learned
   _ = learner.learn(coast(reading(16h, 21), reading(18h, 20)))
   expect json.encode(learner.experience()) == saved_with_cold("", "2700000000")
   expect Learner.resume(room, json.decode<Experience>(saved)) == learner

@@ -2,7 +2,7 @@
 
 import headstart { Direction, Settings, Span }
 import ./helpers/examples {
-  at, drive, heavy_office, marked, period, reading, slow_drive, today, workday,
+  at, drive, heavy_office, marked, period, reading, room, slow_drive, today, workday,
 }
 import ./helpers/rig { Rig, summary }
 
@@ -100,4 +100,14 @@ test "a drive from a step is learned and saved like any other" {
   var stepless = Rig(heavy_office, direction)
   _ = stepless.record(drive(reading(5h, 15), reading(9h, 21)))
   expect rig.saved() == stepless.saved()
+}
+
+test "a start that the maximum lead holds between two steps still waits for a reading" {
+  var rig = Rig(Settings { ..room, max_lead: 3h + 20m, start_step: 2h })
+  periods = [period(8h, 17h, 21)]
+  waiting = rig.see(4h, 15, periods)
+  expect waiting.target is none and waiting.plans[0].start == at(4h + 40m)
+
+  overdue = rig.see(6h, 15, periods)
+  expect overdue.target == 21 and overdue.plans[0].outlook == :late(at(9h))
 }

@@ -1,42 +1,9 @@
-// Whatever the schedule and the gaps between readings, a controller counts each arrival once.
+// One warm-up may serve several periods. It teaches one rate, and is early at most once.
 
 import headstart { Direction, Level, Period, Quantity, Settings }
 import random
-import ./helpers/examples { at, office, period, room, today }
+import ./helpers/examples { office, period, room, today }
 import ./helpers/rig { Rig }
-
-test "a start that falls between readings still teaches, though its period has begun" {
-  periods = [period(8h, 17h, 21)]
-  var rig = Rig(Settings { ..room, guessed_drive_rate: 20 })
-  expect rig.see(7h + 30m, 15, periods).target is none
-
-  start = each(8h, 8h + 10m)
-  expect rig.see(start, 15, periods).target == 21
-  rig.see_all([(start + 1h, 17), (start + 3h, 21)], periods)
-  expect rig.ordinary() == (2, 1h)
-}
-
-test "being late for a period that was known in advance enlarges the margin" (seed: u32) {
-  var dice = random.new(seed)
-  var rig = Rig(Settings {
-    ..room,
-    max_lead: [0s, 5m, 1h, 4h][dice.below(4)],
-    guessed_drive_rate: Quantity(1 + dice.below(30)),
-  })
-
-  day = period(8h, 17h, Quantity(16 + dice.below(6)))
-  minutes_apart = [1, 7, 15, 30, 50, 60][dice.below(6)]
-  var level: Level = 15, was_late = false
-  for step in 0..14 * 60 / minutes_apart {
-    time = 1m * minutes_apart * step
-    if at(time) >= day.from and level < day.target { was_late = true }
-    if rig.see(time, level, [day]).target is some(target) {
-      level = min(level + Quantity.units(50_000 * minutes_apart), target)
-    }
-  }
-
-  if was_late { expect rig.learner().margin >= 15m }
-}
 
 // The margin after one warm-up for a run of short bookings, if it was an hour before.
 fn margin_after_arriving(arrival: Duration) -> Duration {
@@ -132,4 +99,20 @@ test "a drive that's too short to teach a rate never keeps a warm-up from teachi
   }
 
   expect rig.learner().driven_rate(5) == 3
+}
+
+test "two drives that begin and arrive together both count" {
+  periods = [period(7h, 8h, 21), today]
+  var rig = Rig(Settings { ..room, max_margin: 4h })
+  rig.see_all([(6h, 15), (8h + 10m, 21)], periods)
+  expect rig.learner().margin == 2h + 17m + 30s  // It was 70 minutes late, and then 10.
+}
+
+test "a drive whose warm-up has taught already still counts as an early arrival" {
+  periods = [period(7h, 7h + 10m, 21), today]
+  var rig = Rig(room)
+  rig.see_all([(5h + 10m, 15), (7h + 10m, 20)], periods)
+  expect rig.learner().driven_rate(5) == 2.5 and rig.learner().margin == 25m
+  _ = rig.see(7h + 40m, 21, periods)
+  expect rig.learner().driven_rate(5) == 2.5 and rig.learner().margin == 24m
 }

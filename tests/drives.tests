@@ -1,14 +1,65 @@
-// A drive arrives at some time between two readings, and is then held at its target. The time that
-// it's held for says nothing about its rate.
+// Which drives a controller times, and what rate it learns from each.
 
-import headstart { Direction, Level, Period, Quantity, Rate, Settings }
+import headstart { Direction, Learner, Level, Period, Quantity, Rate, Settings }
 import random
 import ./helpers/examples {
-  at, drive, heavy_office, marked, period, reading, slow_drive, today, workday,
+  at, drive, heavy_office, marked, period, reading, room, slow_drive, today, workday,
 }
 import ./helpers/memory { Memory }
 import ./helpers/rig { Rig }
 
+test "a drive is learned when it arrives" {
+  var rig = Rig(room)
+  rig.see_all([(5h, 15), (8h, 20.4)])
+  expect rig.learner() == Learner(room)
+  rig.see_all([(8h + 20m, 21), (9h, 20), (12h, 21)])
+  expect rig.learner().driven_rate(5) == 1.8 and rig.learner().margin == 35m
+}
+
+test "a drive that begins while another period is driven is learned" {
+  periods = [period(3h, 8h, 18), today]
+  var rig = Rig(room)
+  expect rig.see(4h, 18, periods).target == 18
+  expect rig.see(6h + 20m, 18, periods).target == 21
+  rig.see_all([(7h + 20m, 19.5), (8h + 20m, 21)], periods)
+  expect rig.learner().driven_rate(5) == 1.5 and rig.learner().margin == 35m
+}
+
+test "a drive that never arrives is learned when its period ends" {
+  var rig = Rig(room)
+  rig.see_all([(5h, 15), (17h, 18)])
+  expect rig.learner().driven_rate(5) == 0.25 and rig.learner().margin == 1h
+}
+
+test "being switched on during a period isn't a late arrival" {
+  var rig = Rig(room)
+  expect rig.see(each(8h, 10h), 15).target == 21
+  _ = rig.see(14h, 21)
+  expect rig.learner() == Learner(room)
+}
+
+test "nor is a period that's added or edited once it has begun" {
+  var rig = Rig(room)
+  known: List<Period> = if each(true, false) { [] } else { [Period { ..today, target: 15 }] }
+  _ = rig.see(7h + 59m, 15, known)
+  expect rig.see(each(8h, 10h), 15).target == 21
+  _ = rig.see(14h, 21)
+  expect rig.learner() == Learner(room)
+}
+
+test "a start that falls between readings still teaches, though its period has begun" {
+  periods = [period(8h, 17h, 21)]
+  var rig = Rig(Settings { ..room, guessed_drive_rate: 20 })
+  expect rig.see(7h + 30m, 15, periods).target is none
+
+  start = each(8h, 8h + 10m)
+  expect rig.see(start, 15, periods).target == 21
+  rig.see_all([(start + 1h, 17), (start + 3h, 21)], periods)
+  expect rig.ordinary() == (2, 1h)
+}
+
+// A drive arrives at some time between two readings, and is then held at its target. The time that
+// it's held for says nothing about its rate.
 test "a top-up between two readings doesn't halve the rate" {
   settings = Settings { ..heavy_office, max_lead: 4h, start_step: 15m }
   periods = [period(8h, 12h, 21, 1), period(12h, 17h, 21, 1), workday(1)]

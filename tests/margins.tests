@@ -1,9 +1,92 @@
-// A controller's early arrivals shrink each margin no more than once in twelve hours.
+// Late arrivals enlarge the margin quickly, and early ones shrink it slowly. A controller's shrink
+// each margin no more than once in twelve hours.
 
-import headstart { Direction, Level, Period, Settings }
+import headstart { Direction, Learner, Level, Period, Quantity, Settings }
 import random
-import ./helpers/examples { at, drive, heavy_office, marked, period, reading }
+import ./helpers/examples { at, drive, heavy_office, marked, period, reading, room }
 import ./helpers/rig { Rig }
+
+fn arrive(edit learner: Learner, time: Duration) {
+  expect learner.learn(drive(reading(4h, 15), reading(time, 21))) == :learned
+}
+
+test "a late arrival enlarges the margin at once, up to its limit" {
+  var learner = Learner(room)
+  arrive(edit learner, 8h + 25m)
+  expect learner.margin == 40m
+  arrive(edit learner, 9h)
+  expect learner.margin == 1h
+}
+
+test "a margin may be fixed" {
+  var learner = Learner(Settings { ..room, max_margin: 10m })
+  arrive(edit learner, each(5h, 9h))
+  expect learner.margin == 10m
+}
+
+test "all of a long delay is added to the margin, and no more" {
+  var learner = Learner(Settings { ..room, max_margin: 24h })
+  arrive(edit learner, 16h)
+  expect learner.margin == 8h + 15m
+}
+
+test "early arrivals take weeks to undo one late one" {
+  var learner = Learner(room)
+  arrive(edit learner, 8h + 25m)
+  arrive(edit learner, 8h)
+  expect learner.margin == 40m
+  arrive(edit learner, 5h)
+  expect learner.margin == 38m
+  arrive(edit learner, 8h - 20m)
+  expect learner.margin == 37m
+  for _ in 0..21 { arrive(edit learner, 5h) }
+  expect learner.margin > 10m
+  for _ in 0..7 { arrive(edit learner, 5h) }
+  expect learner.margin == 10m
+}
+
+test "a drive that never arrived is late only if it ran past its time" {
+  var learner = Learner(room)
+  _ = learner.learn(drive(reading(5h, 15), reading(7h, 16)))
+  expect learner.margin == 10m and learner.driven_rate(5) == 0.5
+  _ = learner.learn(drive(reading(5h, 15), reading(8h + 30m, 17)))
+  expect learner.margin == 45m
+}
+
+test "a drive that's still short just as it's due is late" {
+  var learner = Learner(room)
+  expect learner.learn(drive(reading(5h, 15), reading(8h, 18))) == :learned
+  expect learner.margin == 15m
+}
+
+test "a level within the tolerance has arrived" {
+  var learner = Learner(Settings { ..room, tolerance: 0.5 })
+  arrive(edit learner, 8h + 25m)
+  _ = learner.learn(drive(reading(5h, 15), reading(7h, 20.5)))
+  expect learner.margin == 38m
+}
+
+test "being late for a period that was known in advance enlarges the margin" (seed: u32) {
+  var dice = random.new(seed)
+  var rig = Rig(Settings {
+    ..room,
+    max_lead: [0s, 5m, 1h, 4h][dice.below(4)],
+    guessed_drive_rate: Quantity(1 + dice.below(30)),
+  })
+
+  day = period(8h, 17h, Quantity(16 + dice.below(6)))
+  minutes_apart = [1, 7, 15, 30, 50, 60][dice.below(6)]
+  var level: Level = 15, was_late = false
+  for step in 0..14 * 60 / minutes_apart {
+    time = 1m * minutes_apart * step
+    if at(time) >= day.from and level < day.target { was_late = true }
+    if rig.see(time, level, [day]).target is some(target) {
+      level = min(level + Quantity.units(50_000 * minutes_apart), target)
+    }
+  }
+
+  if was_late { expect rig.learner().margin >= 15m }
+}
 
 const lessons: List<Period> = [
   period(8h, 9h, 21, 1),
