@@ -59,32 +59,6 @@ test "the cold margin doesn't follow the ordinary one back down" {
   expect rig.learner().margin == 57m and rig.learner().cold_margin == 1h
 }
 
-test "cold drives and the cold margin are saved, and the margin resumes within the new limits" {
-  direction = each(Direction.all)
-  var rig = Rig(heavy_office, direction)
-  _ = rig.record(slow_drive(marked(today)))
-  resumed = Rig.resume(heavy_office, direction, rig.saved())
-  expect resumed.cold() == (1, 67m + 30s) and resumed.ordinary() == (2, 5m)
-
-  left_out = Settings { ..office, max_lead: 8h }
-  expect Rig.resume(left_out, direction, rig.saved()).cold() == (1, 1h)
-  cautious = Settings { ..heavy_office, min_margin: 2h, max_margin: 2h }
-  expect Rig.resume(cautious, direction, rig.saved()).cold() == (1, 2h)
-}
-
-// The package saved this, before it had cold starts, after the slow drive for an ordinary period.
-const saved_before = `{"drives":{"samples":[{"influence":5.000000,"rate":1.000000}]},`
-  + `"coasts":{"samples":[]},"margin_micros":3600000000}`
-
-test "experience from before cold starts loads with its margin for both" {
-  direction = each(Direction.all)
-  resumed = Rig.resume(heavy_office, direction, saved_before)
-  expect resumed.cold() == (1, 1h) and resumed.ordinary() == (1, 1h)
-
-  tighter = Rig.resume(Settings { ..heavy_office, max_margin: 20m }, direction, saved_before)
-  expect tighter.learner().margin == 20m and tighter.learner().cold_margin == 1h
-}
-
 type Hour = Int where 0 <= it <= 12
 type Degrees = Int where 14 <= it <= 22
 data Drive { start: Hour, end: Hour, from: Degrees, to: Degrees, is_cold: Bool }

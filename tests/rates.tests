@@ -1,8 +1,7 @@
 // The rates that a learner takes from the episodes that it's given.
 
-import headstart { Episode, Experience, InfluenceStep, Learner, Lesson, Settings }
-import json
-import ./helpers/examples { coast, drive, marked, reading, room, slow_drive, today }
+import headstart { Episode, InfluenceStep, Learner, Lesson, Settings }
+import ./helpers/examples { coast, drive, reading, room }
 
 test "each guess lasts until there's an episode of its kind" {
   var learner = Learner(room)
@@ -55,51 +54,4 @@ test "an episode that can't be trusted changes nothing, and the lesson says why"
     expect learner.learn(episode) == lesson
     expect learner == Learner(room)
   }
-}
-
-// This is what was saved before there were cold starts.
-const saved = `{"drives":{"samples":[{"influence":5.000000,"rate":1.333333}]},`
-  + `"coasts":{"samples":[{"influence":5.000000,"rate":-0.500000}]},"margin_micros":2700000000}`
-
-fn saved_with_cold(samples: Str, margin_micros: Str) -> Text {
-  saved.trim_suffix("}")
-    + `,"cold_drives":{"samples":[`
-    + samples
-    + `]},"cold_margin_micros":`
-    + margin_micros
-    + "}"
-}
-
-test "experience is saved and resumed with nothing lost" {
-  var learner = Learner(room)
-  expect learner.learn(drive(reading(4h, 15), reading(8h + 30m, 21))) == :learned
-  _ = learner.learn(coast(reading(16h, 21), reading(18h, 20)))
-  expect json.encode(learner.experience()) == saved_with_cold("", "2700000000")
-  expect Learner.resume(room, json.decode<Experience>(saved)) == learner
-
-  _ = learner.learn(slow_drive(marked(today)))
-  with_cold = saved_with_cold(`{"influence":5.000000,"rate":1.000000}`, "3600000000")
-  expect json.encode(learner.experience()) == with_cold
-  expect Learner.resume(room, json.decode<Experience>(with_cold)) == learner
-}
-
-test "a resumed margin keeps to the new settings, and the rates are kept" {
-  experience = json.decode<Experience>(saved)
-  expect Learner.resume(Settings { ..room, max_margin: 20m }, experience).margin == 20m
-  expect Learner.resume(Settings { ..room, min_margin: 50m }, experience).margin == 50m
-  resumed = Learner.resume(Settings { ..room, max_margin: 20m }, experience)
-  expect resumed.driven_rate(5) == 1.333333 and resumed.coasting_rate(5) == -0.5
-}
-
-test "damaged experience is refused" {
-  damaged = each(
-    saved.replace("2700000000", "-1"),
-    saved.replace("1.333333", "2000000000000"),
-    saved.replace("[", "[" + `{"influence":5,"rate":1},`.repeat(30)),
-    saved.replace("coasts", "other"),
-    saved_with_cold("", "-1"),
-    saved_with_cold(List.filled(31, `{"influence":5,"rate":1}`).join(","), "0"),
-  )
-
-  expect json.decode<Experience>(damaged) fails json.Error { .. }
 }

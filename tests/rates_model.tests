@@ -1,8 +1,7 @@
 // Compares the learned rates with a slow model of README.md's line, which counts where the package
 // sorts.
 
-import headstart { Experience, Learner, Period, Quantity, Settings }
-import json
+import headstart { Learner, Period, Quantity, Settings }
 import random
 import ./helpers/examples { coast, drive, reading, room, today }
 
@@ -59,7 +58,7 @@ fn model_rate(all_points: [Point], influence: Int, step: Int) -> Quantity? {
 
 type Count = Int where 0 <= it <= 120
 
-test "the rates are the model's, before and after saving" (seed: u32, count: Count) {
+test "a learner's rates are the model's" (seed: u32, count: Count) {
   var dice = random.new(seed)
   step = [250_000, 500_000, 1_000_000, 3_000_000][dice.below(4)]
   spread = [2, 4, 24][dice.below(3)]
@@ -92,7 +91,4 @@ test "the rates are the model's, before and after saving" (seed: u32, count: Cou
   expect learner.cold_rate(Quantity.units(asked))
     == min(model_rate(cold_drives, asked, step) else driven_rate, driven_rate)
   expect learner.coasting_rate(Quantity.units(asked)) == (model_rate(coasts, asked, step) else -0.7)
-
-  saved = json.encode(learner.experience())
-  expect Learner.resume(settings, json.decode<Experience>(saved)) == learner
 }

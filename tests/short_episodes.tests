@@ -56,14 +56,6 @@ test "a drive that takes no time is too brief, whatever the setting" {
   expect learner == Learner(settings)
 }
 
-test "rates that short episodes taught are kept when they're resumed with a higher setting" {
-  var rig = Rig(Settings { ..office, min_episode: 0s })
-  _ = rig.record(drive(reading(7h + 50m, 20.5), reading(7h + 51m, 21)))
-  _ = rig.record(coast(reading(17h, 21), reading(17h + 1m, 20.9)))
-  resumed = Rig.resume(office, :up, rig.saved()).learner()
-  expect resumed.driven_rate(5) == 30 and resumed.coasting_rate(5) == -6
-}
-
 test "a controller's short drive that arrives late enlarges the margin" {
   var rig = Rig(office)
   rig.see_all([(7h + 55m, 20.5), (8h + 5m, 21)])

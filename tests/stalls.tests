@@ -46,17 +46,16 @@ test "nothing is forgotten if the evening ends further short than the tolerance"
 }
 
 test "an overridden evening forgets nothing, and the next morning does, even after a restart" {
-  direction = each(Direction.all)
   (level, slow, rate): (Level, Quantity, Quantity) = each((15, 0, 2), (15.9, 0.18, 1.7))
-  var rig = after_bad_morning(direction, level, is_overridden: true)
+  var rig = after_bad_morning(each(Direction.all), level, is_overridden: true)
   _ = rig.see(23h, 21, two_days)
   expect rig.learner().driven_rate(5) == slow
 
-  var resumed = Rig.resume(heavy_office, direction, rig.saved())
-  _ = resumed.see(24h + 7h, 21, two_days)
-  expect resumed.learner().driven_rate(5) == slow
-  _ = resumed.see(24h + 9h, 21, two_days)
-  expect resumed.learner().driven_rate(5) == rate
+  rig.restart()
+  _ = rig.see(24h + 7h, 21, two_days)
+  expect rig.learner().driven_rate(5) == slow
+  _ = rig.see(24h + 9h, 21, two_days)
+  expect rig.learner().driven_rate(5) == rate
 }
 
 test "a home recovers from ten days in which its heating gained nothing" {
@@ -112,26 +111,6 @@ test "an override counts against a period from its start on, even if the clock i
   expect rig.learner().driven_rate(5) == if overridden_time < 0h { 2 } else { 0 }
 }
 
-test "of older saved experience, just the drives that gained nothing are forgotten" {
-  samples = `{"samples":[{"influence":5,"rate":-1},{"influence":5,"rate":0.000001},`
-    + `{"influence":5,"rate":0}]}`
-  saved = `{"drives":` + samples + `,"coasts":` + samples + `,"margin_micros":0}`
-  var rig = Rig.resume(heavy_office, each(Direction.all), saved)
-  rig.see_all([(12h, 21), (17h, 21)])
-  known = Memory(rig.learner())
-  expect known.drives.samples.map(sample => sample.rate) == [0.000001]
-  expect known.coasts.samples.size == 3
-}
-
-test "a drive that arrives hasn't stalled, even if its rate is rounded down to nothing" {
-  direction = each(Direction.all)
-  var rig = Rig(heavy_office, direction)
-  _ = rig.record(drive(reading(5h, 20.799999), reading(7h, 20.8)))
-  rig = Rig.resume(heavy_office, direction, rig.saved())
-  rig.see_all([(12h, 21), (17h, 21)])
-  expect rig.learner().driven_rate(5) == 0
-}
-
 const tick = 10m
 
 test "whatever the schedule and the lead, the warnings end soon after a breakdown is mended" (
@@ -175,23 +154,6 @@ test "an unmarked period forgets the ordinary stalled drives, though its own dri
   expect rig.learner().driven_rate(5) == 0
   _ = rig.see(17h, 21, split_day)
   expect rig.learner().driven_rate(5) == 2 and rig.learner().cold_rate(5) == 1.5
-}
-
-test "a stall is saved as it was judged, and is forgotten even under a longer lead" {
-  direction = each(Direction.all)
-  (level, fields, rate): (Level, Str, Quantity) =
-    each((15.9, `"rate":0.180000,"stalled":true`, 2), (16, `"rate":0.200000`, 0.2))
-  var rig = Rig(heavy_office, direction)
-  _ = rig.record(drive(reading(4h, 15), reading(9h, level)))
-  expect rig.saved()
-    == `{"drives":{"samples":[{"influence":5.000000,`
-      + fields
-      + `}]},"coasts":{"samples":[]},"margin_micros":3600000000,`
-      + `"cold_drives":{"samples":[]},"cold_margin_micros":3600000000}`
-
-  var resumed = Rig.resume(Settings { ..heavy_office, max_lead: 12h }, direction, rig.saved())
-  resumed.see_all([(12h, 21), (17h, 21)])
-  expect resumed.learner().driven_rate(5) == rate
 }
 
 test "with no lead, even a brisk drive has stalled if it ends short" {

@@ -4,6 +4,7 @@ import headstart { Direction, Settings, Span }
 import ./helpers/examples {
   at, drive, heavy_office, marked, period, reading, room, slow_drive, today, workday,
 }
+import ./helpers/memory { Memory }
 import ./helpers/rig { Rig, summary }
 
 fn with_step(start_step: Span, direction: Direction, max_lead: Span = 8h) -> Rig {
@@ -91,7 +92,7 @@ test "with no step, the same readings start it too late" {
   expect overdue.plans.map(summary) == [(5h + 30m, 17h, :late(at(8h + 24m)))]
 }
 
-test "a drive from a step is learned and saved like any other" {
+test "a drive from a step is learned like any other" {
   direction = each(Direction.all)
   var rig = with_step(30m, direction)
   rig.see_all([(5h, 15), (7h, 18), (9h, 21)])
@@ -99,7 +100,7 @@ test "a drive from a step is learned and saved like any other" {
 
   var stepless = Rig(heavy_office, direction)
   _ = stepless.record(drive(reading(5h, 15), reading(9h, 21)))
-  expect rig.saved() == stepless.saved()
+  expect Memory(rig.learner()) == Memory(stepless.learner())
 }
 
 test "a start that the maximum lead holds between two steps still waits for a reading" {
