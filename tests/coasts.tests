@@ -246,7 +246,7 @@ test "a weekend that ends within the tolerance of rest teaches nothing" {
   expect rig.plan(2h, 16.5) == [(5h + 1m, 16h + 17m, :on_track)]
 }
 
-test "one that ends any further from rest is learned" {
+test "a weekend that ends further from rest than the tolerance is learned" {
   (last_level, rate): (Level, Quantity) = each((15.3, -0.1), (15.200001, -0.101755))
   var rig = Rig(office, each(Direction.all))
   expect rig.record(weekend(last_level)) == :learned

@@ -42,7 +42,7 @@ test "a cold plan that won't hold makes the next cold" {
     == [(7h + 55m, 11h + 17m, :on_track), (11h + 31m, 16h + 17m, :on_track)]
 }
 
-test "plans stay cold until one reaches its target" {
+test "after a marked period, plans stay cold until one reaches its target" {
   var rig = Rig(heavy_office, each(Direction.all))
   _ = rig.record(slow_drive(marked(today)))
   bookings = [

@@ -38,7 +38,7 @@ test "being switched on during a period isn't a late arrival" {
   expect rig.learner() == Learner(room)
 }
 
-test "nor is a period that's added or edited once it has begun" {
+test "a period that's added or edited once it has begun isn't a late arrival" {
   var rig = Rig(room)
   known: List<Period> = if each(true, false) { [] } else { [Period { ..today, target: 15 }] }
   _ = rig.see(7h + 59m, 15, known)
@@ -98,14 +98,14 @@ test "a reading that's under the shortest episode into a drive is as good as non
   expect learned_from(direction, [(5h + 16m - 1us, 16), (7h + 1m, 21)]) == (3, 5m)
 }
 
-test "a cold drive only has to be faster than the cold rate" {
+test "with no reading in between, a cold drive is learned if it's faster than the cold rate" {
   var rig = Rig(heavy_office, each(Direction.all))
   _ = rig.record(slow_drive(marked(today)))
   rig.see_all([(4h, 15), (8h, 21)], [marked(today)])
   expect Memory(rig.learner()).cold_drives.samples.map(sample => sample.rate) == [1, 1.5]
 }
 
-test "an episode that's recorded by hand is taken at its word" {
+test "a drive that's recorded by hand is measured from its first reading to its last" {
   var rig = Rig(heavy_office, each(Direction.all))
   _ = rig.record(drive(reading(5h + 1m, 15), reading(9h + 1m, 21)))
   expect rig.ordinary() == (1.5, 1h)

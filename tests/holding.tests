@@ -43,7 +43,7 @@ test "a level holds while it's within a tolerance that's larger than the allowed
   expect rig.outlook(9h, 21) == :wont_hold(at(12h))
 }
 
-test "a controller passes the warning on, and drives" {
+test "a controller warns of a target that won't hold, and drives" {
   direction = each(Direction.all)
   var rig = after_drive_to(direction, 18)
   advice = rig.see(9h, 21)

@@ -1,4 +1,4 @@
-// Late arrivals enlarge the margin quickly, and early ones shrink it slowly. A controller's shrink
+// Late arrivals enlarge the margin quickly, and early ones shrink it slowly. A controller shrinks
 // each margin no more than once in twelve hours.
 
 import headstart { Direction, Learner, Level, Period, Quantity, Settings }
@@ -59,7 +59,7 @@ test "a drive that's still short just as it's due is late" {
   expect learner.margin == 15m
 }
 
-test "a level within the tolerance has arrived" {
+test "a drive that ends within the tolerance has arrived, and can shrink the margin" {
   var learner = Learner(Settings { ..room, tolerance: 0.5 })
   arrive(edit learner, 8h + 25m)
   _ = learner.learn(drive(reading(5h, 15), reading(7h, 20.5)))
@@ -124,7 +124,7 @@ fn arrive_early(edit rig: Rig, due: Period) {
   rig.see_all([(from - 1h, 15), (from - 30m, 21)], [due])
 }
 
-test "the cold margin has its own wait" {
+test "the cold margin has its own wait before it shrinks again" {
   var rig = after_late_drive(each(Direction.all))
   arrive_early(edit rig, period(8h, 9h, 21))
   arrive_early(edit rig, period(10h, 11h, 21))
@@ -136,7 +136,7 @@ test "the cold margin has its own wait" {
   expect rig.learner().margin == 57m and rig.learner().cold_margin == 58m + 30s
 }
 
-test "a new controller, or a clock that's set back, clears the wait" {
+test "a new controller, or a clock that's set back, clears the wait to shrink a margin" {
   var rig = after_late_drive(each(Direction.all))
   arrive_early(edit rig, period(8h, 9h, 21))
   if each(true, false) { rig.restart() } else { _ = rig.see(7h + 29m, 21, []) }
@@ -185,7 +185,7 @@ test "however many bookings there are, no twelve hours take over a twentieth off
   }
 }
 
-test "an override doesn't clear the wait, and a drive that arrives during it teaches its rate" {
+test "an override doesn't clear a margin's wait, and an arrival during the wait teaches its rate" {
   var rig = after_late_drive(each(Direction.all))
   rig.see_all([(4h + 6m, 15), (7h, 20.8)], lessons[..2])
   expect rig.learner().margin == 57m

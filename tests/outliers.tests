@@ -102,7 +102,7 @@ test "negating every influence never changes a learned rate" (pasts: List<Past>,
   expect rates(pasts, asked, sign: -1) == rates(pasts, asked, sign: 1)
 }
 
-test "a stalled drive counts toward the ten, and those that the fit leaves out are still saved" {
+test "a stalled drive counts toward the fit's ten, and those that it leaves out are remembered" {
   var rig = Rig(heavy_office, each(Direction.all))
   record_drives(edit rig, 8, 3h, 5)
   record_drives(edit rig, 1, 90m, 6)

@@ -76,14 +76,14 @@ test "a period builds on the one before it" {
   expect evening.start == at(14h + 50m) and evening.outlook == :on_track
 }
 
-test "it counts only on the level that the one before has to keep" {
+test "a period counts only on the level that the one before has to keep" {
   (drift, tolerance): (Level, Level) = each((2, 0), (0, 2), (2, 1))
   schedule = Schedule([period(8h, 17h, 21, drift), period(17h, 22h, 25 + tolerance, 3)])
   evening = Learner(Settings { ..room, tolerance }).plan(schedule, reading(0h, 15))[1]
   expect evening.start == at(13h + 50m) and evening.outlook == :on_track
 }
 
-test "but not on a level that the one before won't have reached" {
+test "a period doesn't count on a level that the one before won't have reached" {
   schedule = Schedule([period(8h, 11h, 21), period(11h, 22h, 25)])
   plans = Learner(room).plan(schedule, reading(7h, 15))
   expect plans.map(plan => plan.outlook) == [:late(at(10h)), :late(at(12h))]

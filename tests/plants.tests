@@ -119,6 +119,6 @@ test "a step ends the misses and warnings of a room that's read every half hour"
   expect half_hourly_misses(start_step: 30m, max_margin: 15m) == (0, 0)
 }
 
-test "so does a margin that has room to cover the wait for a reading" {
+test "a margin that covers the wait for a reading ends a half-hourly room's misses and warnings" {
   expect half_hourly_misses(start_step: each(0s, 30m), max_margin: 1h) == (0, 0)
 }

@@ -3,7 +3,7 @@
 import headstart { Episode, InfluenceStep, Learner, Lesson, Settings }
 import ./helpers/examples { coast, drive, reading, room }
 
-test "each guess lasts until there's an episode of its kind" {
+test "each guess is used while no episode of its kind is remembered" {
   var learner = Learner(room)
   expect learner.driven_rate(5) == 2 and learner.coasting_rate(5) == -1
   expect learner.learn(drive(reading(6h, 15), reading(8h, 21))) == :learned

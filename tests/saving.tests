@@ -62,7 +62,7 @@ test "a rate that was learned near rest and saved is still used" {
   expect Learner.resume(office, json.decode<Experience>(older)).coasting_rate(5) == -0.103509
 }
 
-test "rates that short episodes taught are kept when they're resumed with a higher setting" {
+test "rates that short episodes taught are kept when they're resumed with a higher min_episode" {
   var rig = Rig(Settings { ..office, min_episode: 0s })
   _ = rig.record(drive(reading(7h + 50m, 20.5), reading(7h + 51m, 21)))
   _ = rig.record(coast(reading(17h, 21), reading(17h + 1m, 20.9)))

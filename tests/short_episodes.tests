@@ -43,13 +43,13 @@ test "the other reasons for refusing an episode come before its being short" {
   }
 }
 
-test "a lower setting lets a quick drive teach" {
+test "a lower min_episode lets a quick drive teach" {
   var learner = Learner(Settings { ..office, min_episode: each(0s, 2m, 5m) })
   expect learner.learn(drive(reading(7h + 50m, 20.5), reading(7h + 55m, 21))) == :learned
   expect learner.driven_rate(5) == 6
 }
 
-test "a drive that takes no time is too brief, whatever the setting" {
+test "a drive that takes no time is too brief, whatever min_episode is" {
   settings = each(office, Settings { ..office, min_episode: 0s })
   var learner = Learner(settings)
   expect learner.learn(drive(reading(8h + 5m, 20.5), reading(8h + 5m, 21))) == :too_brief

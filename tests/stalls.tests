@@ -38,7 +38,7 @@ test "a slow morning has only stalled if the whole way would take over four lead
   expect rig.learner().driven_rate(5) == rate
 }
 
-test "nothing is forgotten if the evening ends further short than the tolerance" {
+test "no stalled drive is forgotten if a period ends further short than the tolerance" {
   (level, rate): (Level, Quantity) = each((20.7, 0), (20.8, 2))
   var rig = after_bad_morning(each(Direction.all), 15)
   _ = rig.see(23h, level, two_days)

@@ -20,19 +20,19 @@ test "a start moves back to the last whole step, unless it's on one" {
   expect with_step(step, each(Direction.all)).plan(2h, 16.5) == [(start, 16h + 17m, :on_track)]
 }
 
-test "it moves back even if the next step is nearer" {
+test "a start moves back to the last step even if the next is nearer" {
   (step, start) = each((0s, 5h + 50m + 40s), (15m, 5h + 45m), (30m, 5h + 30m))
   expect with_step(step, each(Direction.all)).plan(5h, 17.5) == [(start, 16h + 17m, :on_track)]
 }
 
-test "a cold start moves too" {
+test "a step moves a cold start back, as it does any other" {
   (step, start) = each((0s, 1h + 4m + 30s), (15m, 1h))
   var rig = with_step(step, each(Direction.all))
   _ = rig.record(slow_drive(marked(today)))
   expect rig.plan(0h, 15, [marked(today)]) == [(start, 16h + 17m, :on_track)]
 }
 
-test "every period's start moves, and no stop does" {
+test "a step moves every period's start, and no stop" {
   (step, first, second) = each((0s, 7h + 55m, 11h + 31m), (30m, 7h + 30m, 11h + 30m))
   split = [period(8h, 12h, 21, 1), period(12h, 17h, 21, 1)]
   expect with_step(step, each(Direction.all)).plan(7h, 22, split)
@@ -84,7 +84,7 @@ test "a controller that's read on its steps starts in time" {
   expect started.target == 21 and started.plans == waiting.plans
 }
 
-test "with no step, the same readings start it too late" {
+test "with no step, half-hourly readings start a drive too late" {
   var rig = with_step(0s, each(Direction.all))
   for time in [4h + 30m, 5h] { expect rig.see(time, 15).target is none }
   overdue = rig.see(5h + 30m, 15)
