@@ -1,6 +1,6 @@
-// What's predicted of the level, for the claims about plans and advice. It's written from NOTES.md,
-// with only the numbers that a user can read. It must call none of the planner's code or the
-// methods of Settings, or one slip would change both a plan and what it's judged by.
+// What's predicted of the level, for the claims about plans and advice. It's written from README.md
+// and NOTES.md, with only the numbers that a user can read. It must call none of the planner's code
+// or the methods of Settings, or one slip would change both a plan and what it's judged by.
 
 import ./learner { Learner }
 import ./planner { Plan }

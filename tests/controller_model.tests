@@ -1,5 +1,5 @@
-// Compares a controller with a slow one that's written from NOTES.md. That keeps a diary of every
-// reading, and looks back through it for episodes. They share only the Learner.
+// Compares a controller with a slow one that's written from README.md and NOTES.md. That keeps a
+// diary of every reading, and looks back through it for episodes. They share only the Learner.
 
 import headstart {
   Advice, Controller, Direction, Episode, Learner, Level, Period, Quantity, Reading, Schedule,
