@@ -52,9 +52,9 @@ pub fn Teacher.teach(edit self, edit learner: Learner, ended: Ended, previous: R
   } else {
     // This counts the drives that have been remembered so far.
     spec var added = ByKind<Int> { ordinary: 0, cold: 0 }
-    for drive in due {
+    for i, drive in due {
       invariant every kind: Kind {
-        added.of(kind) >= 0
+        0 <= added.of(kind) <= i
           and is_extended((old learner).drives_of(kind), learner.drives_of(kind), added.of(kind))
       }
 
